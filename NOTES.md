@@ -1,0 +1,24 @@
+# Notes
+
+## Open questions about the spec
+Each has the answer that the program gives today.
+
+- **Does a price lock stop the move too?** No. The customer moves at the locked price, and rises wait
+  for the lock to end. A customer with a lock for life moves too, and is reported as held below the
+  list price. So is one whose cap allows less than a cent, as a percentage of a free plan does.
+- **What about a feature that's used, isn't protected and has no equivalent?** The customer moves, and
+  the feature is reported as lost. If the features that do have equivalents can't all be bought
+  together, the customer stays: the program doesn't pick one to give up.
+- **Is the cap for each renewal or for each year?** For each year. Rises are at least twelve months
+  apart, so a monthly customer takes one step every twelfth renewal. A cap in money limits the rise in
+  a whole year's bills, so 24.00 lets a monthly bill rise by 2.00.
+- **Does an event on the day that a guarantee was given forfeit it?** No, since a date can't say which
+  came first. Nor does an event that's dated after the planning day, since it may never happen.
+
+## Rules that must always hold
+1. My price never rises while I hold a valid price lock.
+2. Nothing changes until my full notice has run, and then only at a renewal.
+3. My price rises at most once in twelve months, and by no more than my cap, rounded down to a cent.
+4. I never lose a protected feature. If it has no current equivalent, I stay on my old plan.
+5. I get the cheapest plan and add-ons that keep what I use, and I'm never raised above their price.
+6. I lose a guarantee only by an event that its own terms name, and that happened while I held it.
