@@ -1,0 +1,129 @@
+// The promises that customers hold, and the terms that they add up to on the planning day.
+pub module
+
+import json { Json }
+import time { Date }
+import ./money { Cap }
+
+pub type Days = Int where it >= 0
+pub type Months = Int where it >= 1
+
+// What the company promises to everyone. A guarantee can only improve on it.
+pub data Policy { notice_days: Days, cap: Cap }
+
+pub type Lock =
+  | for_life
+  | through(Date)   // up to and including this day
+  | months(Months)  // from the day that the customer was given it
+
+// What one promotion promised, and the kinds of event that forfeit all of it.
+pub data Guarantee {
+  price_lock: Lock? = none,
+  notice_days: Days = 0,
+  cap: Cap? = none,
+  protects: List<Text> = [],
+  forfeited_by: List<Text> = [],
+}
+
+// A customer has held the guarantee with this id since this day.
+pub data Grant { guarantee: Text, since: Date }
+
+// Something that happened on an account, such as a late payment.
+pub data Event { kind: Text, on: Date }
+
+pub Policy is Json
+pub Guarantee is Json
+pub Grant is Json
+pub Event is Json
+
+// The strictest of each kind of promise that one customer holds.
+pub data Terms {
+  // The first day that no lock covers, or none if that day never comes.
+  unlocked_on: Date?,
+  notice_days: Days,
+  caps: List<Cap>,
+  protected: List<Text> = [],
+}
+
+pub data UnknownGuarantee { id: Text }
+
+pub spec fn covers_day(lock: Lock, since: Date, day: Date) -> Bool {
+  match lock {
+    :for_life => true
+    :through(last) => day <= last
+    :months(count) => if since.plus_months(count) is some(end) { day < end }
+  }
+}
+
+pub spec fn is_unlocked(terms: Terms, day: Date) -> Bool {
+  terms.unlocked_on is some(first) and day >= first
+}
+
+pub spec fn honors(terms: Terms, guarantee: Guarantee, since: Date) -> Bool {
+  terms.notice_days >= guarantee.notice_days
+    and (if guarantee.cap is some(cap) { terms.caps.has(cap) })
+    and (every feature in guarantee.protects { terms.protected.has(feature) })
+    and (if guarantee.price_lock is some(lock) {
+      if terms.unlocked_on is some(first) { not covers_day(lock, since, first) }
+    })
+}
+
+pub fn Guarantee.is_forfeited(self, since: Date, events: [Event], today: Date) -> Bool {
+  claim result == any event in events {
+    @forfeited_by.has(event.kind) and event.on > since and event.on <= today
+  }
+
+  events.any(event => since < event.on <= today and @forfeited_by.has(event.kind))
+}
+
+// Combines the policy with each of a customer's guarantees that hasn't been forfeited.
+pub fn terms_for(
+  policy: Policy,
+  guarantees: Map<Text, Guarantee>,
+  grants: [Grant],
+  events: [Event],
+  today: Date,
+) -> Terms fails UnknownGuarantee {
+  claim fails == any grant in grants { not guarantees.has(grant.guarantee) }
+  claim if succeeds {
+    result.notice_days >= policy.notice_days and result.caps.has(policy.cap)
+  }
+
+  claim if succeeds {
+    every grant in grants {
+      guarantees.get(grant.guarantee) is some(guarantee)
+        and (guarantee.is_forfeited(grant.since, events, today)
+          or honors(result, guarantee, grant.since))
+    }
+  }
+
+  var terms = Terms { unlocked_on: today, notice_days: policy.notice_days, caps: [policy.cap] }
+  for grant in grants {
+    guarantee = guarantees.get(grant.guarantee) else fail UnknownGuarantee { id: grant.guarantee }
+    if not guarantee.is_forfeited(grant.since, events, today) { terms.add(guarantee, grant.since) }
+  }
+
+  terms
+}
+
+fn Terms.add(edit self, guarantee: Guarantee, since: Date) {
+  if guarantee.price_lock is some(lock) { @unlocked_on = later(@unlocked_on, lock.end(since)) }
+  @notice_days = max(@notice_days, guarantee.notice_days)
+  if guarantee.cap is some(cap) { @caps.push(cap) }
+  for feature in guarantee.protects { @protected.push_unique(feature) }
+}
+
+// Returns the first day after the lock, or none if it lasts as long as the calendar.
+fn Lock.end(self, since: Date) -> Date? {
+  match self {
+    :for_life => none
+    :through(last) => last.plus_days(1)
+    :months(count) => since.plus_months(count)
+  }
+}
+
+// Returns the later of two days, where none is a day that never comes.
+fn later(a: Date?, b: Date?) -> Date? {
+  (first, second) = (try a, try b)
+  if first < second { second } else { first }
+}
