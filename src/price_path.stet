@@ -1,0 +1,133 @@
+// Steps a price toward its target over successive renewals.
+pub module
+
+import json { Json }
+import time { Date }
+import ./billing { Billing, is_renewal }
+import ./guarantees { Terms, is_unlocked }
+import ./money { Money, is_within_cap, raise_toward }
+
+// What a customer pays on each bill today, and when that last went up.
+pub data Account { billing: Billing, price: Money, last_rise_on: Date? = none }
+
+// A renewal at which something changes, and the last day to give notice of it.
+pub data Step { notice_on: Date, on: Date, from: Money, to: Money }
+
+// Why a price never reaches its target.
+pub type Hold = price_lock | cap_below_a_cent | calendar_ends
+
+// The first step is the move to the new plan, which may leave the price alone or lower it. Each
+// later step is a rise.
+pub data PricePath { steps: List<Step>, held_by: Hold? = none }
+
+pub PricePath is Json
+
+pub spec fn is_a_year_after(earlier: Date, day: Date) -> Bool {
+  earlier.plus_months(12) is some(anniversary) and day >= anniversary
+}
+
+pub spec fn has_full_notice(step: Step, notice_days: Int, today: Date) -> Bool {
+  step.notice_on >= today and time.days_between(step.notice_on, step.on) >= notice_days
+}
+
+pub spec fn is_free_to_rise(account: Account, terms: Terms, day: Date) -> Bool {
+  is_unlocked(terms, day) and if account.last_rise_on is some(last) { is_a_year_after(last, day) }
+}
+
+pub spec fn is_allowed_rise(step: Step, account: Account, terms: Terms) -> Bool {
+  rise = step.to.units - step.from.units
+  is_free_to_rise(account, terms, step.on) and every cap in terms.caps {
+    is_within_cap(cap, step.from.units, rise, account.billing.period.bills_per_year)
+  }
+}
+
+pub spec fn is_fair_step(step: Step, account: Account, terms: Terms, today: Date) -> Bool {
+  is_renewal(account.billing, step.on)
+    and has_full_notice(step, terms.notice_days, today)
+    and if step.to > step.from { is_allowed_rise(step, account, terms) }
+}
+
+// Each step starts from the price that the one before left, so no change hides between them.
+pub spec fn is_unbroken(steps: [Step], price: Money) -> Bool {
+  every at, step in steps {
+    step.from == if at == 0 { price } else { steps[at - 1].to }
+  }
+}
+
+pub spec fn rises_once_a_year(steps: [Step]) -> Bool {
+  every at, later in steps {
+    every before in 0..at {
+      if steps[before].to > steps[before].from { is_a_year_after(steps[before].on, later.on) }
+    }
+  }
+}
+
+// Moves at the first renewal after full notice, and then takes each rise as early and as far as
+// the terms allow. Returns none if the calendar ends before that first renewal.
+pub fn plan_path(account: Account, target: Money, terms: Terms, today: Date) -> PricePath? {
+  claim if result is some(path) {
+    (every step in path.steps {
+      is_fair_step(step, account, terms, today) and step.to <= target
+    })
+      and is_unbroken(path.steps, account.price)
+      and rises_once_a_year(path.steps)
+  }
+
+  claim if result is some(path) {
+    path.steps.last() is some(last) and (last.to == target) == (path.held_by is none)
+  }
+
+  billing = account.billing
+  var on = try billing.next_renewal(try today.plus_days(terms.notice_days))
+  var may_rise_from = first_day_to_rise(account, terms)
+  var price = account.price, steps = List<Step>()
+  loop {
+    invariant is_renewal(billing, on) and time.days_between(today, on) >= terms.notice_days
+    invariant price == if steps.last() is some(last) { last.to } else { account.price }
+    invariant every step in steps {
+      is_fair_step(step, account, terms, today) and step.to <= target
+    }
+
+    invariant is_unbroken(steps, account.price)
+    invariant rises_once_a_year(steps)
+    invariant if may_rise_from is some(first) { is_free_to_rise(account, terms, first) }
+    invariant every step in steps {
+      if step.to > step.from { is_a_year_after(step.on, on) }
+    }
+
+    invariant steps.is_empty() or may_rise_from is some(first) and on >= first
+
+    may_rise = may_rise_from is some(first) and on >= first
+    next = next_price(price, target, terms, billing)
+    to = if next > price and not may_rise { price } else { next }
+    notice_on = on.plus_days(-terms.notice_days) else panic("no notice is due before today")
+    steps.push(Step { notice_on, on, from: price, to })
+    if to > price { may_rise_from = on.plus_months(12) }
+    price = to
+
+    if price == target { return PricePath { steps } }
+    if terms.unlocked_on is none { return PricePath { steps, held_by: :price_lock } }
+    if next_price(price, target, terms, billing) == price {
+      return PricePath { steps, held_by: :cap_below_a_cent }
+    }
+
+    on = renewal_from(billing, may_rise_from)
+      else return PricePath { steps, held_by: :calendar_ends }
+  }
+}
+
+// A price falls to its target at once, but rises only as far as the caps allow.
+fn next_price(price: Money, target: Money, terms: Terms, billing: Billing) -> Money {
+  if target <= price { return target }
+  raise_toward(price, target, terms.caps, billing.period.bills_per_year)
+}
+
+// Returns the first day that's past every lock and a year past the last rise, if there is one.
+fn first_day_to_rise(account: Account, terms: Terms) -> Date? {
+  unlocked_on = try terms.unlocked_on
+  last_rise_on = account.last_rise_on else return unlocked_on
+  anniversary = try last_rise_on.plus_months(12)
+  if anniversary > unlocked_on { anniversary } else { unlocked_on }
+}
+
+fn renewal_from(billing: Billing, earliest: Date?) -> Date? { billing.next_renewal(try earliest) }
