@@ -1,0 +1,46 @@
+fn cover_all(market: Market) -> Cover? {
+  cover = try market.cheapest_cover(List.filled_by(market.providers.size, need => Size(need)))
+  Cover { ..cover, picks: cover.picks.sorted() }
+}
+
+test "no needs cost nothing, and a need that nothing on sale meets has no cover" {
+  expect cover_all(Market { prices: [5], providers: [] }) == Cover {}
+  expect cover_all(Market { prices: [5], providers: [[0], []] }) is none
+  expect cover_all(Market { prices: [5, none], providers: [[0], [1]] }) is none
+}
+
+test "the best value for money isn't always in the cheapest cover" {
+  // Offer 0 meets four of the six needs for 3, but the other two then cost 5 more.
+  market = Market { prices: [3, 2.50, 2.50], providers: [[0, 1], [0, 1], [0, 2], [0, 2], [1], [2]] }
+  expect cover_all(market) == Cover { picks: [1, 2], price: 5 }
+}
+
+test "a tie goes to the fewest offers, so a free one isn't added for nothing" {
+  expect cover_all(Market { prices: [2, 3, 5], providers: [[0, 2], [1, 2]] })
+    == Cover { picks: [2], price: 5 }
+  expect cover_all(Market { prices: [0, 5], providers: [[0, 1], [1]] })
+    == Cover { picks: [1], price: 5 }
+}
+
+type SmallPrice = Int where 0 <= it <= 9
+type SmallOffer = Size where it < 7
+
+test "the search agrees with trying every subset" (
+  cents: [SmallPrice?; 7],
+  wanted: List<[SmallOffer; 3]>,
+) {
+  var best: (Int, Int)? = none
+  for subset in 0..128 {
+    picks = [0, 1, 2, 3, 4, 5, 6].filter(offer => ((subset >> offer) & 1) == 1)
+    prices = picks.filter_map(pick => cents[pick])
+    if prices.size < picks.size { continue }
+    if not wanted.all(offers => offers.any(offer => picks.has(offer))) { continue }
+    score = (prices.sum(price => Int(price)), Int(picks.size))
+    if score < (best else (100, 0)) { best = score }
+  }
+
+  var market = Market { prices: [], providers: [] }
+  for price in cents { market.prices.push(price.map(units => Money.units(units))) }
+  for offers in wanted { market.providers.push(offers.map(offer => Size(offer))) }
+  expect cover_all(market).map(cover => (cover.price.units, Int(cover.picks.size))) == best
+}
