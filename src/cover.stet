@@ -99,7 +99,7 @@ fn Market.search(self, needs: [Size], edit answers: Answers) -> Cover? {
   best
 }
 
-pub fn Cover.beats(self, other: Cover?) -> Bool {
+fn Cover.beats(self, other: Cover?) -> Bool {
   rival = other else return true
   @price < rival.price or @price == rival.price and @picks.size < rival.picks.size
 }

@@ -1,8 +1,26 @@
 // Helpers that the tests share.
 import time { Date }
+import ./catalog { AddOn, Catalog, Plan, Prices }
 
 pub fn date(text: Str) -> Date { Date.parse(text) else panic("a test has a malformed date") }
 
 pub fn days_after(day: Date, count: Int) -> Date {
   day.plus_days(count) else panic("a test ran off the calendar")
+}
+
+pub fn sample_catalog() -> Catalog {
+  Catalog {
+    plans: [
+      Plan { id: "basic", prices: Prices { monthly: 10, yearly: 100 }, features: ["mail"] },
+      Plan { id: "team", prices: Prices { monthly: 25, yearly: 250 }, features: ["mail", "api"] },
+      Plan { id: "kiosk", prices: Prices { monthly: 12 }, features: ["kiosk"] },
+    ],
+    add_ons: [
+      AddOn { id: "api", prices: Prices { monthly: 8 }, features: ["api"] },
+      AddOn { id: "efax", prices: Prices { monthly: 4, yearly: 40 }, features: ["efax"] },
+      AddOn { id: "sso", prices: Prices { monthly: 5 }, features: ["sso"], plans: ["team"] },
+      AddOn { id: "office", prices: Prices { monthly: 6 }, features: ["scan", "archive"] },
+    ],
+    equivalents: Map.of_pairs([("fax", ["efax", "scan"])]),
+  }
 }

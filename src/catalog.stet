@@ -1,0 +1,158 @@
+// The current catalog, and the cheapest bundle in it that keeps a customer's features.
+pub module
+
+import json { Json }
+import ./billing { Period }
+import ./cover { Cover, Market, is_cover, total_cents }
+import ./money { Money }
+
+// The price of one bill, for each period that a product is sold by.
+pub data Prices { monthly: Money? = none, quarterly: Money? = none, yearly: Money? = none }
+  where monthly is not none or quarterly is not none or yearly is not none, "needs a price"
+
+pub data Plan { id: Text, prices: Prices, features: List<Text> }
+
+pub data AddOn {
+  id: Text,
+  prices: Prices,
+  features: List<Text>,
+  plans: List<Text>? = none,  // the plans that it's sold with, or none for all of them
+}
+
+pub data Catalog {
+  plans: List<Plan>,
+  add_ons: List<AddOn> = [],
+  // For an old feature, the current ones that can each stand in for it. A feature that kept its
+  // name needs no entry.
+  equivalents: Map<Text, List<Text>> = Map(),
+}
+
+pub Catalog is Json
+
+// A plan and its add-ons, by their positions in the catalog, and the price of one bill for them.
+pub data Bundle { plan: Size, add_ons: List<Size>, price: Money }
+
+// Says that this plan and these add-ons are sold together, and keep every one of the features.
+pub spec fn is_suitable(
+  catalog: Catalog,
+  plan: Plan,
+  picks: [Size],
+  features: [Text],
+  period: Period,
+) -> Bool {
+  plan.prices.per(period) is not none
+    and (every pick in picks {
+      pick < catalog.add_ons.size and catalog.add_ons[pick].price_with(plan, period) is not none
+    })
+    and every feature in features {
+      catalog.keeps(plan.features, feature)
+        or any pick in picks { catalog.keeps(catalog.add_ons[pick].features, feature) }
+    }
+}
+
+pub spec fn list_cents(catalog: Catalog, plan: Plan, picks: [Size], period: Period) -> Int {
+  cents(plan.prices.per(period)) + picks.sum(pick => add_on_cents(catalog, plan, pick, period))
+}
+
+spec fn add_on_cents(catalog: Catalog, plan: Plan, pick: Size, period: Period) -> Int {
+  if catalog.add_ons.get(pick) is some(add_on) { cents(add_on.price_with(plan, period)) } else { 0 }
+}
+
+spec fn cents(price: Money?) -> Int {
+  if price is some(amount) { amount.units } else { 0 }
+}
+
+// Says that the answer is a suitable bundle at its list price, if it's anything.
+pub spec fn is_genuine(
+  catalog: Catalog,
+  answer: Bundle?,
+  features: [Text],
+  period: Period,
+) -> Bool {
+  if answer is some(bundle) {
+    catalog.plans.get(bundle.plan) is some(plan)
+      and is_suitable(catalog, plan, bundle.add_ons, features, period)
+      and bundle.price.units == list_cents(catalog, plan, bundle.add_ons, period)
+  }
+}
+
+// Says that no suitable choice of add-ons for this plan is cheaper than the answer.
+pub spec fn is_cheapest_for(
+  catalog: Catalog,
+  plan: Plan,
+  answer: Bundle?,
+  features: [Text],
+  period: Period,
+) -> Bool {
+  every picks: [Size] {
+    if is_suitable(catalog, plan, picks, features, period) {
+      answer is some(bundle) and bundle.price.units <= list_cents(catalog, plan, picks, period)
+    }
+  }
+}
+
+pub fn Prices.per(self, period: Period) -> Money? {
+  match period {
+    :monthly => @monthly
+    :quarterly => @quarterly
+    :yearly => @yearly
+  }
+}
+
+// Returns none if the add-on isn't sold with this plan, or by this period.
+pub fn AddOn.price_with(self, plan: Plan, period: Period) -> Money? {
+  if @plans is some(ids) and not ids.has(plan.id) { none } else { @prices.per(period) }
+}
+
+// Returns true if the `offered` features include an old feature or one of its equivalents.
+pub fn Catalog.keeps(self, offered: [Text], feature: Text) -> Bool {
+  offered.has(feature)
+    or @equivalents.get(feature) is some(names) and names.any(name => offered.has(name))
+}
+
+pub fn Catalog.has_equivalent(self, feature: Text) -> Bool {
+  @plans.any(plan => @keeps(plan.features, feature))
+    or @add_ons.any(add_on => @keeps(add_on.features, feature))
+}
+
+// Returns none if no plan and add-ons keep all of the features. Of equal prices, the fewest add-ons
+// win, and then the plan that's listed first.
+pub fn Catalog.cheapest_bundle(self, features: [Text], period: Period) -> Bundle? {
+  claim is_genuine(self, result, features, period)
+  claim every plan in @plans { is_cheapest_for(self, plan, result, features, period) }
+
+  providers = features.map(feature => {
+    positions_where(@add_ons, add_on => @keeps(add_on.features, feature))
+  })
+
+  var market = Market { prices: [], providers }, best: Bundle? = none
+  for at, plan in @plans {
+    base = plan.prices.per(period) else continue
+    market.prices = @add_ons.map(add_on => add_on.price_with(plan, period))
+    missing = positions_where(features, feature => not @keeps(plan.features, feature))
+    extras = market.cheapest_cover(missing) else continue
+    bundle = Bundle { plan: at, add_ons: extras.picks, price: base + extras.price }
+    if bundle.beats(best) { best = bundle }
+  }
+
+  best
+}
+
+fn Bundle.beats(self, other: Bundle?) -> Bool {
+  rival = other else return true
+  @price < rival.price or @price == rival.price and @add_ons.size < rival.add_ons.size
+}
+
+fn positions_where<T>(items: [T], is_wanted: pure fn(T) -> Bool) -> List<Size> {
+  claim every at in result { at < items.size and is_wanted(items[at]) }
+  claim every at, item in items {
+    if is_wanted(item) { result.has(at) }
+  }
+
+  var positions = List<Size>()
+  for at, item in items {
+    if is_wanted(item) { positions.push(at) }
+  }
+
+  positions
+}

@@ -1,0 +1,38 @@
+import ./fixtures { sample_catalog }
+
+fn cheapest(features: List<Text>, period: Period = :monthly) -> Text {
+  catalog = sample_catalog()
+  bundle = catalog.cheapest_bundle(features, period) else return "nothing"
+  add_ons = bundle.add_ons.sorted().map(at => " + {catalog.add_ons[at].id}").join("")
+  "{catalog.plans[bundle.plan].id}{add_ons} = {bundle.price}"
+}
+
+test "a small plan with an add-on can beat a larger plan" {
+  expect cheapest([]) == "basic = 10.00"
+  expect cheapest(["mail", "api"]) == "basic + api = 18.00"
+}
+
+test "an add-on is sold only with its plans, and by its periods" {
+  expect cheapest(["api", "sso"]) == "team + sso = 30.00"
+  expect cheapest(["mail", "api"], :yearly) == "team = 250.00"
+  expect cheapest(["sso"], :yearly) == "nothing"
+  expect cheapest([], :quarterly) == "nothing"
+}
+
+test "any one equivalent keeps an old feature" {
+  expect cheapest(["fax"]) == "basic + efax = 14.00"
+  expect cheapest(["fax", "archive"]) == "basic + office = 16.00"
+}
+
+test "features that each have an equivalent may not be sold together" {
+  expect sample_catalog().has_equivalent(each("kiosk", "mail", "fax"))
+  expect not sample_catalog().has_equivalent("pager")
+  expect cheapest(["kiosk", "mail"]) == "nothing"
+}
+
+test "a tie goes to the fewest add-ons, and then to the first plan" {
+  var catalog = sample_catalog()
+  twin = Plan { id: "twin", prices: Prices { monthly: 18 }, features: ["api"] }
+  catalog.plans.extend([twin, Plan { ..twin, id: "other twin" }])
+  expect catalog.cheapest_bundle(["api"], :monthly) == Bundle { plan: 3, add_ons: [], price: 18 }
+}
