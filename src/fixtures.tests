@@ -1,6 +1,9 @@
 // Helpers that the tests share.
 import time { Date }
 import ./catalog { AddOn, Catalog, Plan, Prices }
+import ./guarantees { Guarantee, Policy }
+import ./money { Cap }
+import ./rules { OldCatalog, OldPlan, Rules }
 
 pub fn date(text: Str) -> Date { Date.parse(text) else panic("a test has a malformed date") }
 
@@ -22,5 +25,25 @@ pub fn sample_catalog() -> Catalog {
       AddOn { id: "office", prices: Prices { monthly: 6 }, features: ["scan", "archive"] },
     ],
     equivalents: Map.of_pairs([("fax", ["efax", "scan"])]),
+  }
+}
+
+pub fn sample_rules() -> Rules {
+  Rules {
+    policy: Policy { notice_days: 30, cap: Cap { percent: 10 } },
+    old_catalog: OldCatalog {
+      plans: Map.of_pairs([
+        ("classic", OldPlan { period: :monthly, price: 12, features: ["mail", "fax"] }),
+        ("annual", OldPlan { period: :yearly, price: 90, features: ["mail", "pager"] }),
+      ]),
+      extras: ["telex"],
+    },
+    new_catalog: sample_catalog(),
+    guarantees: Map.of_pairs([
+      ("founder", Guarantee { price_lock: :months(24), forfeited_by: ["late_payment"] }),
+      ("keep fax", Guarantee { protects: ["fax"] }),
+      ("keep pager", Guarantee { protects: ["pager"], forfeited_by: ["downgrade"] }),
+      ("gentle", Guarantee { notice_days: 90, cap: Cap { amount: 12 } }),
+    ]),
   }
 }

@@ -1,0 +1,106 @@
+// What the pricing team supplies, apart from the customers, and the checks that it fits together.
+pub module
+
+import json { Json }
+import ./billing { Period }
+import ./catalog { Catalog }
+import ./guarantees { Guarantee, Policy }
+import ./money { Amount, Money }
+
+pub data OldPlan { period: Period, price: Money, features: List<Text> }
+
+pub data OldCatalog {
+  plans: Map<Text, OldPlan>,
+  extras: List<Text> = [],  // features that were sold or given apart from any plan
+}
+
+pub data Rules {
+  policy: Policy,
+  old_catalog: OldCatalog,
+  new_catalog: Catalog,
+  guarantees: Map<Text, Guarantee> = Map(),
+}
+
+pub Rules is Json
+
+// A misspelled name would otherwise cost a customer a feature, or make them pay for a larger plan.
+pub type RulesError =
+  | repeated_plan(Text)
+  | repeated_add_on(Text)
+  | unknown_plan(Text)
+  | unknown_feature(Text)
+  | equivalent_not_sold(Text)
+  | prices_too_large
+
+pub fn RulesError.message(self) -> Text {
+  match self {
+    :repeated_plan(id) => "two current plans are called \"{id}\""
+    :repeated_add_on(id) => "two add-ons are called \"{id}\""
+    :unknown_plan(id) => "an add-on is sold with \"{id}\", which isn't a current plan"
+    :unknown_feature(name) => "the feature \"{name}\" is in neither catalog"
+    :equivalent_not_sold(name) => "the equivalent \"{name}\" isn't in the new catalog"
+    :prices_too_large => "a plan and all of the add-ons would cost too much to count in cents"
+  }
+}
+
+// Returns every feature that either catalog has.
+pub fn Rules.known_features(self) -> Set<Text> {
+  var features = current_features(@new_catalog)
+  features.extend(@old_catalog.extras)
+  for _, plan in @old_catalog.plans { features.extend(plan.features) }
+  features
+}
+
+pub fn Rules.validate(self) fails RulesError {
+  catalog = @new_catalog
+  var plan_ids = Set<Text>(), add_on_ids = Set<Text>()
+  for plan in catalog.plans {
+    if not plan_ids.add(plan.id) { fail RulesError.repeated_plan(plan.id) }
+  }
+
+  for add_on in catalog.add_ons {
+    if not add_on_ids.add(add_on.id) { fail RulesError.repeated_add_on(add_on.id) }
+    if add_on.plans is some(ids) and first_unknown(ids, plan_ids) is some(id) {
+      fail RulesError.unknown_plan(id)
+    }
+  }
+
+  known = @known_features()
+  sold = current_features(catalog)
+  for feature, names in catalog.equivalents {
+    if not known.has(feature) { fail RulesError.unknown_feature(feature) }
+    if first_unknown(names, sold) is some(name) { fail RulesError.equivalent_not_sold(name) }
+  }
+
+  for _, guarantee in @guarantees {
+    if first_unknown(guarantee.protects, known) is some(name) {
+      fail RulesError.unknown_feature(name)
+    }
+  }
+
+  check_totals(catalog)
+}
+
+pub fn first_unknown(names: [Text], known: Set<Text>) -> Text? {
+  names.first_where(name => not known.has(name))
+}
+
+fn current_features(catalog: Catalog) -> Set<Text> {
+  var features = Set<Text>()
+  for plan in catalog.plans { features.extend(plan.features) }
+  for add_on in catalog.add_ons { features.extend(add_on.features) }
+  features
+}
+
+// If the dearest bundle's price fits, then so does every sum that the search makes.
+fn check_totals(catalog: Catalog) fails RulesError {
+  for period in Period.all {
+    for plan in catalog.plans {
+      var total: Amount = plan.prices.per(period) else continue
+      for add_on in catalog.add_ons {
+        price = add_on.price_with(plan, period) else continue
+        total = total.checked_add(price) else fail RulesError.prices_too_large
+      }
+    }
+  }
+}

@@ -1,0 +1,46 @@
+import ./fixtures { sample_rules }
+
+fn validate_after(change: fn(edit Rules)) {
+  var rules = sample_rules()
+  change(edit rules)
+  rules.validate()
+}
+
+test "the sample rules are valid, and read back from JSON" {
+  sample_rules().validate()
+  expect json.decode_strict<Rules>(json.encode(sample_rules())) == sample_rules()
+}
+
+test "an id can't be used twice" {
+  expect validate_after(
+    rules => rules.new_catalog.plans[2].id = "basic"
+  ) fails RulesError.repeated_plan("basic")
+  expect validate_after(
+    rules => rules.new_catalog.add_ons[2].id = "api"
+  ) fails RulesError.repeated_add_on("api")
+}
+
+test "a misspelled name is refused wherever it is" {
+  expect validate_after(rules => rules.new_catalog.add_ons[0].plans = [
+    "team", "tame",
+  ]) fails RulesError.unknown_plan("tame")
+  expect validate_after(rules => rules.new_catalog.equivalents["facts"] = [
+    "efax",
+  ]) fails RulesError.unknown_feature("facts")
+  expect validate_after(rules => rules.guarantees["new"] = Guarantee {
+    protects: ["facts"],
+  }) fails RulesError.unknown_feature("facts")
+}
+
+test "an equivalent has to be a current feature" {
+  expect validate_after(rules => rules.new_catalog.equivalents["telex"] = [
+    "pager",
+  ]) fails RulesError.equivalent_not_sold("pager")
+}
+
+test "prices that would overflow are refused" {
+  largest = Money.units(Int.max_value())
+  expect validate_after(
+    rules => rules.new_catalog.add_ons[0].prices.monthly = largest
+  ) fails RulesError.prices_too_large
+}
