@@ -1,0 +1,142 @@
+// The library's entry point: decides whether each customer moves, to what, when and at what price.
+pub module
+
+import json { Json }
+import time { Date }
+import ./billing { Billing, Period }
+import ./catalog { Bundle, Catalog }
+import ./guarantees { Event, Grant, Terms, terms_for }
+import ./money { Money }
+import ./price_path { Account, PricePath, plan_path }
+import ./rules { OldPlan, Rules, first_unknown }
+
+pub data Customer {
+  id: Text,
+  plan: Text,
+  billing_anchor: Date,      // the renewal that all later ones are counted from
+  price: Money? = none,      // of one bill, if it isn't the old plan's
+  uses: List<Text>? = none,  // if it isn't known, all of the old plan's features
+  last_rise_on: Date? = none,
+  guarantees: List<Grant> = [],
+  events: List<Event> = [],
+}
+
+pub data Move {
+  plan: Text,
+  add_ons: List<Text>,
+  list_price: Money,
+  lost_features: List<Text>,  // used, but unprotected and with no equivalent
+  path: PricePath,
+}
+
+pub type Obstacle =
+  | no_equivalent(List<Text>)      // for these protected features
+  | not_sold_together(List<Text>)  // no bundle with the customer's period keeps all of these
+  | calendar_ends                  // before the first renewal after full notice
+
+pub type Outcome = moves(Move) | stays(Obstacle)
+
+pub data Decision { customer: Text, old_plan: Text, period: Period, outcome: Outcome }
+
+pub Customer is Json
+pub Decision is Json
+
+pub type Mistake = unknown_plan(Text) | unknown_feature(Text) | unknown_guarantee(Text) | repeated
+pub data CustomerError { customer: Text, mistake: Mistake }
+
+pub fn CustomerError.message(self) -> Text {
+  reason = match @mistake {
+    :unknown_plan(id) => "the plan \"{id}\" isn't in the old catalog"
+    :unknown_feature(name) => "the feature \"{name}\" is in neither catalog"
+    :unknown_guarantee(id) => "the guarantee \"{id}\" isn't defined"
+    :repeated => "this id is used twice"
+  }
+
+  "customer \"{@customer}\": {reason}"
+}
+
+// Rules that have been validated, and the first day on which a notice can go out.
+pub type Planner { pub readonly rules: Rules, pub readonly today: Date, known_features: Set<Text> }
+
+pub fn Planner.new(take rules: Rules, today: Date) -> Planner fails rules.RulesError {
+  rules.validate()
+  known_features = rules.known_features()
+  Planner { rules, today, known_features }
+}
+
+// Returns a decision for each customer, in the same order.
+pub fn Planner.decide_all(self, customers: [Customer]) -> List<Decision> fails CustomerError {
+  var seen = Set<Text>(), decisions = List<Decision>()
+  for customer in customers {
+    if not seen.add(customer.id) { fail customer.error(:repeated) }
+    decisions.push(@decide(customer))
+  }
+
+  decisions
+}
+
+pub fn Planner.decide(self, customer: Customer) -> Decision fails CustomerError {
+  old_plan = @rules.old_catalog.plans.get(customer.plan)
+    else fail customer.error(:unknown_plan(customer.plan))
+  used = customer.used_features(old_plan)
+  if first_unknown(used, @known_features) is some(name) {
+    fail customer.error(:unknown_feature(name))
+  }
+
+  terms = terms_for(
+    @rules.policy, @rules.guarantees, customer.guarantees, customer.events, @today,
+  ) catch e {
+    fail customer.error(:unknown_guarantee(e.id))
+  }
+
+  outcome = choose_outcome(@rules.new_catalog, customer.account(old_plan), used, terms, @today)
+  Decision { customer: customer.id, old_plan: customer.plan, period: old_plan.period, outcome }
+}
+
+pub fn Customer.used_features(self, old_plan: OldPlan) -> [Text] {
+  if @uses is some(features) { features } else { old_plan.features }
+}
+
+pub fn Customer.account(self, old_plan: OldPlan) -> Account {
+  Account {
+    billing: Billing { anchor: @billing_anchor, period: old_plan.period },
+    price: @price else old_plan.price,
+    last_rise_on: @last_rise_on,
+  }
+}
+
+fn Customer.error(self, take mistake: Mistake) -> CustomerError {
+  CustomerError { customer: @id, mistake }
+}
+
+fn choose_outcome(
+  catalog: Catalog,
+  account: Account,
+  used: [Text],
+  terms: Terms,
+  today: Date,
+) -> Outcome {
+  stranded = terms.protected.filter(feature => not catalog.has_equivalent(feature))
+  if not stranded.is_empty() { return :stays(:no_equivalent(stranded)) }
+
+  // A protected feature is kept even if it isn't in use.
+  var needed = terms.protected, lost_features = List<Text>()
+  for feature in used {
+    if catalog.has_equivalent(feature) {
+      needed.push_unique(feature)
+    } else {
+      lost_features.push_unique(feature)
+    }
+  }
+
+  bundle = catalog.cheapest_bundle(needed, account.billing.period)
+    else return :stays(:not_sold_together(needed))
+  path = plan_path(account, bundle.price, terms, today) else return :stays(:calendar_ends)
+  :moves(Move {
+    plan: catalog.plans[bundle.plan].id,
+    add_ons: bundle.add_ons.sorted().map(at => catalog.add_ons[at].id),
+    list_price: bundle.price,
+    lost_features,
+    path,
+  })
+}

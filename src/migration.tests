@@ -1,0 +1,112 @@
+import ./fixtures { date, sample_rules }
+import ./price_path { Step }
+import ./rules { RulesError }
+
+const ann = Customer { id: "ann", plan: "classic", billing_anchor: date("2020-03-15") }
+const bob = Customer { id: "bob", plan: "annual", billing_anchor: date("2019-07-01") }
+
+fn planner() -> Planner { Planner.new(sample_rules(), date("2027-01-06")) }
+
+fn Customer.holding(self, guarantee: Str) -> Customer {
+  grant = Grant { guarantee, since: date("2026-01-01") }
+  Customer { ..self, guarantees: @guarantees + [grant] }
+}
+
+fn Customer.after_event(self, kind: Str) -> Customer {
+  Customer { ..self, events: [Event { kind, on: date("2026-08-01") }] }
+}
+
+fn move_of(customer: Customer) -> Move {
+  :moves(move) = planner().decide(customer).outcome else panic("the customer can be moved")
+  move
+}
+
+fn prices_of(customer: Customer) -> Text {
+  move_of(customer).path.steps.map(step => "{step.on} {step.to}").join(", ")
+}
+
+test "a customer moves to the cheapest bundle, in capped steps" {
+  steps: List<Step> = [
+    Step { notice_on: date("2027-01-16"), on: date("2027-02-15"), from: 12, to: 13.20 },
+    Step { notice_on: date("2028-01-16"), on: date("2028-02-15"), from: 13.20, to: 14 },
+  ]
+  expect move_of(ann) == Move {
+    plan: "basic",
+    add_ons: ["efax"],
+    list_price: 14,
+    lost_features: [],
+    path: PricePath { steps },
+  }
+}
+
+test "a customer's own price, usage and last rise count" {
+  expect prices_of(Customer { ..ann, price: 13 }) == "2027-02-15 14.00"
+  expect prices_of(Customer { ..ann, uses: ["mail"] }) == "2027-02-15 10.00"
+  expect prices_of(Customer { ..ann, price: 13, last_rise_on: date("2026-05-15") })
+    == "2027-02-15 13.00, 2027-05-15 14.00"
+}
+
+test "a lock holds until it ends or is forfeited" {
+  founder = ann.holding("founder")
+  expect prices_of(founder) == "2027-02-15 12.00, 2028-01-15 13.20, 2029-01-15 14.00"
+  expect prices_of(founder.after_event("downgrade")) == prices_of(founder)
+  expect prices_of(founder.after_event("late_payment")) == prices_of(ann)
+}
+
+test "a guarantee lengthens the notice and tightens the cap" {
+  expect prices_of(ann.holding("gentle")) == "2027-04-15 13.00, 2028-04-15 14.00"
+}
+
+test "a protected feature with no equivalent keeps its customer on the old plan" {
+  keeper = bob.holding("keep pager")
+  expect planner().decide(keeper).outcome == :stays(:no_equivalent(["pager"]))
+  expect planner().decide(Customer { ..keeper, uses: [] }).outcome
+    == :stays(:no_equivalent(["pager"]))
+  expect move_of(keeper.after_event("downgrade")).lost_features == ["pager"]
+}
+
+test "a protected feature is kept even if it isn't in use" {
+  expect move_of(Customer { ..ann.holding("keep fax"), uses: [] }).add_ons == ["efax"]
+}
+
+test "an unprotected feature with no equivalent is reported once as lost" {
+  expect move_of(Customer { ..ann, uses: ["telex", "mail", "telex"] }).lost_features == ["telex"]
+}
+
+test "a customer stays if their features aren't sold together by their period" {
+  expect planner().decide(Customer { ..bob, uses: ["sso", "pager"] }).outcome
+    == :stays(:not_sold_together(["sso"]))
+}
+
+test "a customer stays if the calendar has no renewal left" {
+  expect Planner.new(sample_rules(), date("9999-12-01")).decide(ann).outcome
+    == :stays(:calendar_ends)
+}
+
+test "a mistake in a customer's record names the customer" {
+  expect planner().decide(Customer { ..ann, plan: "basic" }) fails CustomerError {
+    customer: "ann",
+    mistake: :unknown_plan("basic"),
+  }
+
+  expect planner().decide(Customer { ..ann, uses: ["facts"] }) fails CustomerError {
+    customer: "ann",
+    mistake: :unknown_feature("facts"),
+  }
+
+  expect planner().decide(ann.holding("flounder")) fails CustomerError {
+    customer: "ann",
+    mistake: :unknown_guarantee("flounder"),
+  }
+
+  expect planner().decide_all([ann, bob, ann]) fails CustomerError {
+    customer: "ann",
+    mistake: :repeated,
+  }
+}
+
+test "a planner can't be made from invalid rules" {
+  var rules = sample_rules()
+  rules.new_catalog.plans[2].id = "basic"
+  expect Planner.new(rules, date("2027-01-06")) fails RulesError.repeated_plan("basic")
+}
