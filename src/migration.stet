@@ -1,13 +1,18 @@
 // The library's entry point: decides whether each customer moves, to what, when and at what price.
 pub module
 
+part promises
+
 import json { Json }
 import time { Date }
-import ./billing { Billing, Period }
-import ./catalog { Bundle, Catalog }
-import ./guarantees { Event, Grant, Terms, terms_for }
-import ./money { Money }
-import ./price_path { Account, PricePath, plan_path }
+import ./billing { Billing, Period, is_renewal }
+import ./catalog { Catalog }
+import ./guarantees { Event, Grant, Guarantee, Lock, Terms, covers_day, terms_for }
+import ./money { Cap, Money, is_within_cap }
+import ./price_path {
+  Account, PricePath, has_full_notice, is_a_year_after, is_fair_step, is_unbroken, plan_path,
+  rises_once_a_year,
+}
 import ./rules { OldPlan, Rules, first_unknown }
 
 pub data Customer {
@@ -76,6 +81,33 @@ pub fn Planner.decide_all(self, customers: [Customer]) -> List<Decision> fails C
 }
 
 pub fn Planner.decide(self, customer: Customer) -> Decision fails CustomerError {
+  claim if succeeds and result.outcome is :moves(move) {
+    gives_notice(move, @rules.policy.notice_days, @today)
+      and respects_cap(move, @rules.policy.cap, result.period)
+  }
+
+  claim if succeeds and result.outcome is :moves(move) {
+    for_valid_guarantees(
+      self,
+      customer,
+      (guarantee, since) => keeps_guarantee(self, move, result.period, guarantee, since),
+    )
+  }
+
+  claim if succeeds and result.outcome is :moves(move) {
+    @rules.old_catalog.plans.get(customer.plan) is some(plan)
+      and result.period == plan.period
+      and follows_account(move, customer.account(plan))
+      and keeps_or_reports(@rules.new_catalog, move, customer.used_features(plan))
+  }
+
+  // Nobody is moved away from a protected feature that has no equivalent.
+  claim if succeeds and result.outcome is not :stays(:no_equivalent(_)) {
+    for_valid_guarantees(self, customer, (guarantee, _) => every feature in guarantee.protects {
+      @rules.new_catalog.has_equivalent(feature)
+    })
+  }
+
   old_plan = @rules.old_catalog.plans.get(customer.plan)
     else fail customer.error(:unknown_plan(customer.plan))
   used = customer.used_features(old_plan)
@@ -116,12 +148,29 @@ fn choose_outcome(
   terms: Terms,
   today: Date,
 ) -> Outcome {
+  claim (result is :stays(:no_equivalent(_)))
+    == any feature in terms.protected { not catalog.has_equivalent(feature) }
+  claim if result is :moves(move) {
+    follows_account(move, account)
+      and every step in move.path.steps { is_fair_step(step, account, terms, today) }
+  }
+
+  claim if result is :moves(move) { keeps_or_reports(catalog, move, used) }
+  claim if result is :moves(move) {
+    every feature in terms.protected { includes(catalog, move, feature) }
+  }
+
   stranded = terms.protected.filter(feature => not catalog.has_equivalent(feature))
   if not stranded.is_empty() { return :stays(:no_equivalent(stranded)) }
 
   // A protected feature is kept even if it isn't in use.
   var needed = terms.protected, lost_features = List<Text>()
-  for feature in used {
+  for at, feature in used {
+    invariant every kept in terms.protected { needed.has(kept) }
+    invariant every seen in used[..at] {
+      if catalog.has_equivalent(seen) { needed.has(seen) } else { lost_features.has(seen) }
+    }
+
     if catalog.has_equivalent(feature) {
       needed.push_unique(feature)
     } else {
@@ -132,11 +181,16 @@ fn choose_outcome(
   bundle = catalog.cheapest_bundle(needed, account.billing.period)
     else return :stays(:not_sold_together(needed))
   path = plan_path(account, bundle.price, terms, today) else return :stays(:calendar_ends)
-  :moves(Move {
+  spec picks = bundle.add_ons
+  move = Move {
     plan: catalog.plans[bundle.plan].id,
-    add_ons: bundle.add_ons.sorted().map(at => catalog.add_ons[at].id),
+    add_ons: bundle.add_ons.sorted().map(pick => catalog.add_ons[pick].id),
     list_price: bundle.price,
     lost_features,
     path,
-  })
+  }
+
+  prove every pick in picks { move.add_ons.has(catalog.add_ons[pick].id) }
+  prove every feature in needed { includes(catalog, move, feature) }
+  :moves(move)
 }

@@ -26,6 +26,11 @@ pub spec fn is_a_year_after(earlier: Date, day: Date) -> Bool {
   earlier.plus_months(12) is some(anniversary) and day >= anniversary
 }
 
+// Short months and leap days never squeeze two rises closer together than a plain year.
+pub proof fn a_year_is_at_least_365_days(earlier: Date, day: Date) {
+  claim if is_a_year_after(earlier, day) { time.days_between(earlier, day) >= 365 }
+}
+
 pub spec fn has_full_notice(step: Step, notice_days: Int, today: Date) -> Bool {
   step.notice_on >= today and time.days_between(step.notice_on, step.on) >= notice_days
 }

@@ -1,0 +1,81 @@
+// The rules in NOTES.md, stated about a finished decision and the records that the caller gave.
+// `Planner.decide` claims them.
+part of migration
+
+// Says that something holds of each guarantee that the customer hasn't forfeited by today.
+spec fn for_valid_guarantees(
+  planner: Planner,
+  customer: Customer,
+  holds: fn(Guarantee, Date) -> Bool,
+) -> Bool {
+  every grant in customer.guarantees {
+    planner.rules.guarantees.get(grant.guarantee) is some(guarantee)
+      and (guarantee.is_forfeited(grant.since, customer.events, planner.today)
+        or holds(guarantee, grant.since))
+  }
+}
+
+spec fn respects_lock(move: Move, lock: Lock, since: Date) -> Bool {
+  every step in move.path.steps {
+    if covers_day(lock, since, step.on) { step.to <= step.from }
+  }
+}
+
+spec fn gives_notice(move: Move, days: Int, today: Date) -> Bool {
+  every step in move.path.steps { has_full_notice(step, days, today) }
+}
+
+spec fn respects_cap(move: Move, cap: Cap, period: Period) -> Bool {
+  every step in move.path.steps {
+    if step.to > step.from {
+      is_within_cap(cap, step.from.units, step.to.units - step.from.units, period.bills_per_year)
+    }
+  }
+}
+
+// Says that the plan or an add-on that the move names has the feature, or an equivalent.
+spec fn includes(catalog: Catalog, move: Move, feature: Text) -> Bool {
+  (any plan in catalog.plans {
+    plan.id == move.plan and catalog.keeps(plan.features, feature)
+  })
+    or any add_on in catalog.add_ons {
+      move.add_ons.has(add_on.id) and catalog.keeps(add_on.features, feature)
+    }
+}
+
+spec fn keeps_guarantee(
+  planner: Planner,
+  move: Move,
+  period: Period,
+  guarantee: Guarantee,
+  since: Date,
+) -> Bool {
+  (if guarantee.price_lock is some(lock) { respects_lock(move, lock, since) })
+    and gives_notice(move, guarantee.notice_days, planner.today)
+    and (if guarantee.cap is some(cap) { respects_cap(move, cap, period) })
+    and every feature in guarantee.protects { includes(planner.rules.new_catalog, move, feature) }
+}
+
+// Says that the path starts at the customer's price, changes only at their renewals, never passes
+// the list price, and leaves a year between rises, counting one from before the migration.
+spec fn follows_account(move: Move, account: Account) -> Bool {
+  is_unbroken(move.path.steps, account.price)
+    and rises_once_a_year(move.path.steps)
+    and every step in move.path.steps {
+      is_renewal(account.billing, step.on)
+        and step.to <= move.list_price
+        and if step.to > step.from and account.last_rise_on is some(last) {
+          is_a_year_after(last, step.on)
+        }
+    }
+}
+
+spec fn keeps_or_reports(catalog: Catalog, move: Move, used: [Text]) -> Bool {
+  every feature in used {
+    if catalog.has_equivalent(feature) {
+      includes(catalog, move, feature)
+    } else {
+      move.lost_features.has(feature)
+    }
+  }
+}
