@@ -1,0 +1,70 @@
+// These tests run the real main on a simulated machine.
+import server/scenarios { CommandResult, run_command, write_file }
+
+const example_rules: Str = embed "../example/rules.json"
+const example_customers: Str = embed "../example/customers.json"
+const arguments = "rules.json customers.json --today 2027-01-06"
+
+fn with_example(scene: fn()) {
+  scenarios.run(main, autostart: false, () => {
+    write_file("rules.json", example_rules)
+    write_file("customers.json", example_customers)
+    scene()
+  })
+}
+
+// Runs the example with one piece of a file replaced, and expects a refusal with no output.
+fn complaint(file: Str, from: Str, to: Str) -> Text {
+  original = if file == "rules.json" { example_rules } else { example_customers }
+  write_file(file, original.replace(from, to))
+  ran = run_command(arguments)
+  expect ran.exit_code == 1 and ran.stdout == ""
+  write_file(file, original)
+  ran.stderr.trim().trim_prefix("migrate: {file}: ")
+}
+
+test "each customer's decision is a line of JSON" with scenarios {
+  with_example(() => {
+    ran = run_command(arguments)
+    lines = ran.stdout.lines()
+    expect ran.exit_code == 0 and lines.size == 5
+    expect lines[1]
+      == `{"customer":"bob","old_plan":"classic","period":"monthly","outcome":`
+        + `{"moves":{"plan":"basic","add_ons":["efax"],"list_price":14.00,"lost_features":[],`
+        + `"path":{"steps":[{"notice_on":"2027-01-11","on":"2027-02-10","from":7.50,"to":7.50}],`
+        + `"held_by":"price_lock"}}}}`
+    expect lines[3]
+      == `{"customer":"dee","old_plan":"annual-promo","period":"yearly","outcome":`
+        + `{"stays":{"no_equivalent":["pager"]}}}`
+  })
+}
+
+test "a mistake in either file is named, and nothing is planned" with scenarios {
+  with_example(() => {
+    expect complaint("rules.json", `["team"]`, `["tame"]`)
+      == `an add-on is sold with "tame", which isn't a current plan`
+    expect complaint("customers.json", `"pager-promise"`, `"pager"`)
+      == `customer "dee": the guarantee "pager" isn't defined`
+    expect complaint("customers.json", `"eli"`, `"ann"`) == `customer "ann": this id is used twice`
+  })
+}
+
+test "a misspelled field, a fraction of a cent and a value out of range are refused"
+    with scenarios {
+  with_example(() => {
+    expect complaint("rules.json", `"price_lock"`, `"pricelock"`).contains("pricelock")
+    expect complaint("rules.json", `"notice_days": 30`, `"notice_days": -1`).contains("notice_days")
+    expect complaint("customers.json", "7.50", "7.505").contains("[1].price")
+    expect complaint("customers.json", "7.50", "-7.50").contains("[1].price")
+    expect complaint("customers.json", "2020-01-31", "2020-02-31").contains("[0].billing_anchor")
+  })
+}
+
+test "a missing file exits with 1, and a wrong command line with 2" with scenarios {
+  with_example(() => {
+    expect run_command("lost.json customers.json --today 2027-01-06")
+      == CommandResult { exit_code: 1, stderr: "migrate: lost.json: no such file or folder\n" }
+    expect run_command("rules.json customers.json").exit_code == 2
+    expect run_command("rules.json customers.json --today soon").exit_code == 2
+  })
+}
