@@ -5,6 +5,7 @@ import json { Json }
 import system
 import time { Date }
 import ./migration { Customer, Decision, Planner }
+import ./report
 import ./rules { Rules }
 
 // Plans how to move customers from retired plans to current ones.
@@ -12,6 +13,7 @@ data Options {
   rules: cli.File,      // the policy, both catalogs and the guarantees, as JSON
   customers: cli.File,  // the list of customers, as JSON
   today: Date,          // the first day on which a notice can go out
+  json: Bool,           // print a line of JSON for each customer, in place of the tables
 }
 
 Options is cli.Cli {
@@ -38,13 +40,20 @@ fn decide(options: Options) -> List<Decision> {
   }
 }
 
+fn print(decisions: [Decision], as_json: Bool) {
+  io.with_stdout(add => {
+    if not as_json { return add(report.as_text(decisions)) }
+    for decision in decisions { add("{json.encode(decision)}\n") }
+  })
+}
+
 fn main() -> u8 {
   options = cli.read<Options>("migrate") catch e { return cli.report(e) }
   decisions = decide(options) catch e {
     return io.report(1, "migrate: {system.unquoted_line(e.message)}")
   }
 
-  io.with_stdout(add => for decision in decisions { add("{json.encode(decision)}\n") }) catch e {
+  print(decisions, options.json) catch e {
     return io.report(3, "migrate: the output is incomplete: {e}")
   }
 

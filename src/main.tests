@@ -3,6 +3,7 @@ import server/scenarios { CommandResult, run_command, write_file }
 
 const example_rules: Str = embed "../example/rules.json"
 const example_customers: Str = embed "../example/customers.json"
+const example_report: Str = embed "../example/report.txt"
 const arguments = "rules.json customers.json --today 2027-01-06"
 
 fn with_example(scene: fn()) {
@@ -23,9 +24,15 @@ fn complaint(file: Str, from: Str, to: Str) -> Text {
   ran.stderr.trim().trim_prefix("migrate: {file}: ")
 }
 
-test "each customer's decision is a line of JSON" with scenarios {
+test "the example prints its report" with scenarios {
   with_example(() => {
-    ran = run_command(arguments)
+    expect run_command(arguments) == CommandResult { stdout: example_report }
+  })
+}
+
+test "with --json, each customer's decision is a line of JSON" with scenarios {
+  with_example(() => {
+    ran = run_command("{arguments} --json")
     lines = ran.stdout.lines()
     expect ran.exit_code == 0 and lines.size == 5
     expect lines[1]

@@ -1,0 +1,98 @@
+// Decisions as tables for the pricing team to read.
+pub module
+
+import unicode
+import ./migration { Decision, Move, Obstacle }
+import ./price_path { Hold, Step }
+
+// One step of a customer's path, to be announced on or before `step.notice_on`.
+pub data Notice { customer: Text, step: Step, is_move: Bool }
+
+// Lists every customer's notices by their dates. On one date, customers keep their order.
+pub fn notices(decisions: [Decision]) -> List<Notice> {
+  var found = List<Notice>()
+  for decision in decisions {
+    :moves(move) = decision.outcome else continue
+    for at, step in move.path.steps {
+      found.push(Notice { customer: decision.customer, step, is_move: at == 0 })
+    }
+  }
+
+  found.sort_by_int(notice => notice.step.notice_on.day_number())
+  found
+}
+
+pub fn as_text(decisions: [Decision]) -> Text {
+  var moves: List<List<Text>> = [["customer", "from", "to", "billed", "price path", "notes"]]
+  var stays: List<List<Text>> = [["customer", "plan", "reason"]]
+  for decision in decisions {
+    match decision.outcome {
+      :moves(move) => moves.push(move_row(decision, move))
+      :stays(obstacle) => stays.push([decision.customer, decision.old_plan, reason(obstacle)])
+    }
+  }
+
+  var calendar: List<List<Text>> = [["notify by", "customer", "takes effect", "change"]]
+  for notice in notices(decisions) { calendar.push(notice_row(notice)) }
+
+  [section("Moves", moves), section("Notices", calendar), section("Can't be moved", stays)].join(
+    "\n"
+  )
+}
+
+// The first row has the headings.
+fn section(title: Str, rows: [List<Text>]) -> Text {
+  count = rows.size - 1
+  if count == 0 { "{title}: none\n" } else { "{title}: {count}\n{unicode.format_table(rows, [])}" }
+}
+
+fn move_row(decision: Decision, move: Move) -> List<Text> {
+  var notes = List<Text>()
+  if move.path.held_by is some(hold) { notes.push("held below {move.list_price} by {cause(hold)}") }
+  if not move.lost_features.is_empty() { notes.push("loses {move.lost_features.join(", ")}") }
+
+  bundle = move.plan + move.add_ons.map(add_on => " + {add_on}").join("")
+  [
+    decision.customer,
+    decision.old_plan,
+    bundle,
+    decision.period.name,
+    prices(move.path.steps),
+    notes.join("; "),
+  ]
+}
+
+// A table is as wide as its widest row, so a long path shows just its ends. The notices have the
+// rest.
+fn prices(steps: [Step]) -> Text {
+  var amounts: List<Text> = ["{steps[0].from}"]
+  for step in steps {
+    if step.to != step.from { amounts.push("{step.to}") }
+  }
+
+  if amounts.size <= 6 { return amounts.join(" > ") }
+  "{amounts.first_items(4).join(" > ")} > ... > {amounts[amounts.size - 1]}"
+}
+
+fn notice_row(notice: Notice) -> List<Text> {
+  step = notice.step
+  price = if step.to == step.from { "still {step.to}" } else { "{step.from} > {step.to}" }
+  change = if notice.is_move { "new plan, {price}" } else { price }
+  ["{step.notice_on}", notice.customer, "{step.on}", change]
+}
+
+table cause(hold: Hold) -> Str {
+  :price_lock       => "a price lock"
+  :cap_below_a_cent => "a cap of less than a cent"
+  :calendar_ends    => "the end of the calendar"
+}
+
+fn reason(obstacle: Obstacle) -> Text {
+  match obstacle {
+    :no_equivalent(features) => "protected, with no current equivalent: {features.join(", ")}"
+    :not_sold_together([]) => "no current plan has their billing period"
+    :not_sold_together(features) =>
+      "not sold together for their billing period: {features.join(", ")}"
+    :calendar_ends => "no renewal after full notice, before the calendar ends"
+  }
+}

@@ -1,0 +1,43 @@
+import ./fixtures { date, sample_rules }
+import ./migration { Customer, Planner }
+
+const ann = Customer { id: "ann", plan: "classic", billing_anchor: date("2020-03-15") }
+
+fn decisions_for(customers: [Customer]) -> List<Decision> {
+  Planner.new(sample_rules(), date("2027-01-06")).decide_all(customers)
+}
+
+test "no customers make three empty sections" {
+  expect as_text([]) == "Moves: none\n\nNotices: none\n\nCan't be moved: none\n"
+}
+
+test "notices are in order of date, and then of customer" {
+  early = Customer { ..ann, id: "early", billing_anchor: date("2020-03-10"), price: 14 }
+  listed = notices(decisions_for([ann, Customer { ..ann, id: "abe" }, early]))
+  expect listed.map(notice => "{notice.step.notice_on} {notice.customer} {notice.is_move}") == [
+    "2027-01-11 early true",
+    "2027-01-16 ann true",
+    "2027-01-16 abe true",
+    "2028-01-16 ann false",
+    "2028-01-16 abe false",
+  ]
+}
+
+test "a long path is shortened in its row, but has all of its notices" {
+  text = as_text(decisions_for([Customer { ..ann, price: 7 }]))
+  expect text.contains("7.00 > 7.70 > 8.47 > 9.31 > ... > 14.00\n")
+  expect text.contains("Notices: 8\n")
+}
+
+test "a held price and a customer who stays come with their reasons" {
+  free = Customer { ..ann, price: 0, uses: ["mail", "telex"] }
+  torn = Customer { ..ann, id: "bob", uses: ["mail", "kiosk"] }
+  text = as_text(decisions_for([free, torn]))
+  expect text.contains("held below 10.00 by a cap of less than a cent; loses telex\n")
+  expect text.contains("not sold together for their billing period: mail, kiosk\n")
+}
+
+test "a customer's id can't break the table or drive the terminal" {
+  text = as_text(decisions_for([Customer { ..ann, id: "a\nb\u{1b}" }]))
+  expect text.contains("a\u{fffd}b\u{fffd}      classic")
+}
