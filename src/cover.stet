@@ -67,7 +67,28 @@ pub fn Market.cheapest_cover(self, needs: [Size]) -> Cover? {
   claim is_sound(self, needs, result) and is_unbeaten(self, needs, result)
 
   var answers = Answers()
-  @search(needs, edit answers)
+  @search(@related_together(needs), edit answers)
+}
+
+// The search remembers an answer for each list of unmet needs, and the number of such lists can
+// double with each offer that meets needs both behind it and ahead of it. So this order finishes
+// with the offers that are already in play before it brings in new ones. Any order is correct.
+fn Market.related_together(self, needs: [Size]) -> List<Size> {
+  claim is_permutation(result, needs)
+
+  var ordered = copy needs, is_in_play = List.filled(@prices.size, false)
+  for at in 0..ordered.size {
+    next = ordered[at..].find_min_by(need => {
+      offers = @providers[need]
+      known = offers.count(offer => is_in_play[offer])
+      offers.size - 2 * known
+    }) else panic("a need is left")
+
+    ordered.swap(at, at + next)
+    for offer in @providers[ordered[at]] { is_in_play[offer] = true }
+  }
+
+  ordered
 }
 
 // Some offer has to meet the first need, so this tries each one, with the best cover of the rest.

@@ -44,3 +44,14 @@ test "the search agrees with trying every subset" (
   for offers in wanted { market.providers.push(offers.map(offer => Size(offer))) }
   expect cover_all(market).map(cover => (cover.price.units, Int(cover.picks.size))) == best
 }
+
+// Taken in their given order, these needs would leave 2^40 different lists unmet.
+test "packs whose needs are listed far apart don't multiply the search" {
+  var market = Market { prices: List.filled(80, some(Money.units(300))), providers: [] }
+  for pair in 0..40 {
+    market.prices.push(if pair % 2 == 0 { 5 } else { 7 })
+  }
+
+  for need in 0..80 { market.providers.push([need, 80 + need % 40]) }
+  expect cover_all(market)?.price == 220
+}
