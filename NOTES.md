@@ -22,3 +22,20 @@ Each has the answer that the program gives today.
 4. I never lose a protected feature. If it has no current equivalent, I stay on my old plan.
 5. I get the cheapest plan and add-ons that keep what I use, and I'm never raised above their price.
 6. I lose a guarantee only by an event that its own terms name, and that happened while I held it.
+
+## Other rules
+- A customer keeps their billing period, and is offered only what's sold by that period.
+- The move is at the first renewal after full notice, even if the price stays or falls. A lower price
+  applies at once. Each later rise has its own notice, which may run during a lock.
+- A notice date is the last day to send it: 30 days' notice of January 31 is due on January 1.
+- A renewal on the 29th to 31st falls on the last day of a shorter month, and then returns to its day.
+- A lock of 24 months from January 31, 2026 allows a rise on January 31, 2028.
+- Where guarantees overlap, the strictest of each kind applies, and none can weaken the policy. One
+  whose `since` is in the future is honored already. A forfeit ends all of that guarantee's promises.
+- A protected feature is kept even if the customer doesn't use it.
+- Of bundles with equal prices, the one with the fewest add-ons wins, and then the plan listed first.
+- The calendar ends with the year 9999. A path that gets there is reported as held, and a customer with
+  no renewal left stays.
+- An unknown field, plan, feature or guarantee, or a repeated id, stops the command before it prints
+  anything. An event of a kind that no guarantee names is accepted, and has no effect.
+- Nothing is remembered between runs, so a later run gives full notice again from its own `--today`.
