@@ -10,6 +10,8 @@ pub table Period | months: Int | bills_per_year: Int {
   yearly         | 12          | 1
 }
 
+claim every period: Period { period.months * period.bills_per_year == 12 }
+
 pub Period is Json
 
 // A subscription renews on `anchor`, and at each whole number of periods after it. In a month
@@ -17,7 +19,7 @@ pub Period is Json
 pub data Billing { anchor: Date, period: Period }
 
 pub spec fn is_renewal(billing: Billing, day: Date) -> Bool {
-  months = months_apart(billing.anchor, day)
+  months = (day.year * 12 + day.month) - (billing.anchor.year * 12 + billing.anchor.month)
   months >= 0
     and months % billing.period.months == 0
     and day.day == min(billing.anchor.day, time.days_in_month(day.year, day.month))
