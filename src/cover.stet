@@ -142,10 +142,6 @@ proof fn rest_bounds_rivals(
         and others.price.units + cents_of(market, offer) <= total_cents(market, rival)
     }
   } by {
-    if rival.find(offer) is some(at) {
-      prove is_cover(market, unmet, rival.without(at))
-      prove total_cents(market, rival.without(at))
-        == total_cents(market, rival) - cents_of(market, offer)
-    }
+    if rival.find(offer) is some(at) { prove is_cover(market, unmet, rival.without(at)) }
   }
 }
