@@ -32,6 +32,43 @@ pub Catalog is Json
 // A plan and its add-ons, by their positions in the catalog, and the price of one bill for them.
 pub data Bundle { plan: Size, add_ons: List<Size>, price: Money }
 
+// The spec functions say what the catalog means without calling the lookups that the code uses, so
+// that a slip in a lookup can't be in the claims too.
+
+// Says that one of the `offered` features is the old feature itself, or is listed as replacing it.
+pub spec fn provides(catalog: Catalog, offered: [Text], feature: Text) -> Bool {
+  any name in offered {
+    name == feature or catalog.equivalents.get(feature) is some(names) and names.has(name)
+  }
+}
+
+pub spec fn is_still_offered(catalog: Catalog, feature: Text) -> Bool {
+  (any plan in catalog.plans { provides(catalog, plan.features, feature) })
+    or any add_on in catalog.add_ons { provides(catalog, add_on.features, feature) }
+}
+
+spec fn listed_price(prices: Prices, period: Period) -> Money? {
+  if period is :monthly { return prices.monthly }
+  if period is :yearly { prices.yearly } else { prices.quarterly }
+}
+
+spec fn is_sold_with(add_on: AddOn, plan: Plan, period: Period) -> Bool {
+  listed_price(add_on.prices, period) is not none
+    and if add_on.plans is some(ids) { ids.has(plan.id) }
+}
+
+pub spec fn are_sold_together(catalog: Catalog, plan: Plan, picks: [Size], period: Period) -> Bool {
+  listed_price(plan.prices, period) is not none and every pick in picks {
+    pick < catalog.add_ons.size and is_sold_with(catalog.add_ons[pick], plan, period)
+  }
+}
+
+pub spec fn bundle_provides(catalog: Catalog, plan: Plan, picks: [Size], feature: Text) -> Bool {
+  provides(catalog, plan.features, feature) or any pick in picks {
+    pick < catalog.add_ons.size and provides(catalog, catalog.add_ons[pick].features, feature)
+  }
+}
+
 // Says that this plan and these add-ons are sold together, and keep every one of the features.
 pub spec fn is_suitable(
   catalog: Catalog,
@@ -40,26 +77,20 @@ pub spec fn is_suitable(
   features: [Text],
   period: Period,
 ) -> Bool {
-  plan.prices.per(period) is not none
-    and (every pick in picks {
-      pick < catalog.add_ons.size and catalog.add_ons[pick].price_with(plan, period) is not none
-    })
-    and every feature in features {
-      catalog.keeps(plan.features, feature)
-        or any pick in picks { catalog.keeps(catalog.add_ons[pick].features, feature) }
-    }
+  are_sold_together(catalog, plan, picks, period)
+    and every feature in features { bundle_provides(catalog, plan, picks, feature) }
 }
 
 pub spec fn list_cents(catalog: Catalog, plan: Plan, picks: [Size], period: Period) -> Int {
-  cents(plan.prices.per(period)) + picks.sum(pick => add_on_cents(catalog, plan, pick, period))
+  cents(plan.prices, period) + picks.sum(pick => add_on_cents(catalog, pick, period))
 }
 
-spec fn add_on_cents(catalog: Catalog, plan: Plan, pick: Size, period: Period) -> Int {
-  if catalog.add_ons.get(pick) is some(add_on) { cents(add_on.price_with(plan, period)) } else { 0 }
+spec fn add_on_cents(catalog: Catalog, pick: Size, period: Period) -> Int {
+  if catalog.add_ons.get(pick) is some(add_on) { cents(add_on.prices, period) } else { 0 }
 }
 
-spec fn cents(price: Money?) -> Int {
-  if price is some(amount) { amount.units } else { 0 }
+spec fn cents(prices: Prices, period: Period) -> Int {
+  if listed_price(prices, period) is some(amount) { amount.units } else { 0 }
 }
 
 // Says that the answer is a suitable bundle at its list price, if it's anything.
@@ -92,6 +123,8 @@ pub spec fn is_cheapest_for(
 }
 
 pub fn Prices.per(self, period: Period) -> Money? {
+  claim result == listed_price(self, period)
+
   match period {
     :monthly => @monthly
     :quarterly => @quarterly
@@ -101,16 +134,23 @@ pub fn Prices.per(self, period: Period) -> Money? {
 
 // Returns none if the add-on isn't sold with this plan, or by this period.
 pub fn AddOn.price_with(self, plan: Plan, period: Period) -> Money? {
+  claim result
+    == if is_sold_with(self, plan, period) { listed_price(@prices, period) } else { none }
+
   if @plans is some(ids) and not ids.has(plan.id) { none } else { @prices.per(period) }
 }
 
 // Returns true if the `offered` features include an old feature or one of its equivalents.
 pub fn Catalog.keeps(self, offered: [Text], feature: Text) -> Bool {
+  claim result == provides(self, offered, feature)
+
   offered.has(feature)
     or @equivalents.get(feature) is some(names) and names.any(name => offered.has(name))
 }
 
 pub fn Catalog.has_equivalent(self, feature: Text) -> Bool {
+  claim result == is_still_offered(self, feature)
+
   @plans.any(plan => @keeps(plan.features, feature))
     or @add_ons.any(add_on => @keeps(add_on.features, feature))
 }

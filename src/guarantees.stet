@@ -68,10 +68,15 @@ pub spec fn honors(terms: Terms, guarantee: Guarantee, since: Date) -> Bool {
     })
 }
 
-pub fn Guarantee.is_forfeited(self, since: Date, events: [Event], today: Date) -> Bool {
-  claim result == any event in events {
-    @forfeited_by.has(event.kind) and event.on > since and event.on <= today
+// Rule 6: an event that the guarantee names happened while the customer held it.
+pub spec fn was_forfeited(guarantee: Guarantee, since: Date, events: [Event], today: Date) -> Bool {
+  any event in events {
+    guarantee.forfeited_by.has(event.kind) and event.on > since and event.on <= today
   }
+}
+
+pub fn Guarantee.is_forfeited(self, since: Date, events: [Event], today: Date) -> Bool {
+  claim result == was_forfeited(self, since, events, today)
 
   events.any(event => since < event.on <= today and @forfeited_by.has(event.kind))
 }
@@ -92,7 +97,7 @@ pub fn terms_for(
   claim if succeeds {
     every grant in grants {
       guarantees.get(grant.guarantee) is some(guarantee)
-        and (guarantee.is_forfeited(grant.since, events, today)
+        and (was_forfeited(guarantee, grant.since, events, today)
           or honors(result, guarantee, grant.since))
     }
   }

@@ -6,8 +6,8 @@ part promises
 import json { Json }
 import time { Date }
 import ./billing { Billing, Period, is_renewal }
-import ./catalog { Catalog }
-import ./guarantees { Event, Grant, Guarantee, Lock, Terms, covers_day, terms_for }
+import ./catalog { Catalog, is_still_offered, provides }
+import ./guarantees { Event, Grant, Guarantee, Lock, Terms, covers_day, terms_for, was_forfeited }
 import ./money { Cap, Money, is_within_cap }
 import ./price_path {
   Account, PricePath, has_full_notice, is_a_year_after, is_fair_step, is_unbroken, plan_path,
@@ -97,14 +97,14 @@ pub fn Planner.decide(self, customer: Customer) -> Decision fails CustomerError 
   claim if succeeds and result.outcome is :moves(move) {
     @rules.old_catalog.plans.get(customer.plan) is some(plan)
       and result.period == plan.period
-      and follows_account(move, customer.account(plan))
-      and keeps_or_reports(@rules.new_catalog, move, customer.used_features(plan))
+      and follows_account(move, recorded_account(customer, plan))
+      and keeps_or_reports(@rules.new_catalog, move, recorded_uses(customer, plan))
   }
 
   // Nobody is moved away from a protected feature that has no equivalent.
   claim if succeeds and result.outcome is not :stays(:no_equivalent(_)) {
     for_valid_guarantees(self, customer, (guarantee, _) => every feature in guarantee.protects {
-      @rules.new_catalog.has_equivalent(feature)
+      is_still_offered(@rules.new_catalog, feature)
     })
   }
 
@@ -126,10 +126,14 @@ pub fn Planner.decide(self, customer: Customer) -> Decision fails CustomerError 
 }
 
 pub fn Customer.used_features(self, old_plan: OldPlan) -> [Text] {
+  claim result == recorded_uses(self, old_plan)
+
   if @uses is some(features) { features } else { old_plan.features }
 }
 
 pub fn Customer.account(self, old_plan: OldPlan) -> Account {
+  claim result == recorded_account(self, old_plan)
+
   Account {
     billing: Billing { anchor: @billing_anchor, period: old_plan.period },
     price: @price else old_plan.price,
@@ -149,7 +153,7 @@ fn choose_outcome(
   today: Date,
 ) -> Outcome {
   claim (result is :stays(:no_equivalent(_)))
-    == any feature in terms.protected { not catalog.has_equivalent(feature) }
+    == any feature in terms.protected { not is_still_offered(catalog, feature) }
   claim if result is :moves(move) {
     follows_account(move, account)
       and every step in move.path.steps { is_fair_step(step, account, terms, today) }
@@ -168,7 +172,7 @@ fn choose_outcome(
   for at, feature in used {
     invariant every kept in terms.protected { needed.has(kept) }
     invariant every seen in used[..at] {
-      if catalog.has_equivalent(seen) { needed.has(seen) } else { lost_features.has(seen) }
+      if is_still_offered(catalog, seen) { needed.has(seen) } else { lost_features.has(seen) }
     }
 
     if catalog.has_equivalent(feature) {

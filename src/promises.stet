@@ -1,6 +1,17 @@
 // The rules in NOTES.md, stated about a finished decision and the records that the caller gave.
-// `Planner.decide` claims them.
+// `Planner.decide` claims them. They call none of the code that they judge.
 part of migration
+
+// A customer's own price and features take the place of their old plan's.
+spec fn recorded_account(customer: Customer, plan: OldPlan) -> Account {
+  billing = Billing { anchor: customer.billing_anchor, period: plan.period }
+  price = if customer.price is some(own) { own } else { plan.price }
+  Account { billing, price, last_rise_on: customer.last_rise_on }
+}
+
+spec fn recorded_uses(customer: Customer, plan: OldPlan) -> [Text] {
+  customer.uses else plan.features
+}
 
 // Says that something holds of each guarantee that the customer hasn't forfeited by today.
 spec fn for_valid_guarantees(
@@ -10,7 +21,7 @@ spec fn for_valid_guarantees(
 ) -> Bool {
   every grant in customer.guarantees {
     planner.rules.guarantees.get(grant.guarantee) is some(guarantee)
-      and (guarantee.is_forfeited(grant.since, customer.events, planner.today)
+      and (was_forfeited(guarantee, grant.since, customer.events, planner.today)
         or holds(guarantee, grant.since))
   }
 }
@@ -36,10 +47,10 @@ spec fn respects_cap(move: Move, cap: Cap, period: Period) -> Bool {
 // Says that the plan or an add-on that the move names has the feature, or an equivalent.
 spec fn includes(catalog: Catalog, move: Move, feature: Text) -> Bool {
   (any plan in catalog.plans {
-    plan.id == move.plan and catalog.keeps(plan.features, feature)
+    plan.id == move.plan and provides(catalog, plan.features, feature)
   })
     or any add_on in catalog.add_ons {
-      move.add_ons.has(add_on.id) and catalog.keeps(add_on.features, feature)
+      move.add_ons.has(add_on.id) and provides(catalog, add_on.features, feature)
     }
 }
 
@@ -72,7 +83,7 @@ spec fn follows_account(move: Move, account: Account) -> Bool {
 
 spec fn keeps_or_reports(catalog: Catalog, move: Move, used: [Text]) -> Bool {
   every feature in used {
-    if catalog.has_equivalent(feature) {
+    if is_still_offered(catalog, feature) {
       includes(catalog, move, feature)
     } else {
       move.lost_features.has(feature)
