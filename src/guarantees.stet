@@ -75,6 +75,72 @@ pub spec fn was_forfeited(guarantee: Guarantee, since: Date, events: [Event], to
   }
 }
 
+// All that decides what one customer is owed on the planning day.
+pub spec data Standing {
+  policy: Policy,
+  guarantees: Map<Text, Guarantee>,
+  grants: [Grant],
+  events: [Event],
+  today: Date,
+}
+
+// Says that something holds of each guarantee that the customer hasn't forfeited by today.
+pub spec fn for_valid_guarantees(standing: Standing, holds: fn(Guarantee, Date) -> Bool) -> Bool {
+  every grant in standing.grants {
+    standing.guarantees.get(grant.guarantee) is some(guarantee)
+      and (was_forfeited(guarantee, grant.since, standing.events, standing.today)
+        or holds(guarantee, grant.since))
+  }
+}
+
+spec fn any_valid_guarantee(standing: Standing, holds: fn(Guarantee, Date) -> Bool) -> Bool {
+  any grant in standing.grants {
+    standing.guarantees.get(grant.guarantee) is some(guarantee)
+      and not was_forfeited(guarantee, grant.since, standing.events, standing.today)
+      and holds(guarantee, grant.since)
+  }
+}
+
+// Says that the terms honor the policy and each valid guarantee, and that every part of them comes
+// from one of those. So a forfeited guarantee counts for nothing.
+pub spec fn are_owed(terms: Terms, standing: Standing) -> Bool {
+  terms.notice_days >= standing.policy.notice_days
+    and terms.caps.has(standing.policy.cap)
+    and for_valid_guarantees(standing, (guarantee, since) => honors(terms, guarantee, since))
+    and is_promised_lock(standing, terms.unlocked_on)
+    and is_promised_notice(standing, terms.notice_days)
+    and (every cap in terms.caps { is_promised_cap(standing, cap) })
+    and every feature in terms.protected { is_protected(standing, feature) }
+}
+
+spec fn is_promised_lock(standing: Standing, unlocked_on: Date?) -> Bool {
+  every day: Date {
+    day < standing.today
+      or (unlocked_on is some(first) and day >= first)
+      or is_locked(standing, day)
+  }
+}
+
+spec fn is_locked(standing: Standing, day: Date) -> Bool {
+  any_valid_guarantee(standing, (guarantee, since) => {
+    guarantee.price_lock is some(lock) and covers_day(lock, since, day)
+  })
+}
+
+spec fn is_promised_notice(standing: Standing, days: Int) -> Bool {
+  days == standing.policy.notice_days
+    or any_valid_guarantee(standing, (guarantee, _) => days == guarantee.notice_days)
+}
+
+spec fn is_promised_cap(standing: Standing, cap: Cap) -> Bool {
+  cap == standing.policy.cap
+    or any_valid_guarantee(standing, (guarantee, _) => guarantee.cap == cap)
+}
+
+spec fn is_protected(standing: Standing, feature: Text) -> Bool {
+  any_valid_guarantee(standing, (guarantee, _) => guarantee.protects.has(feature))
+}
+
 pub fn Guarantee.is_forfeited(self, since: Date, events: [Event], today: Date) -> Bool {
   claim result == was_forfeited(self, since, events, today)
 
@@ -91,19 +157,24 @@ pub fn terms_for(
 ) -> Terms fails UnknownGuarantee {
   claim fails == any grant in grants { not guarantees.has(grant.guarantee) }
   claim if succeeds {
-    result.notice_days >= policy.notice_days and result.caps.has(policy.cap)
-  }
-
-  claim if succeeds {
-    every grant in grants {
-      guarantees.get(grant.guarantee) is some(guarantee)
-        and (was_forfeited(guarantee, grant.since, events, today)
-          or honors(result, guarantee, grant.since))
-    }
+    are_owed(result, Standing { policy, guarantees, grants, events, today })
   }
 
   var terms = Terms { unlocked_on: today, notice_days: policy.notice_days, caps: [policy.cap] }
-  for grant in grants {
+  spec standing = Standing { policy, guarantees, grants, events, today }
+  for at, grant in grants {
+    invariant terms.notice_days >= policy.notice_days and terms.caps.has(policy.cap)
+    invariant every seen in grants[..at] {
+      guarantees.get(seen.guarantee) is some(guarantee)
+        and (was_forfeited(guarantee, seen.since, events, today)
+          or honors(terms, guarantee, seen.since))
+    }
+
+    invariant is_promised_lock(standing, terms.unlocked_on)
+    invariant is_promised_notice(standing, terms.notice_days)
+    invariant every cap in terms.caps { is_promised_cap(standing, cap) }
+    invariant every feature in terms.protected { is_protected(standing, feature) }
+
     guarantee = guarantees.get(grant.guarantee) else fail UnknownGuarantee { id: grant.guarantee }
     if not guarantee.is_forfeited(grant.since, events, today) { terms.add(guarantee, grant.since) }
   }
@@ -120,6 +191,10 @@ fn Terms.add(edit self, guarantee: Guarantee, since: Date) {
 
 // Returns the first day after the lock, or none if it lasts as long as the calendar.
 fn Lock.end(self, since: Date) -> Date? {
+  claim every day: Date {
+    covers_day(self, since, day) == (if result is some(end) { day < end })
+  }
+
   match self {
     :for_life => none
     :through(last) => last.plus_days(1)

@@ -7,7 +7,9 @@ import json { Json }
 import time { Date }
 import ./billing { Billing, Period, is_renewal }
 import ./catalog { Catalog, is_still_offered, provides }
-import ./guarantees { Event, Grant, Guarantee, Lock, Terms, covers_day, terms_for, was_forfeited }
+import ./guarantees {
+  Event, Grant, Guarantee, Lock, Standing, Terms, covers_day, for_valid_guarantees, terms_for,
+}
 import ./money { Cap, Money, is_within_cap }
 import ./price_path {
   Account, PricePath, has_full_notice, is_a_year_after, is_fair_step, is_unbroken, plan_path,
@@ -88,8 +90,7 @@ pub fn Planner.decide(self, customer: Customer) -> Decision fails CustomerError 
 
   claim if succeeds and result.outcome is :moves(move) {
     for_valid_guarantees(
-      self,
-      customer,
+      standing_of(self, customer),
       (guarantee, since) => keeps_guarantee(self, move, result.period, guarantee, since),
     )
   }
@@ -103,9 +104,12 @@ pub fn Planner.decide(self, customer: Customer) -> Decision fails CustomerError 
 
   // Nobody is moved away from a protected feature that has no equivalent.
   claim if succeeds and result.outcome is not :stays(:no_equivalent(_)) {
-    for_valid_guarantees(self, customer, (guarantee, _) => every feature in guarantee.protects {
-      is_still_offered(@rules.new_catalog, feature)
-    })
+    for_valid_guarantees(
+      standing_of(self, customer),
+      (guarantee, _) => every feature in guarantee.protects {
+        is_still_offered(@rules.new_catalog, feature)
+      },
+    )
   }
 
   old_plan = @rules.old_catalog.plans.get(customer.plan)

@@ -13,16 +13,13 @@ spec fn recorded_uses(customer: Customer, plan: OldPlan) -> [Text] {
   customer.uses else plan.features
 }
 
-// Says that something holds of each guarantee that the customer hasn't forfeited by today.
-spec fn for_valid_guarantees(
-  planner: Planner,
-  customer: Customer,
-  holds: fn(Guarantee, Date) -> Bool,
-) -> Bool {
-  every grant in customer.guarantees {
-    planner.rules.guarantees.get(grant.guarantee) is some(guarantee)
-      and (was_forfeited(guarantee, grant.since, customer.events, planner.today)
-        or holds(guarantee, grant.since))
+spec fn standing_of(planner: Planner, customer: Customer) -> Standing {
+  Standing {
+    policy: planner.rules.policy,
+    guarantees: planner.rules.guarantees,
+    grants: customer.guarantees,
+    events: customer.events,
+    today: planner.today,
   }
 }
 
