@@ -107,19 +107,36 @@ pub spec fn is_genuine(
   }
 }
 
-// Says that no suitable choice of add-ons for this plan is cheaper than the answer.
-pub spec fn is_cheapest_for(
+// Says that no suitable bundle is better than the answer, which is none only if there isn't one.
+pub spec fn is_cheapest(
   catalog: Catalog,
-  plan: Plan,
+  answer: Bundle?,
+  features: [Text],
+  period: Period,
+) -> Bool {
+  every at in 0..catalog.plans.size { is_cheapest_for(catalog, at, answer, features, period) }
+}
+
+// Says the same of just the bundles with one plan.
+spec fn is_cheapest_for(
+  catalog: Catalog,
+  at: Int,
   answer: Bundle?,
   features: [Text],
   period: Period,
 ) -> Bool {
   every picks: [Size] {
-    if is_suitable(catalog, plan, picks, features, period) {
-      answer is some(bundle) and bundle.price.units <= list_cents(catalog, plan, picks, period)
+    if catalog.plans.get(at) is some(plan) and is_suitable(catalog, plan, picks, features, period) {
+      answer is some(bundle)
+        and ranks_first(bundle, list_cents(catalog, plan, picks, period), picks.size, at)
     }
   }
+}
+
+// Compares a bundle with a rival by price, then by number of add-ons, and then by the plan's place.
+spec fn ranks_first(bundle: Bundle, cents: Int, add_ons: Int, plan: Int) -> Bool {
+  if bundle.price.units != cents { return bundle.price.units < cents }
+  if bundle.add_ons.size != add_ons { bundle.add_ons.size < add_ons } else { bundle.plan <= plan }
 }
 
 pub fn Prices.per(self, period: Period) -> Money? {
@@ -159,7 +176,7 @@ pub fn Catalog.has_equivalent(self, feature: Text) -> Bool {
 // win, and then the plan that's listed first.
 pub fn Catalog.cheapest_bundle(self, features: [Text], period: Period) -> Bundle? {
   claim is_genuine(self, result, features, period)
-  claim every plan in @plans { is_cheapest_for(self, plan, result, features, period) }
+  claim is_cheapest(self, result, features, period)
 
   providers = features.map(feature => {
     positions_where(@add_ons, add_on => @keeps(add_on.features, feature))
@@ -167,6 +184,10 @@ pub fn Catalog.cheapest_bundle(self, features: [Text], period: Period) -> Bundle
 
   var market = Market { prices: [], providers }, best: Bundle? = none
   for at, plan in @plans {
+    invariant is_genuine(self, best, features, period)
+    invariant if best is some(bundle) { bundle.plan < at }
+    invariant every tried in 0..at { is_cheapest_for(self, tried, best, features, period) }
+
     base = plan.prices.per(period) else continue
     market.prices = @add_ons.map(add_on => add_on.price_with(plan, period))
     missing = positions_where(features, feature => not @keeps(plan.features, feature))

@@ -33,8 +33,12 @@ pub spec fn is_sound(market: Market, needs: [Size], answer: Cover?) -> Bool {
   }
 }
 
+// Says that the answer is cheaper than the rival, or as cheap with no more offers.
 pub spec fn is_no_worse(market: Market, answer: Cover?, rival: [Size]) -> Bool {
-  answer is some(cover) and cover.price.units <= total_cents(market, rival)
+  cents = total_cents(market, rival)
+  answer is some(cover)
+    and cover.price.units <= cents
+    and if cover.price.units == cents { cover.picks.size <= rival.size }
 }
 
 pub spec fn is_unbeaten(market: Market, needs: [Size], answer: Cover?) -> Bool {
@@ -126,7 +130,7 @@ fn Cover.beats(self, other: Cover?) -> Bool {
 }
 
 // Take an offer out of any cover, and what's left covers the needs that the offer doesn't meet. So
-// it costs at least as much as `rest`.
+// it's no better than `rest`.
 proof fn rest_bounds_rivals(
   market: Market,
   needs: [Size],
@@ -140,6 +144,9 @@ proof fn rest_bounds_rivals(
     if is_cover(market, needs, rival) and rival.has(offer) {
       rest is some(others)
         and others.price.units + cents_of(market, offer) <= total_cents(market, rival)
+        and if others.price.units + cents_of(market, offer) == total_cents(market, rival) {
+          others.picks.size < rival.size
+        }
     }
   } by {
     if rival.find(offer) is some(at) { prove is_cover(market, unmet, rival.without(at)) }
