@@ -35,6 +35,15 @@ pub data Bundle { plan: Size, add_ons: List<Size>, price: Money }
 // The spec functions say what the catalog means without calling the lookups that the code uses, so
 // that a slip in a lookup can't be in the claims too.
 
+pub spec fn has_distinct_ids(catalog: Catalog) -> Bool {
+  (every at, plan in catalog.plans {
+    every before in 0..at { catalog.plans[before].id != plan.id }
+  })
+    and every at, add_on in catalog.add_ons {
+      every before in 0..at { catalog.add_ons[before].id != add_on.id }
+    }
+}
+
 // Says that one of the `offered` features is the old feature itself, or is listed as replacing it.
 pub spec fn provides(catalog: Catalog, offered: [Text], feature: Text) -> Bool {
   any name in offered {

@@ -6,9 +6,12 @@ part promises
 import json { Json }
 import time { Date }
 import ./billing { Billing, Period, is_renewal }
-import ./catalog { Catalog, is_still_offered, provides }
+import ./catalog {
+  Bundle, Catalog, has_distinct_ids, is_cheapest, is_genuine, is_still_offered, provides,
+}
 import ./guarantees {
-  Event, Grant, Guarantee, Lock, Standing, Terms, covers_day, for_valid_guarantees, terms_for,
+  Event, Grant, Guarantee, Lock, Standing, Terms, are_owed, covers_day, for_valid_guarantees,
+  terms_for,
 }
 import ./money { Cap, Money, is_within_cap }
 import ./price_path {
@@ -64,8 +67,12 @@ pub fn CustomerError.message(self) -> Text {
 
 // Rules that have been validated, and the first day on which a notice can go out.
 pub type Planner { pub readonly rules: Rules, pub readonly today: Date, known_features: Set<Text> }
+  // So the ids in a move mean one plan and one set of add-ons.
+  claim has_distinct_ids(@rules.new_catalog)
 
 pub fn Planner.new(take rules: Rules, today: Date) -> Planner fails rules.RulesError {
+  claim if succeeds { identical(result.rules, rules) and result.today == today }
+
   rules.validate()
   known_features = rules.known_features()
   Planner { rules, today, known_features }
@@ -100,6 +107,14 @@ pub fn Planner.decide(self, customer: Customer) -> Decision fails CustomerError 
       and result.period == plan.period
       and follows_account(move, recorded_account(customer, plan))
       and keeps_or_reports(@rules.new_catalog, move, recorded_uses(customer, plan))
+  }
+
+  claim if succeeds and result.outcome is :moves(move) {
+    @rules.old_catalog.plans.get(customer.plan) is some(plan)
+      and under_owed_terms(self, customer, terms => {
+        needs = needs_of(@rules.new_catalog, recorded_uses(customer, plan), terms)
+        has_cheapest_bundle(@rules.new_catalog, move, needs, plan.period)
+      })
   }
 
   // Nobody is moved away from a protected feature that has no equivalent.
@@ -168,6 +183,10 @@ fn choose_outcome(
     every feature in terms.protected { includes(catalog, move, feature) }
   }
 
+  claim if result is :moves(move) {
+    has_cheapest_bundle(catalog, move, needs_of(catalog, used, terms), account.billing.period)
+  }
+
   stranded = terms.protected.filter(feature => not catalog.has_equivalent(feature))
   if not stranded.is_empty() { return :stays(:no_equivalent(stranded)) }
 
@@ -175,6 +194,10 @@ fn choose_outcome(
   var needed = terms.protected, lost_features = List<Text>()
   for at, feature in used {
     invariant every kept in terms.protected { needed.has(kept) }
+    invariant every kept in needed {
+      terms.protected.has(kept) or used.has(kept) and is_still_offered(catalog, kept)
+    }
+
     invariant every seen in used[..at] {
       if is_still_offered(catalog, seen) { needed.has(seen) } else { lost_features.has(seen) }
     }
@@ -186,10 +209,13 @@ fn choose_outcome(
     }
   }
 
+  spec needs = needs_of(catalog, used, terms)
+  prove every feature in needs { needed.has(feature) }
+  prove every feature in needed { needs.has(feature) }
   bundle = catalog.cheapest_bundle(needed, account.billing.period)
     else return :stays(:not_sold_together(needed))
   path = plan_path(account, bundle.price, terms, today) else return :stays(:calendar_ends)
-  spec picks = bundle.add_ons
+  spec chosen = bundle
   move = Move {
     plan: catalog.plans[bundle.plan].id,
     add_ons: bundle.add_ons.sorted().map(pick => catalog.add_ons[pick].id),
@@ -198,7 +224,12 @@ fn choose_outcome(
     path,
   }
 
-  prove every pick in picks { move.add_ons.has(catalog.add_ons[pick].id) }
+  prove every pick in chosen.add_ons { move.add_ons.has(catalog.add_ons[pick].id) }
   prove every feature in needed { includes(catalog, move, feature) }
+  prove move.add_ons == chosen.add_ons.sorted().map(pick => add_on_id(catalog, pick))
+  proof permutation_map(chosen.add_ons.sorted(), chosen.add_ons, pick => add_on_id(catalog, pick))
+  prove names_bundle(catalog, move, chosen)
+  prove is_genuine(catalog, chosen, needs, account.billing.period)
+  prove is_cheapest(catalog, chosen, needs, account.billing.period)
   :moves(move)
 }

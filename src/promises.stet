@@ -87,3 +87,34 @@ spec fn keeps_or_reports(catalog: Catalog, move: Move, used: [Text]) -> Bool {
     }
   }
 }
+
+// Says that something holds under exactly the terms that the customer is owed: those of the policy
+// and their valid guarantees, and no others.
+spec fn under_owed_terms(planner: Planner, customer: Customer, holds: fn(Terms) -> Bool) -> Bool {
+  any terms: Terms {
+    are_owed(terms, standing_of(planner, customer)) and holds(terms)
+  }
+}
+
+// All that a bundle has to keep, and so all that the customer can be made to pay for.
+spec fn needs_of(catalog: Catalog, used: [Text], terms: Terms) -> [Text] {
+  terms.protected + used.filter(feature => is_still_offered(catalog, feature))
+}
+
+spec fn names_bundle(catalog: Catalog, move: Move, bundle: Bundle) -> Bool {
+  catalog.plans.get(bundle.plan)?.id == move.plan
+    and is_permutation(move.add_ons, bundle.add_ons.map(pick => add_on_id(catalog, pick)))
+    and move.list_price == bundle.price
+}
+
+spec fn add_on_id(catalog: Catalog, pick: Size) -> Text { catalog.add_ons.get(pick)?.id else "" }
+
+// Rule 5: the plan and add-ons that the move names are sold together by this period, its list price
+// is their price, and no other bundle meets the needs for less.
+spec fn has_cheapest_bundle(catalog: Catalog, move: Move, needs: [Text], period: Period) -> Bool {
+  any bundle: Bundle {
+    names_bundle(catalog, move, bundle)
+      and is_genuine(catalog, bundle, needs, period)
+      and is_cheapest(catalog, bundle, needs, period)
+  }
+}

@@ -3,7 +3,7 @@ pub module
 
 import json { Json }
 import ./billing { Period }
-import ./catalog { Catalog }
+import ./catalog { Catalog, has_distinct_ids }
 import ./guarantees { Guarantee, Policy }
 import ./money { Amount, Money }
 
@@ -52,13 +52,25 @@ pub fn Rules.known_features(self) -> Set<Text> {
 }
 
 pub fn Rules.validate(self) fails RulesError {
+  claim if succeeds { has_distinct_ids(@new_catalog) }
+
   catalog = @new_catalog
   var plan_ids = Set<Text>(), add_on_ids = Set<Text>()
-  for plan in catalog.plans {
+  for at, plan in catalog.plans {
+    invariant every seen in 0..at { plan_ids.has(catalog.plans[seen].id) }
+    invariant every seen in 0..at {
+      every before in 0..seen { catalog.plans[before].id != catalog.plans[seen].id }
+    }
+
     if not plan_ids.add(plan.id) { fail RulesError.repeated_plan(plan.id) }
   }
 
-  for add_on in catalog.add_ons {
+  for at, add_on in catalog.add_ons {
+    invariant every seen in 0..at { add_on_ids.has(catalog.add_ons[seen].id) }
+    invariant every seen in 0..at {
+      every before in 0..seen { catalog.add_ons[before].id != catalog.add_ons[seen].id }
+    }
+
     if not add_on_ids.add(add_on.id) { fail RulesError.repeated_add_on(add_on.id) }
     if add_on.plans is some(ids) and first_unknown(ids, plan_ids) is some(id) {
       fail RulesError.unknown_plan(id)
