@@ -15,8 +15,8 @@ import ./guarantees {
 }
 import ./money { Cap, Money, is_within_cap }
 import ./price_path {
-  Account, PricePath, has_full_notice, is_a_year_after, is_fair_step, is_unbroken, plan_path,
-  rises_once_a_year,
+  Account, PricePath, can_move_on, has_full_notice, is_a_year_after, is_fair_step, is_unbroken,
+  plan_path, rises_once_a_year,
 }
 import ./rules { OldPlan, Rules, first_unknown }
 
@@ -107,6 +107,7 @@ pub fn Planner.decide(self, customer: Customer) -> Decision fails CustomerError 
       and result.period == plan.period
       and follows_account(move, recorded_account(customer, plan))
       and keeps_or_reports(@rules.new_catalog, move, recorded_uses(customer, plan))
+      and lists_discontinued(@rules.new_catalog, move.lost_features, recorded_uses(customer, plan))
   }
 
   claim if succeeds and result.outcome is :moves(move) {
@@ -114,6 +115,15 @@ pub fn Planner.decide(self, customer: Customer) -> Decision fails CustomerError 
       and under_owed_terms(self, customer, terms => {
         needs = needs_of(@rules.new_catalog, recorded_uses(customer, plan), terms)
         has_cheapest_bundle(@rules.new_catalog, move, needs, plan.period)
+      })
+  }
+
+  claim if succeeds and result.outcome is :stays(obstacle) {
+    @rules.old_catalog.plans.get(customer.plan) is some(plan)
+      and under_owed_terms(self, customer, terms => {
+        billing = recorded_account(customer, plan).billing
+        used = recorded_uses(customer, plan)
+        is_true_obstacle(obstacle, @rules.new_catalog, billing, used, terms, @today)
       })
   }
 
@@ -187,6 +197,11 @@ fn choose_outcome(
     has_cheapest_bundle(catalog, move, needs_of(catalog, used, terms), account.billing.period)
   }
 
+  claim if result is :moves(move) { lists_discontinued(catalog, move.lost_features, used) }
+  claim if result is :stays(obstacle) {
+    is_true_obstacle(obstacle, catalog, account.billing, used, terms, today)
+  }
+
   stranded = terms.protected.filter(feature => not catalog.has_equivalent(feature))
   if not stranded.is_empty() { return :stays(:no_equivalent(stranded)) }
 
@@ -198,6 +213,7 @@ fn choose_outcome(
       terms.protected.has(kept) or used.has(kept) and is_still_offered(catalog, kept)
     }
 
+    invariant every lost in lost_features { used.has(lost) and not is_still_offered(catalog, lost) }
     invariant every seen in used[..at] {
       if is_still_offered(catalog, seen) { needed.has(seen) } else { lost_features.has(seen) }
     }

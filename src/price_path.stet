@@ -67,6 +67,10 @@ pub spec fn rises_once_a_year(steps: [Step]) -> Bool {
   }
 }
 
+pub spec fn can_move_on(billing: Billing, terms: Terms, today: Date, day: Date) -> Bool {
+  is_renewal(billing, day) and time.days_between(today, day) >= terms.notice_days
+}
+
 // Moves at the first renewal after full notice, and then takes each rise as early and as far as
 // the terms allow. Returns none if the calendar ends before that first renewal.
 pub fn plan_path(account: Account, target: Money, terms: Terms, today: Date) -> PricePath? {
@@ -80,6 +84,10 @@ pub fn plan_path(account: Account, target: Money, terms: Terms, today: Date) -> 
 
   claim if result is some(path) {
     path.steps.last() is some(last) and (last.to == target) == (path.held_by is none)
+  }
+
+  claim if result is none {
+    every day: Date { not can_move_on(account.billing, terms, today, day) }
   }
 
   billing = account.billing

@@ -118,3 +118,31 @@ spec fn has_cheapest_bundle(catalog: Catalog, move: Move, needs: [Text], period:
       and is_cheapest(catalog, bundle, needs, period)
   }
 }
+
+// Says that the customer really can't be moved, for the reason that's given.
+spec fn is_true_obstacle(
+  obstacle: Obstacle,
+  catalog: Catalog,
+  billing: Billing,
+  used: [Text],
+  terms: Terms,
+  today: Date,
+) -> Bool {
+  needs = needs_of(catalog, used, terms)
+  match obstacle {
+    :no_equivalent(features) =>
+      not features.is_empty() and lists_discontinued(catalog, features, terms.protected)
+    :not_sold_together(features) =>
+      have_same_items(features, needs) and is_cheapest(catalog, none, needs, billing.period)
+    :calendar_ends => every day: Date { not can_move_on(billing, terms, today, day) }
+  }
+}
+
+// Says that `listed` has each of the features that has no equivalent, and nothing else.
+spec fn lists_discontinued(catalog: Catalog, listed: [Text], features: [Text]) -> Bool {
+  have_same_items(listed, features.filter(feature => not is_still_offered(catalog, feature)))
+}
+
+spec fn have_same_items(a: [Text], b: [Text]) -> Bool {
+  (every item in a { b.has(item) }) and every item in b { a.has(item) }
+}
