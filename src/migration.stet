@@ -15,8 +15,8 @@ import ./guarantees {
 }
 import ./money { Cap, Money, is_within_cap }
 import ./price_path {
-  Account, PricePath, can_move_on, has_full_notice, is_a_year_after, is_fair_step, is_unbroken,
-  plan_path, rises_once_a_year,
+  Account, PricePath, can_move_on, has_full_notice, has_true_ending, is_prompt, is_a_year_after,
+  is_fair_step, is_unbroken, plan_path, rises_once_a_year,
 }
 import ./rules { OldPlan, Rules, first_unknown }
 
@@ -118,6 +118,13 @@ pub fn Planner.decide(self, customer: Customer) -> Decision fails CustomerError 
       })
   }
 
+  claim if succeeds and result.outcome is :moves(move) {
+    @rules.old_catalog.plans.get(customer.plan) is some(plan)
+      and under_owed_terms(self, customer, terms => {
+        wastes_no_time(move, recorded_account(customer, plan), terms, @today)
+      })
+  }
+
   claim if succeeds and result.outcome is :stays(obstacle) {
     @rules.old_catalog.plans.get(customer.plan) is some(plan)
       and under_owed_terms(self, customer, terms => {
@@ -198,6 +205,7 @@ fn choose_outcome(
   }
 
   claim if result is :moves(move) { lists_discontinued(catalog, move.lost_features, used) }
+  claim if result is :moves(move) { wastes_no_time(move, account, terms, today) }
   claim if result is :stays(obstacle) {
     is_true_obstacle(obstacle, catalog, account.billing, used, terms, today)
   }

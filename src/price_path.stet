@@ -71,6 +71,82 @@ pub spec fn can_move_on(billing: Billing, terms: Terms, today: Date, day: Date) 
   is_renewal(billing, day) and time.days_between(today, day) >= terms.notice_days
 }
 
+spec fn can_rise_on(account: Account, terms: Terms, day: Date) -> Bool {
+  is_renewal(account.billing, day) and is_free_to_rise(account, terms, day)
+}
+
+spec fn breaks_a_cap(account: Account, terms: Terms, rise_cents: Int) -> Bool {
+  any cap in terms.caps {
+    not is_within_cap(cap, account.price.units, rise_cents, account.billing.period.bills_per_year)
+  }
+}
+
+spec fn after_step(account: Account, step: Step) -> Account {
+  last_rise_on: Date? = if step.to > step.from { step.on } else { account.last_rise_on }
+  Account { ..account, price: step.to, last_rise_on }
+}
+
+// Says that the step ends as near to the target as the terms allow on its day, and that its notice
+// date is the last one that gives full notice.
+spec fn is_full_step(step: Step, account: Account, target: Money, terms: Terms) -> Bool {
+  rise = step.to.units - account.price.units
+  is_at_limit =
+    not is_free_to_rise(account, terms, step.on) or breaks_a_cap(account, terms, rise + 1)
+  (step.to == target or (rise >= 0 and step.to < target and is_at_limit))
+    and time.days_between(step.notice_on, step.on) == terms.notice_days
+}
+
+spec fn is_first_step(
+  step: Step,
+  account: Account,
+  target: Money,
+  terms: Terms,
+  today: Date,
+) -> Bool {
+  is_full_step(step, account, target, terms) and every day: Date {
+    if can_move_on(account.billing, terms, today, day) { step.on <= day }
+  }
+}
+
+spec fn is_next_step(step: Step, account: Account, target: Money, terms: Terms) -> Bool {
+  step.to > step.from and is_full_step(step, account, target, terms) and every day: Date {
+    if can_rise_on(account, terms, day) { step.on <= day }
+  }
+}
+
+// Says that the steps are in order, and that each comes as early and goes as far as it may.
+pub spec fn is_prompt(
+  steps: [Step],
+  account: Account,
+  target: Money,
+  terms: Terms,
+  today: Date,
+) -> Bool {
+  (if steps.first() is some(first) { is_first_step(first, account, target, terms, today) })
+    and every at in 1..steps.size {
+      steps[at - 1].on < steps[at].on
+        and is_next_step(steps[at], after_step(account, steps[at - 1]), target, terms)
+    }
+}
+
+// Says that the path ends at the target, or else that it can never rise again, for the reason that
+// it gives.
+pub spec fn has_true_ending(
+  path: PricePath,
+  account: Account,
+  target: Money,
+  terms: Terms,
+) -> Bool {
+  last = path.steps.last() else return false
+  hold = path.held_by else return last.to == target
+  held = after_step(account, last)
+  last.to < target and match hold {
+    :price_lock => terms.unlocked_on is none
+    :cap_below_a_cent => breaks_a_cap(held, terms, 1)
+    :calendar_ends => every day: Date { not can_rise_on(held, terms, day) }
+  }
+}
+
 // Moves at the first renewal after full notice, and then takes each rise as early and as far as
 // the terms allow. Returns none if the calendar ends before that first renewal.
 pub fn plan_path(account: Account, target: Money, terms: Terms, today: Date) -> PricePath? {
@@ -83,7 +159,8 @@ pub fn plan_path(account: Account, target: Money, terms: Terms, today: Date) -> 
   }
 
   claim if result is some(path) {
-    path.steps.last() is some(last) and (last.to == target) == (path.held_by is none)
+    is_prompt(path.steps, account, target, terms, today)
+      and has_true_ending(path, account, target, terms)
   }
 
   claim if result is none {
@@ -94,6 +171,7 @@ pub fn plan_path(account: Account, target: Money, terms: Terms, today: Date) -> 
   var on = try billing.next_renewal(try today.plus_days(terms.notice_days))
   var may_rise_from = first_day_to_rise(account, terms)
   var price = account.price, steps = List<Step>()
+  spec var now = account
   loop {
     invariant is_renewal(billing, on) and time.days_between(today, on) >= terms.notice_days
     invariant price == if steps.last() is some(last) { last.to } else { account.price }
@@ -109,14 +187,43 @@ pub fn plan_path(account: Account, target: Money, terms: Terms, today: Date) -> 
     }
 
     invariant steps.is_empty() or may_rise_from is some(first) and on >= first
+    invariant now == if steps.last() is some(last) { after_step(account, last) } else { account }
+    invariant every day: Date {
+      is_free_to_rise(now, terms, day) == (may_rise_from is some(first) and day >= first)
+    }
+
+    invariant is_prompt(steps, account, target, terms, today)
+    invariant if steps.last() is some(last) {
+      last.on < on and price < target and not breaks_a_cap(now, terms, 1) and every day: Date {
+        if can_rise_on(now, terms, day) { on <= day }
+      }
+    } else {
+      every day: Date {
+        if can_move_on(billing, terms, today, day) { on <= day }
+      }
+    }
 
     may_rise = may_rise_from is some(first) and on >= first
     next = next_price(price, target, terms, billing)
     to = if next > price and not may_rise { price } else { next }
     notice_on = on.plus_days(-terms.notice_days) else panic("no notice is due before today")
-    steps.push(Step { notice_on, on, from: price, to })
+    step = Step { notice_on, on, from: price, to }
+    prove is_full_step(step, now, target, terms)
+    prove if steps.is_empty() {
+      is_first_step(step, account, target, terms, today)
+    } else {
+      is_next_step(step, now, target, terms)
+    }
+
+    steps.push(step)
+    prove is_prompt(steps, account, target, terms, today)
+    spec now = after_step(now, step)
     if to > price { may_rise_from = on.plus_months(12) }
     price = to
+    prove now == after_step(account, step)
+    prove every day: Date {
+      is_free_to_rise(now, terms, day) == (may_rise_from is some(first) and day >= first)
+    }
 
     if price == target { return PricePath { steps } }
     if terms.unlocked_on is none { return PricePath { steps, held_by: :price_lock } }
@@ -137,6 +244,10 @@ fn next_price(price: Money, target: Money, terms: Terms, billing: Billing) -> Mo
 
 // Returns the first day that's past every lock and a year past the last rise, if there is one.
 fn first_day_to_rise(account: Account, terms: Terms) -> Date? {
+  claim every day: Date {
+    is_free_to_rise(account, terms, day) == (result is some(first) and day >= first)
+  }
+
   unlocked_on = try terms.unlocked_on
   last_rise_on = account.last_rise_on else return unlocked_on
   anniversary = try last_rise_on.plus_months(12)

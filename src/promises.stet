@@ -119,6 +119,13 @@ spec fn has_cheapest_bundle(catalog: Catalog, move: Move, needs: [Text], period:
   }
 }
 
+// Says that the price heads for the list price as fast as the terms allow, and stops short of it
+// only for a true reason.
+spec fn wastes_no_time(move: Move, account: Account, terms: Terms, today: Date) -> Bool {
+  is_prompt(move.path.steps, account, move.list_price, terms, today)
+    and has_true_ending(move.path, account, move.list_price, terms)
+}
+
 // Says that the customer really can't be moved, for the reason that's given.
 spec fn is_true_obstacle(
   obstacle: Obstacle,
