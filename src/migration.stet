@@ -18,7 +18,7 @@ import ./price_path {
   Account, PricePath, can_move_on, has_full_notice, has_true_ending, is_prompt, is_a_year_after,
   is_fair_step, is_unbroken, plan_path, rises_once_a_year,
 }
-import ./rules { OldPlan, Rules, first_unknown }
+import ./rules { OldPlan, Rules, first_unknown, is_known_feature }
 
 pub data Customer {
   id: Text,
@@ -69,6 +69,9 @@ pub fn CustomerError.message(self) -> Text {
 pub type Planner { pub readonly rules: Rules, pub readonly today: Date, known_features: Set<Text> }
   // So the ids in a move mean one plan and one set of add-ons.
   claim has_distinct_ids(@rules.new_catalog)
+  claim every feature: Text {
+    @known_features.has(feature) == is_known_feature(@rules, feature)
+  }
 
 pub fn Planner.new(take rules: Rules, today: Date) -> Planner fails rules.RulesError {
   claim if succeeds { identical(result.rules, rules) and result.today == today }
@@ -80,8 +83,27 @@ pub fn Planner.new(take rules: Rules, today: Date) -> Planner fails rules.RulesE
 
 // Returns a decision for each customer, in the same order.
 pub fn Planner.decide_all(self, customers: [Customer]) -> List<Decision> fails CustomerError {
+  claim succeeds
+    == (not has_repeated_id(customers)
+      and every customer in customers { has_known_names(@rules, customer) })
+
+  // So all that `decide` claims is true of each of these.
+  claim if succeeds {
+    result.size == customers.size
+      and every at, customer in customers { result[at] == @decide(customer) }
+  }
+
   var seen = Set<Text>(), decisions = List<Decision>()
-  for customer in customers {
+  for at, customer in customers {
+    invariant every id: Text {
+      seen.has(id) == any done in 0..at { customers[done].id == id }
+    }
+
+    invariant not has_repeated_id(customers[..at])
+    invariant every done in 0..at { has_known_names(@rules, customers[done]) }
+    invariant decisions.size == at
+      and every done in 0..at { decisions[done] == @decide(customers[done]) }
+
     if not seen.add(customer.id) { fail customer.error(:repeated) }
     decisions.push(@decide(customer))
   }
@@ -90,6 +112,13 @@ pub fn Planner.decide_all(self, customers: [Customer]) -> List<Decision> fails C
 }
 
 pub fn Planner.decide(self, customer: Customer) -> Decision fails CustomerError {
+  claim succeeds == has_known_names(@rules, customer)
+  claim if succeeds {
+    result.customer == customer.id
+      and result.old_plan == customer.plan
+      and @rules.old_catalog.plans.get(customer.plan)?.period == result.period
+  }
+
   claim if succeeds and result.outcome is :moves(move) {
     gives_notice(move, @rules.policy.notice_days, @today)
       and respects_cap(move, @rules.policy.cap, result.period)

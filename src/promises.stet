@@ -153,3 +153,16 @@ spec fn lists_discontinued(catalog: Catalog, listed: [Text], features: [Text]) -
 spec fn have_same_items(a: [Text], b: [Text]) -> Bool {
   (every item in a { b.has(item) }) and every item in b { a.has(item) }
 }
+
+// Says that the customer's plan, features and guarantees are all ones that the rules define.
+spec fn has_known_names(rules: Rules, customer: Customer) -> Bool {
+  rules.old_catalog.plans.get(customer.plan) is some(plan)
+    and (every feature in recorded_uses(customer, plan) { is_known_feature(rules, feature) })
+    and every grant in customer.guarantees { rules.guarantees.has(grant.guarantee) }
+}
+
+spec fn has_repeated_id(customers: [Customer]) -> Bool {
+  any at, customer in customers {
+    any before in 0..at { customers[before].id == customer.id }
+  }
+}

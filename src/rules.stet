@@ -43,8 +43,21 @@ pub fn RulesError.message(self) -> Text {
   }
 }
 
+pub spec fn is_known_feature(rules: Rules, feature: Text) -> Bool {
+  is_current_feature(rules.new_catalog, feature)
+    or rules.old_catalog.extras.has(feature)
+    or any _, plan in rules.old_catalog.plans { plan.features.has(feature) }
+}
+
+spec fn is_current_feature(catalog: Catalog, feature: Text) -> Bool {
+  (any plan in catalog.plans { plan.features.has(feature) })
+    or any add_on in catalog.add_ons { add_on.features.has(feature) }
+}
+
 // Returns every feature that either catalog has.
 pub fn Rules.known_features(self) -> Set<Text> {
+  claim every feature: Text { result.has(feature) == is_known_feature(self, feature) }
+
   var features = current_features(@new_catalog)
   features.extend(@old_catalog.extras)
   for _, plan in @old_catalog.plans { features.extend(plan.features) }
@@ -98,6 +111,8 @@ pub fn first_unknown(names: [Text], known: Set<Text>) -> Text? {
 }
 
 fn current_features(catalog: Catalog) -> Set<Text> {
+  claim every feature: Text { result.has(feature) == is_current_feature(catalog, feature) }
+
   var features = Set<Text>()
   for plan in catalog.plans { features.extend(plan.features) }
   for add_on in catalog.add_ons { features.extend(add_on.features) }
