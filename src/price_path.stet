@@ -150,6 +150,9 @@ pub spec fn has_true_ending(
 // Moves at the first renewal after full notice, and then takes each rise as early and as far as
 // the terms allow. Returns none if the calendar ends before that first renewal.
 pub fn plan_path(account: Account, target: Money, terms: Terms, today: Date) -> PricePath? {
+  claim terminates
+  claim never panics
+
   claim if result is some(path) {
     (every step in path.steps {
       is_fair_step(step, account, terms, today) and step.to <= target
@@ -173,6 +176,7 @@ pub fn plan_path(account: Account, target: Money, terms: Terms, today: Date) -> 
   var price = account.price, steps = List<Step>()
   spec var now = account
   loop {
+    decreases (9999 - on.year, 12 - on.month, 31 - on.day)
     invariant is_renewal(billing, on) and time.days_between(today, on) >= terms.notice_days
     invariant price == if steps.last() is some(last) { last.to } else { account.price }
     invariant every step in steps {

@@ -8,12 +8,43 @@ import ./price_path { Hold, Step }
 // One step of a customer's path, to be announced on or before `step.notice_on`.
 pub data Notice { customer: Text, step: Step, is_move: Bool }
 
+spec fn steps_of(decision: Decision) -> [Step] {
+  if decision.outcome is :moves(move) { move.path.steps } else { [] }
+}
+
+spec fn announces(notice: Notice, decision: Decision, at: Int) -> Bool {
+  notice.customer == decision.customer
+    and steps_of(decision).get(at) == notice.step
+    and notice.is_move == (at == 0)
+}
+
+spec fn is_announced(decision: Decision, listed: [Notice]) -> Bool {
+  every at in 0..steps_of(decision).size {
+    any notice in listed { announces(notice, decision, at) }
+  }
+}
+
 // Lists every customer's notices by their dates. On one date, customers keep their order.
 pub fn notices(decisions: [Decision]) -> List<Notice> {
+  // A step that's missing here would reach its customer with no notice at all.
+  claim every decision in decisions { is_announced(decision, result) }
+  claim result.size == decisions.sum(decision => steps_of(decision).size)
+  claim every at in 1..result.size { result[at - 1].step.notice_on <= result[at].step.notice_on }
+
   var found = List<Notice>()
-  for decision in decisions {
+  for done, decision in decisions {
+    invariant every earlier in decisions[..done] { is_announced(earlier, found) }
+    invariant found.size == decisions[..done].sum(earlier => steps_of(earlier).size)
+
     :moves(move) = decision.outcome else continue
     for at, step in move.path.steps {
+      invariant every earlier in decisions[..done] { is_announced(earlier, found) }
+      invariant every seen in 0..at {
+        any notice in found { announces(notice, decision, seen) }
+      }
+
+      invariant found.size == decisions[..done].sum(earlier => steps_of(earlier).size) + at
+
       found.push(Notice { customer: decision.customer, step, is_move: at == 0 })
     }
   }
