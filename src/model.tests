@@ -1,194 +1,332 @@
 // Compares whole decisions with a slow model, which is written from the rules' words and calls none
-// of the library's functions. It checks what the proofs leave open: that nobody is kept back, held
-// or protected without a reason.
+// of the library's functions. It would notice a rule that the code and its claims both have wrong.
 import time { Date }
+import ./billing { Period }
 import ./catalog { AddOn, Catalog, Plan, Prices }
 import ./fixtures { date, days_after }
 import ./guarantees { Event, Grant, Guarantee, Policy }
-import ./migration { Customer, Outcome, Planner }
+import ./migration { Customer, Move, Outcome, Planner }
 import ./money { Cap, Money, Percent }
+import ./price_path { Hold }
 import ./rules { OldCatalog, OldPlan, Rules }
 
-const today = date("2027-01-06")
-const horizon = date("2060-01-01")
+const last_day = date("9999-12-31")
+const horizon_months = 400
 
+// The old catalog's features, and the new one's.
 type Feature = a | b | c | d | e
+type Current = a | b | c | new_d | other_d | new_e
+
+// The feature c has kept its name and has an equivalent too, and d has two. The feature e is gone:
+// "new_e" is sold, but isn't an equivalent.
+table replaces(current: Current, feature: Feature) -> Bool {
+  :a                 | :a => true
+  :b                 | :b => true
+  :b or :c           | :c => true
+  :new_d or :other_d | :d => true
+  _                  | _  => false
+}
+
+table months_in(period: Period) -> Int {
+  :monthly   => 1
+  :quarterly => 3
+  :yearly    => 12
+}
+
+// The planning days. From the 30th, nearby dates are the ends of months and a leap day.
+table Today  | text: Str {
+  ordinary   | "2027-01-06"
+  leap_year  | "2028-01-30"
+  last_years | "9996-10-30"
+}
+
 type Kind = late | paused
 type Dollars = Int where 0 <= it <= 12
-type Offset = Int where -3 <= it <= 3
-type Month = Int where 0 <= it <= 30
+type Count = Int where 0 <= it <= 30
+type DayOffset = Int where -3 <= it <= 3
+type MonthOffset = Int where -30 <= it <= 30
 
-data Product { dollars: Dollars, features: [Feature; 2], is_monthly: Bool, first_plan_only: Bool }
+// Each date is within a few days of a whole number of months from today, so that dates often tie.
+data When { months: MonthOffset, days: DayOffset }
+
+type Term = for_life | through(When) | months(Count)
+
+data Product {
+  dollars: Dollars,  // for each month of a bill
+  features: [Current; 2],
+  not_sold_by: Period?,
+  first_plan_only: Bool,
+}
 
 data Promise {
-  since: Offset,
-  lock_months: Month,
-  notice_weeks: Month,
-  percent: Month?,
+  since: When,
+  lock: Term?,
+  notice_weeks: Count,
+  percent: Count?,
+  dimes_a_year: Count?,
   protects: Feature?,
   forfeited_by: Kind,
 }
 
 data World {
+  today: Today,
   plans: [Product; 3],
   add_ons: [Product; 4],
   promises: [Promise?; 3],
-  events: [(Kind, Offset); 2],
-  uses: [Feature; 3],
-  dollars: Dollars,
-  anchor: Month,
+  events: [(Kind, When); 2],
+  period: Period,
+  anchor: When,
+  plan_dollars: Dollars,
+  plan_features: [Feature; 2],
+  own_dollars: Dollars?,
+  uses: [Feature; 3]?,
+  last_rise: When?,
 }
 
-// The old catalog has the features a to e. In the new one, d has become "new d", and e is gone,
-// though "new e" is sold, which isn't an equivalent.
-fn new_name(feature: Feature) -> Text {
-  if feature is :d | :e { "new {feature.name}" } else { feature.name }
+fn World.first_day(self) -> Date { date(@today.text) }
+
+fn World.day(self, when: When) -> Date {
+  month = @first_day().plus_months(when.months) else panic("that's within the calendar")
+  days_after(month, when.days)
+}
+
+fn World.old_cents(self, dollars: Dollars) -> Int { dollars * 99 * months_in(@period) }
+
+// ---- The world as the library's input
+
+fn price_of(product: Product, period: Period) -> Money? {
+  if product.not_sold_by == period { return none }
+  Money.units(product.dollars * 100 * months_in(period))
 }
 
 fn prices_of(product: Product) -> Prices {
-  price = Money.units(product.dollars * 100)
-  if product.is_monthly { Prices { monthly: price } } else { Prices { yearly: price } }
+  Prices {
+    monthly: price_of(product, :monthly),
+    quarterly: price_of(product, :quarterly),
+    yearly: price_of(product, :yearly),
+  }
 }
 
-fn catalog_of(world: World) -> Catalog {
+fn World.catalog(self) -> Catalog {
   var catalog = Catalog { plans: [] }
-  for at, product in world.plans {
-    features = product.features.map(new_name)
+  for at, product in @plans {
+    features = product.features.map(current => "{current.name}")
     catalog.plans.push(Plan { id: "{at}", prices: prices_of(product), features })
   }
 
-  for at, product in world.add_ons {
-    features = product.features.map(new_name)
+  for at, product in @add_ons {
+    features = product.features.map(current => "{current.name}")
     var add_on = AddOn { id: "{at}", prices: prices_of(product), features }
     if product.first_plan_only { add_on.plans = ["0"] }
     catalog.add_ons.push(add_on)
   }
 
-  if is_sold(world, :d) { catalog.equivalents["d"] = ["new d"] }
+  for (feature, current) in [("c", Current.b), ("d", :new_d), ("d", :other_d)] {
+    if @products().any(product => product.features.has(current)) {
+      catalog.equivalents.get_or_insert(feature, []).push(current.name)
+    }
+  }
+
   catalog
 }
 
-fn guarantee_of(promise: Promise) -> Guarantee {
+fn World.guarantee(self, promise: Promise) -> Guarantee {
   var guarantee = Guarantee {
     notice_days: promise.notice_weeks * 7,
-    cap: promise.percent.map(percent => Cap { percent: Percent.units(percent * 100) }),
     forfeited_by: [promise.forfeited_by.name],
   }
 
-  if promise.lock_months > 0 { guarantee.price_lock = :months(promise.lock_months) }
+  if promise.lock is some(term) {
+    guarantee.price_lock = match term {
+      :for_life => :for_life
+      :through(last) => :through(@day(last))
+      :months(count) => :months(count + 1)
+    }
+  }
+
+  if promise.percent is not none or promise.dimes_a_year is not none {
+    guarantee.cap = Cap {
+      percent: promise.percent.map(percent => Percent.units(percent * 100)),
+      amount: promise.dimes_a_year.map(dimes => Money.units(dimes * 10)),
+    }
+  }
+
   if promise.protects is some(feature) { guarantee.protects.push(feature.name) }
   guarantee
 }
 
-fn anchor_of(world: World) -> Date { days_after(date("2026-01-01"), world.anchor) }
-
-fn real_outcome(world: World) -> Outcome {
+fn World.real_outcome(self) -> Outcome {
   old_plan = OldPlan {
-    period: :monthly,
-    price: Money.units(world.dollars * 99),
-    features: ["a", "b", "c", "d", "e"],
+    period: @period,
+    price: Money.units(@old_cents(@plan_dollars)),
+    features: names(@plan_features),
   }
 
   var rules = Rules {
     policy: Policy { notice_days: 30, cap: Cap { percent: 20, amount: 10 } },
-    old_catalog: OldCatalog { plans: Map.of_pairs([("old", old_plan)]) },
-    new_catalog: catalog_of(world),
+    old_catalog: OldCatalog {
+      plans: Map.of_pairs([("old", old_plan)]),
+      extras: names(Feature.all),
+    },
+    new_catalog: @catalog(),
   }
 
   var customer = Customer {
     id: "ann",
     plan: "old",
-    billing_anchor: anchor_of(world),
-    uses: world.uses.map(feature => "{feature.name}"),
-    events: world.events.map(((kind, on)) => Event { kind: kind.name, on: days_after(today, on) }),
+    billing_anchor: @day(@anchor),
+    price: @own_dollars.map(dollars => Money.units(@old_cents(dollars))),
+    uses: @uses.map(features => names(features)),
+    last_rise_on: @last_rise.map(when => @day(when)),
+    events: @events.map(((kind, when)) => Event { kind: kind.name, on: @day(when) }),
   }
 
-  for at, promise in world.promises.filter_map(each => each) {
-    rules.guarantees["{at}"] = guarantee_of(promise)
-    customer.guarantees.push(Grant { guarantee: "{at}", since: days_after(today, promise.since) })
+  for at, promise in @promises.filter_map(each => each) {
+    rules.guarantees["{at}"] = @guarantee(promise)
+    customer.guarantees.push(Grant { guarantee: "{at}", since: @day(promise.since) })
   }
 
-  Planner.new(rules, today).decide(customer).outcome
+  Planner.new(rules, @first_day()).decide_all([customer])[0].outcome
 }
 
-fn is_sold(world: World, feature: Feature) -> Bool {
-  has_it = world.plans.any(plan => plan.features.has(feature))
-    or world.add_ons.any(add_on => add_on.features.has(feature))
-  has_it and feature != :e
+fn names(features: [Feature]) -> List<Text> { features.map(feature => "{feature.name}") }
+
+// ---- The model
+
+fn World.products(self) -> List<Product> { copy @plans[..] + copy @add_ons[..] }
+
+fn keep(products: [Product], feature: Feature) -> Bool {
+  products.any(product => product.features.any(current => replaces(current, feature)))
 }
 
-// Tries every plan with every subset of the add-ons.
-fn lowest_cents(world: World, needed: [Feature]) -> Int? {
-  var totals = List<Int>()
-  for at, plan in world.plans {
+fn World.valid_promises(self) -> List<Promise> {
+  @promises.filter_map(each => each).filter(promise => {
+    not @events.any(((kind, when)) => {
+      kind == promise.forfeited_by and @day(promise.since) < @day(when) <= @first_day()
+    })
+  })
+}
+
+data Choice { cents: Int, plan: Text, add_ons: List<Text> }
+
+// Tries every plan with every subset of the add-ons, and returns those that tie for the best.
+fn World.best_choices(self, needed: [Feature]) -> List<Choice> {
+  var choices = List<Choice>()
+  for at, plan in @plans {
     for subset in 0..16 {
-      var products: List<Product> = [plan]
-      for bit in 0..4 {
-        if ((subset >> bit) & 1) == 1 { products.push(world.add_ons[bit]) }
-      }
-
-      if at > 0 and products[1..].any(product => product.first_plan_only) { continue }
-      if not products.all(product => product.is_monthly) { continue }
-      if needed.all(feature => products.any(product => product.features.has(feature))) {
-        totals.push(products.sum(product => product.dollars * 100))
+      picks = [0, 1, 2, 3].filter(bit => ((subset >> bit) & 1) == 1)
+      add_ons = picks.map(pick => @add_ons[pick])
+      products = add_ons + [plan]
+      if at > 0 and add_ons.any(product => product.first_plan_only) { continue }
+      if products.any(product => product.not_sold_by == @period) { continue }
+      if needed.all(feature => keep(products, feature)) {
+        cents = products.sum(product => product.dollars * 100 * months_in(@period))
+        choices.push(Choice { cents, plan: "{at}", add_ons: picks.map(pick => "{pick}") })
       }
     }
   }
 
-  totals.min()
+  best = choices.map(choice => choice.rank()).min()
+  choices.filter(choice => choice.rank() == best)
 }
 
-fn months_after(day: Date, count: Int) -> Date {
-  day.plus_months(count) else panic("the horizon is within the calendar")
+fn Choice.rank(self) -> (Int, Int, Text) { (@cents, @add_ons.size, @plan) }
+
+fn World.is_locked(self, valid: [Promise], day: Date) -> Bool {
+  valid.any(
+    promise => promise.lock is some(term) and match term {
+      :for_life => true
+      :through(last) => day <= @day(last)
+      :months(count) => not has_passed(count + 1, @day(promise.since), day)
+    }
+  )
 }
+
+fn has_passed(months: Int, since: Date, day: Date) -> Bool {
+  since.plus_months(months) is some(end) and day >= end
+}
+
+fn World.largest_rise(self, valid: [Promise], cents: Int) -> Int {
+  percent = min(valid.filter_map(promise => promise.percent).min() else 20, 20)
+  dimes = valid.filter_map(promise => promise.dimes_a_year).min() else 100
+  min(cents * percent / 100, dimes * 10 * months_in(@period) / 12)
+}
+
+// The path as far as `end`, and the price that it has reached by then.
+data Walk { steps: List<Text> = [], cents: Int, end: Date = last_day }
 
 // Visits every renewal, and changes the price whenever no promise forbids it.
-fn model_steps(world: World, valid: [Promise], target: Int) -> List<Text> {
+fn World.walk(self, valid: [Promise], target: Int) -> Walk {
   notice = max(valid.map(promise => promise.notice_weeks * 7).max() else 0, 30)
-  percent = min(valid.filter_map(promise => promise.percent).min() else 20, 20)
-  var steps = List<Text>(), cents = world.dollars * 99, last_rise = -12
-  for month in 0..500 {
-    day = months_after(anchor_of(world), month)
-    if day > horizon { break }
-    if days_after(day, -notice) < today { continue }
+  var walk = Walk { cents: @old_cents(@own_dollars else @plan_dollars) }
+  var last_rise = @last_rise.map(when => @day(when))
+  for month in 0..horizon_months {
+    day = @day(@anchor).plus_months(month) else return Walk { ..walk, end: last_day }
+    walk.end = day
+    notice_on = days_after(day, -notice)
+    if month % months_in(@period) != 0 or notice_on < @first_day() { continue }
 
-    is_locked = valid.any(promise => {
-      day < months_after(days_after(today, promise.since), promise.lock_months)
-    })
+    must_wait = @is_locked(valid, day) or last_rise is some(last) and not has_passed(12, last, day)
+    next = min(target, walk.cents + if must_wait { 0 } else { @largest_rise(valid, walk.cents) })
+    if next > walk.cents { last_rise = day }
+    if next != walk.cents or walk.steps.is_empty() {
+      walk.steps.push("{notice_on} {day} {walk.cents} {next}")
+    }
 
-    most = if is_locked or month < last_rise + 12 { 0 } else { min(cents * percent / 100, 83) }
-    next = min(target, cents + most)
-    if next > cents { last_rise = month }
-    if next != cents or steps.is_empty() { steps.push("{days_after(day, -notice)} {day} {next}") }
-    cents = next
+    walk.cents = next
   }
 
-  steps
+  walk
+}
+
+fn World.expect_path(self, valid: [Promise], move: Move) {
+  walk = @walk(valid, move.list_price.units)
+  steps = move.path.steps.filter(step => step.on <= walk.end)
+  expect steps.map(step => "{step.notice_on} {step.on} {step.from.units} {step.to.units}")
+    == walk.steps
+
+  if walk.cents == move.list_price.units {
+    expect move.path.held_by is none and move.path.steps == steps
+  } else if @is_locked(valid, last_day) {
+    expect move.path.held_by == Hold.price_lock and move.path.steps == steps
+  } else if @largest_rise(valid, walk.cents) == 0 {
+    expect move.path.held_by == Hold.cap_below_a_cent and move.path.steps == steps
+  } else if walk.end == last_day {
+    expect move.path.held_by == Hold.calendar_ends
+  } else {
+    expect move.path.steps.size > steps.size
+  }
 }
 
 test "a decision agrees with the model" (world: World) {
-  valid = world.promises.filter_map(each => each).filter(promise => {
-    not world.events.any(((kind, on)) => kind == promise.forfeited_by and promise.since < on <= 0)
-  })
-
+  valid = world.valid_promises()
   protected = valid.filter_map(promise => promise.protects)
-  outcome = real_outcome(world)
-  if protected.any(feature => not is_sold(world, feature)) {
-    expect outcome is :stays(:no_equivalent(_))
+  outcome = world.real_outcome()
+  stranded = protected.filter(feature => not keep(world.products(), feature))
+  if not stranded.is_empty() {
+    expect outcome is :stays(:no_equivalent(listed)) and is_each_once(listed, stranded)
     return
   }
 
-  needed = protected + world.uses.filter(feature => is_sold(world, feature))
-  target = lowest_cents(world, needed) else {
-    expect outcome is :stays(:not_sold_together(_))
+  used = if world.uses is some(own) { copy own[..] } else { copy world.plan_features[..] }
+  needed = protected + used.filter(feature => keep(world.products(), feature))
+  choices = world.best_choices(needed)
+  if choices.is_empty() {
+    expect outcome is :stays(:not_sold_together(listed)) and is_each_once(listed, needed)
     return
   }
 
   :moves(move) = outcome else panic("the model moves this customer")
-  expect move.list_price.units == target
-  lost = world.uses.filter(feature => not is_sold(world, feature))
-  expect Set.of(move.lost_features) == Set.of(lost.map(feature => "{feature.name}"))
-  steps = move.path.steps.filter(step => step.on <= horizon)
-  expect steps.map(step => "{step.notice_on} {step.on} {step.to.units}")
-    == model_steps(world, valid, target)
+  expect choices.has(Choice {
+    cents: move.list_price.units,
+    plan: move.plan,
+    add_ons: move.add_ons,
+  })
+
+  expect is_each_once(move.lost_features, used.filter(feature => not needed.has(feature)))
+  world.expect_path(valid, move)
+}
+
+fn is_each_once(listed: [Text], features: [Feature]) -> Bool {
+  listed.sorted() == names(Feature.all.filter(feature => features.has(feature)))
 }
