@@ -1,57 +1,93 @@
 #!/usr/bin/env python3
 """Plans 100,000 customers with the built program, and audits its output with Python's calendar."""
 import calendar
+import gc
 import json
 import os
 import random
+import re
 import subprocess
+from collections import Counter
 from datetime import date, timedelta
+from functools import cache
+from itertools import combinations
 
 TODAY = date(2027, 1, 6)
-LOCKED_THROUGH = date(2028, 2, 29)
+MONTHS = {"monthly": 1, "quarterly": 3, "yearly": 12}
 rng = random.Random(1)
+gc.disable()  # Nothing here makes a cycle, and looking for them takes a large part of the time.
+
+
+def prices(dollars):
+    return {period: dollars * months for period, months in MONTHS.items()}
+
+
+def day_within(first, days):
+    return str(first + timedelta(rng.randrange(days)))
+
 
 features = [f"feature-{n}" for n in range(30)]
 plans = [
-    {"id": f"plan-{n}", "prices": {"monthly": 10 + 15 * n}, "features": features[: 3 * n]}
+    {"id": f"plan-{n}", "prices": prices(10 + 15 * n), "features": features[: 3 * n]}
     for n in range(8)
 ]
 groups = [[feature] for feature in features] + [rng.sample(features, 3) for _ in range(15)]
 add_ons = [
-    {"id": f"add-on-{n}", "prices": {"monthly": rng.randint(2, 6) * len(group)}, "features": group}
+    {"id": f"add-on-{n}", "prices": prices(rng.randint(2, 6) * len(group)), "features": group}
     for n, group in enumerate(groups)
 ]
-products = {product["id"]: product for product in plans + add_ons}
+for add_on in add_ons[::7]:
+    del add_on["prices"]["yearly"]
+for add_on in add_ons[1::7]:
+    add_on["plans"] = ["plan-1", "plan-2"]
+add_ons.append({"id": "kiosk", "prices": {"monthly": 3}, "features": ["kiosk"]})
+equivalents = {"fax": ["feature-20", "feature-27"]}
+old_plans = {
+    f"old-{n}": {"period": period, "price": prices(20 + n)[period], "features": groups[n % 45]}
+    for n, period in enumerate(["monthly", "monthly", "quarterly", "yearly"] * 15)
+}
+guarantees = {
+    "lock": {"price_lock": {"through": "2028-02-29"}, "forfeited_by": ["late"]},
+    "term": {"price_lock": {"months": 18}, "forfeited_by": ["paused"]},
+    "life": {"price_lock": "for_life", "forfeited_by": ["late", "paused"]},
+    "notice": {"notice_days": 180, "forfeited_by": ["paused"]},
+    "gentle": {"cap": {"amount": 50}, "forfeited_by": ["late"]},
+    "fax": {"protects": ["fax"]},
+    "pager": {"protects": ["pager"], "forfeited_by": ["late"]},
+}
 rules = {
     "policy": {"notice_days": 30, "cap": {"percent": 12}},
-    "old_catalog": {
-        "plans": {
-            f"old-{n}": {"period": "monthly", "price": 20 + n, "features": features}
-            for n in range(60)
-        },
-        "extras": ["pager"],
-    },
-    "new_catalog": {"plans": plans, "add_ons": add_ons},
-    "guarantees": {
-        "lock": {"price_lock": {"through": str(LOCKED_THROUGH)}},
-        "notice": {"notice_days": 180},
-        "pager": {"protects": ["pager"]},
-    },
+    "old_catalog": {"plans": old_plans, "extras": ["fax", "pager"]},
+    "new_catalog": {"plans": plans, "add_ons": add_ons, "equivalents": equivalents},
+    "guarantees": guarantees,
 }
-customers = [
-    {
+
+
+def make_customer(n):
+    # Grants and events fall in the same 40 days, around today, so that some of their dates tie.
+    month_ago = TODAY - timedelta(30)
+    customer = {
         "id": f"customer-{n}",
         "plan": f"old-{n % 60}",
-        "billing_anchor": str(date(2016, 1, 1) + timedelta(rng.randrange(4000))),
-        "uses": rng.sample(features, rng.randrange(12)),
+        "billing_anchor": day_within(date(2016, 1, 1), 4200),
         "guarantees": [
-            {"guarantee": name, "since": "2020-01-01"}
-            for name in rules["guarantees"]
-            if rng.random() < 0.2
+            {"guarantee": name, "since": rng.choice(["2026-01-31", day_within(month_ago, 40)])}
+            for name in guarantees
+            if rng.random() < 0.15
+        ],
+        "events": [
+            {"kind": rng.choice(["late", "paused", "upgraded"]), "on": day_within(month_ago, 40)}
+            for _ in range(rng.randrange(3))
         ],
     }
-    for n in range(100_000)
-]
+    if rng.random() < 0.9:
+        customer["uses"] = rng.sample(features + ["fax", "pager", "kiosk"], rng.randrange(12))
+    if rng.random() < 0.2:
+        dollars = rng.choice([0, 19.99, 33.33, 80]) * MONTHS[old_plans[customer["plan"]]["period"]]
+        customer["price"] = round(dollars, 2)
+    if rng.random() < 0.2:
+        customer["last_rise_on"] = day_within(date(2025, 12, 1), 400)
+    return customer
 
 
 def run(*options):
@@ -63,47 +99,178 @@ def cents(amount):
     return round(amount * 100)
 
 
-def audit_move(customer, held, move):
-    bundle = [products[name] for name in [move["plan"], *move["add_ons"]]]
-    assert set(customer["uses"]) <= {name for product in bundle for name in product["features"]}
-    assert move["list_price"] == sum(product["prices"]["monthly"] for product in bundle)
-
-    price = cents(rules["old_catalog"]["plans"][customer["plan"]]["price"])
-    billing_day = date.fromisoformat(customer["billing_anchor"]).day
-    last_rise = date.min
-    for step in move["path"]["steps"]:
-        notice_on, on = date.fromisoformat(step["notice_on"]), date.fromisoformat(step["on"])
-        assert notice_on >= TODAY and (on - notice_on).days == (180 if "notice" in held else 30)
-        assert on.day == min(billing_day, calendar.monthrange(on.year, on.month)[1])
-        assert cents(step["from"]) == price
-        rise = cents(step["to"]) - price
-        if rise > 0:
-            assert rise * 100 <= price * 12 and (on - last_rise).days >= 365
-            assert "lock" not in held or on > LOCKED_THROUGH
-            last_rise = on
-        price += rise
-    assert price == cents(move["list_price"])
+@cache
+def plus_months(day, count):
+    year, month = divmod(day.year * 12 + day.month - 1 + count, 12)
+    return date(year, month + 1, min(day.day, calendar.monthrange(year, month + 1)[1]))
 
 
+def valid_guarantees(customer):
+    for grant in customer["guarantees"]:
+        guarantee = guarantees[grant["guarantee"]]
+        if not any(
+            event["kind"] in guarantee.get("forfeited_by", [])
+            and grant["since"] < event["on"] <= str(TODAY)
+            for event in customer["events"]
+        ):
+            yield {**guarantee, "since": date.fromisoformat(grant["since"])}
+
+
+def kept_by(product):
+    replaced = {old for old, new in equivalents.items() if set(new) & set(product["features"])}
+    return set(product["features"]) | replaced
+
+
+kept = {product["id"]: kept_by(product) for product in plans + add_ons}
+plan_cents = {
+    (plan["id"], period): cents(price) for plan in plans for period, price in plan["prices"].items()
+}
+
+
+@cache
+def on_sale(plan, period):
+    """Returns the price of each add-on, the lowest for each feature, and the packs of several."""
+    costs = {
+        add_on["id"]: cents(add_on["prices"][period])
+        for add_on in add_ons
+        if period in add_on["prices"] and plan in add_on.get("plans", [plan])
+    }
+    dearest_first = sorted(costs, key=costs.get, reverse=True)
+    lowest = {name: costs[id] for id in dearest_first for name in kept[id]}
+    return costs, lowest, [id for id in costs if len(kept[id]) > 1]
+
+
+def totals(needs, period, limit):
+    """Yields the prices of bundles, among which is the lowest, if that's within the limit.
+
+    This isn't the program's search. It tries each set of the packs that meet two or more needs, and
+    buys the rest of the needs one at a time.
+    """
+    for plan in (plan["id"] for plan in plans if plan_cents[plan["id"], period] <= limit):
+        costs, lowest, packs = on_sale(plan, period)
+        missing = needs - kept[plan]
+        if not missing <= lowest.keys():
+            continue
+        useful = [id for id in packs if len(kept[id] & missing) > 1]
+        for count in range(len(useful) + 1):
+            for chosen in combinations(useful, count):
+                rest = missing.difference(*map(kept.get, chosen))
+                extra = sum(map(costs.get, chosen)) + sum(map(lowest.get, rest))
+                yield plan_cents[plan, period] + extra
+
+
+def audit_bundle(move, needs, period):
+    costs, _, _ = on_sale(move["plan"], period)
+    price = plan_cents[move["plan"], period] + sum(costs[id] for id in move["add_ons"])
+    assert needs <= kept[move["plan"]].union(*(kept[id] for id in move["add_ons"]))
+    assert cents(move["list_price"]) == price == min(totals(needs, period, price))
+
+
+def first_unlocked_day(guarantee):
+    lock = guarantee["price_lock"]
+    if lock == "for_life":
+        return date.max
+    if "months" in lock:
+        return plus_months(guarantee["since"], lock["months"])
+    return date.fromisoformat(lock["through"]) + timedelta(1)
+
+
+def renewal_from(anchor, months, earliest):
+    count = max((earliest.year - anchor.year) * 12 + earliest.month - anchor.month, 0) // months
+    while plus_months(anchor, count * months) < earliest:
+        count += 1
+    return plus_months(anchor, count * months)
+
+
+def audit_path(path, customer, held, target):
+    old_plan = old_plans[customer["plan"]]
+    anchor, months = date.fromisoformat(customer["billing_anchor"]), MONTHS[old_plan["period"]]
+    notice = timedelta(max([30] + [each.get("notice_days", 0) for each in held]))
+    amounts = [cents(each["cap"]["amount"]) * months // 12 for each in held if "cap" in each]
+    unlocked = max([TODAY] + [first_unlocked_day(each) for each in held if "price_lock" in each])
+    last_rise = date.fromisoformat(customer.get("last_rise_on", "2000-01-01"))
+    may_rise = max(unlocked, plus_months(last_rise, 12))
+
+    price, earliest = cents(customer.get("price", old_plan["price"])), TODAY + notice
+    for step in path["steps"]:
+        on = renewal_from(anchor, months, earliest)
+        assert (step["notice_on"], step["on"]) == (str(on - notice), str(on))
+        most = min([price * 12 // 100] + amounts) if on >= may_rise else 0
+        to = min(price + most, target)
+        assert (cents(step["from"]), cents(step["to"])) == (price, to)
+        assert to > price or step is path["steps"][0]
+        if to > price:
+            may_rise = plus_months(on, 12)
+        price, earliest = to, may_rise
+
+    hold = None if price == target else "price_lock" if unlocked == date.max else "cap_below_a_cent"
+    assert path["steps"] and path.get("held_by") == hold
+    assert hold != "cap_below_a_cent" or price == 0
+    return hold or "reaches the list price"
+
+
+def audit(customer, outcome):
+    """Returns what kind of outcome it is."""
+    old_plan, held = old_plans[customer["plan"]], list(valid_guarantees(customer))
+    protected = {name for guarantee in held for name in guarantee.get("protects", [])}
+    if "pager" in protected:
+        assert outcome == {"stays": {"no_equivalent": ["pager"]}}
+        return "no_equivalent"
+
+    used = set(customer.get("uses", old_plan["features"]))
+    needs = protected | used - {"pager"}
+    if "stays" in outcome:
+        assert sorted(outcome["stays"]["not_sold_together"]) == sorted(needs)
+        assert not any(totals(needs, old_plan["period"], float("inf")))
+        return "not_sold_together"
+
+    move = outcome["moves"]
+    assert move["lost_features"] == list(used - needs)
+    audit_bundle(move, needs, old_plan["period"])
+    return audit_path(move["path"], customer, held, cents(move["list_price"]))
+
+
+def audit_tables(text, decisions):
+    outcomes = [(decision["customer"], decision["outcome"]) for decision in decisions]
+    moves = [(id, outcome["moves"]) for id, outcome in outcomes if "moves" in outcome]
+    stays = [id for id, outcome in outcomes if "stays" in outcome]
+    notices = []
+    for id, move in moves:
+        for at, step in enumerate(move["path"]["steps"]):
+            start = "still" if step["from"] == step["to"] else f"{step['from']:.2f} >"
+            change = f"{'new plan, ' if at == 0 else ''}{start} {step['to']:.2f}"
+            notices.append([step["notice_on"], id, step["on"], change])
+
+    sections = [section.splitlines() for section in text.split("\n\n")]
+    assert [lines[0] for lines in sections] == [
+        f"Moves: {len(moves)}",
+        f"Notices: {len(notices)}",
+        f"Can't be moved: {len(stays)}",
+    ]
+    move_rows, notice_rows, stay_rows = (
+        [re.split("  +", row) for row in lines[2:]] for lines in sections
+    )
+    bundles = [(id, " + ".join([move["plan"], *move["add_ons"]])) for id, move in moves]
+    assert [(row[0], row[2]) for row in move_rows] == bundles
+    assert notice_rows == sorted(notices, key=lambda notice: notice[0])
+    assert [row[0] for row in stay_rows] == stays
+
+
+customers = [make_customer(n) for n in range(100_000)]
 for name, value in [("rules.json", rules), ("customers.json", customers)]:
     with open(name, "w") as file:
-        json.dump(value, file)
+        file.write(json.dumps(value))
 
 decisions = [json.loads(line) for line in run("--json").splitlines()]
 assert [decision["customer"] for decision in decisions] == [each["id"] for each in customers]
-moved = notices = 0
+kinds = Counter()
 for customer, decision in zip(customers, decisions):
-    held = {grant["guarantee"] for grant in customer["guarantees"]}
-    if "pager" in held:
-        assert decision["outcome"] == {"stays": {"no_equivalent": ["pager"]}}
-    else:
-        audit_move(customer, held, decision["outcome"]["moves"])
-        moved += 1
-        notices += len(decision["outcome"]["moves"]["path"]["steps"])
+    try:
+        kinds[audit(customer, decision["outcome"])] += 1
+    except Exception:
+        print(customer, decision, sep="\n")
+        raise
 
-titles = [section.partition("\n")[0] for section in run().split("\n\n")]
-assert titles == [
-    f"Moves: {moved}",
-    f"Notices: {notices}",
-    f"Can't be moved: {len(customers) - moved}",
-]
+# The audit says little of a kind of outcome that the customers don't reach.
+assert len(kinds) == 5 and min(kinds.values()) >= 100, kinds
+audit_tables(run(), decisions)
