@@ -67,6 +67,16 @@ test "a misspelled field, a fraction of a cent and a value out of range are refu
   })
 }
 
+// If the later one won, it would silently replace a promise that customers hold.
+test "a guarantee, an old plan or a field that's given twice is refused" with scenarios {
+  with_example(() => {
+    expect complaint("rules.json", `"gentle-rise"`, `"founder"`).contains("appears twice")
+    expect complaint("rules.json", `"pro-2019"`, `"classic"`).contains("appears twice")
+    expect complaint("customers.json", `"price": 7.50`, `"guarantees": []`)
+      .contains("appears twice")
+  })
+}
+
 test "a missing file exits with 1, and a wrong command line with 2" with scenarios {
   with_example(() => {
     expect run_command("lost.json customers.json --today 2027-01-06")
