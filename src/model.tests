@@ -61,10 +61,10 @@ data Product {
 data Promise {
   since: When,
   lock: Term?,
-  notice_weeks: Count,
-  percent: Count?,
-  dimes_a_year: Count?,
-  protects: Feature?,
+  notice_weeks: Count = 0,
+  percent: Count? = none,
+  dimes_a_year: Count? = none,
+  protects: Feature? = none,
   forfeited_by: Kind,
 }
 
@@ -78,8 +78,8 @@ data World {
   anchor: When,
   plan_dollars: Dollars,
   plan_features: [Feature; 2],
-  own_dollars: Dollars?,
-  uses: [Feature; 3]?,
+  own_dollars: Dollars? = none,
+  uses: [Feature; 3]? = none,
   last_rise: When?,
 }
 
@@ -298,7 +298,7 @@ fn World.expect_path(self, valid: [Promise], move: Move) {
   }
 }
 
-test "a decision agrees with the model" (world: World) {
+fn expect_agreement(world: World) {
   valid = world.valid_promises()
   protected = valid.filter_map(promise => promise.protects)
   outcome = world.real_outcome()
@@ -329,4 +329,30 @@ test "a decision agrees with the model" (world: World) {
 
 fn is_each_once(listed: [Text], features: [Feature]) -> Bool {
   listed.sorted() == names(Feature.all.filter(feature => features.has(feature)))
+}
+
+test "a decision agrees with the model" (world: World) { expect_agreement(world) }
+
+// A generated world seldom has a rise that waits on exactly one of these days.
+test "a lock or a last rise that runs out around a renewal agrees with the model" {
+  edge = When { months: -2, days: each(-3..=3) }
+  (lock, last_rise): (Term?, When?) = each(
+    (some(Term.through(When { ..edge, months: 10 })), none),
+    (some(Term.months(11)), none),
+    (none, some(edge)),
+  )
+
+  product = Product { dollars: 9, features: [:a, :b], not_sold_by: none, first_plan_only: false }
+  expect_agreement(World {
+    today: each(Today.all),
+    plans: [product; 3],
+    add_ons: [product; 4],
+    promises: [Promise { since: edge, lock, forfeited_by: :late }, none, none],
+    events: [(:paused, edge); 2],
+    period: each(Period.all),
+    anchor: When { months: -14, days: each(-1..=1) },
+    plan_dollars: 8,
+    plan_features: [:a, :b],
+    last_rise,
+  })
 }
