@@ -62,30 +62,62 @@ pub fn print_plan(rules: Rules, customer: Customer, today: Date) {
 
 `Planner.decide_all` takes a list of customers, and `report.notices` sorts all their notices by date.
 
-100,000 customers take about a second, with 8 plans and 45 add-ons. The search for the cheapest bundle
-is exact, so its time and memory can grow exponentially where many multi-feature add-ons overlap. With
-a customer who uses 100 features, 50 such packs took 0.04 s, but 100 hadn't finished after 20 s and 3 GB.
+The 100,000 customers in test/large.py, with 8 plans and 46 add-ons, take 2 to 3 seconds and under
+200 MB. The search for the cheapest bundle is exact, so its time and memory can grow exponentially
+where many multi-feature add-ons overlap. With a customer who uses 100 features, 50 such packs took
+0.04 s, but 100 hadn't finished after 20 s and 3 GB.
 
 ## What's proved
-For every move that `Planner.decide` returns, under the policy and each guarantee that isn't forfeited:
+These hold of every decision from `Planner.decide`, and `Planner.decide_all` gives just those
+decisions, one for each customer and in order. The claims are stated from the caller's own records,
+and don't call the lookups that the code uses. Most of their terms are in src/promises.stet.
+
+**Guarantees**
+- A guarantee is forfeited just when an event that it names came after its grant, and by today.
+- The policy and every other guarantee are honored. A forfeited one has no effect on the lock, the
+  notice, the cap or the protected features.
+
+**The bundle**
+- The plan and add-ons that a move names are sold together, by the customer's period, and the list
+  price is the sum of their prices.
+- They keep every protected feature, and every used one that has an equivalent. The features reported
+  as lost are exactly the other used ones.
+- No cheaper bundle keeps those features. A tie goes to the fewest add-ons, and then the first plan.
+
+**The price path**
 - No price rises on a day that a lock covers.
-- Each step is on one of the customer's renewals, with full notice that starts no earlier than today.
+- Each step is on one of the customer's renewals. Its notice date is the last day that gives full
+  notice, and isn't before today.
 - Each rise is within every cap, exactly, and at least twelve months after the one before. The path
   starts from the customer's price, and no step sets a price above the list price.
-- The plan and add-ons keep every protected feature, and every used one that has an equivalent. The
-  other used ones are reported as lost. A customer whose protected feature has no equivalent stays.
-- A guarantee counts as forfeited just when an event that it names came after its grant, and by today.
+- The move is at the first renewal after full notice. Each rise is at the first renewal that allows
+  one, and one cent more would break a cap or pass the list price.
+- A path ends at the list price, or else the reason that it gives for stopping is true.
+- `report.notices` lists each step of each path, and nothing else, in order of notice date.
 
-Also, for a given list of features, the bundle search returns a real bundle at its true price, no
-cheaper one exists, and it finds one whenever there is one.
+**Staying, and refusals**
+- A customer whose protected feature has no equivalent stays. Anyone else stays only if no bundle will
+  do, or no renewal is left after full notice. The reason and the features that it lists are true.
+- A customer is refused just when their plan, a feature that they use or a guarantee is unknown. A
+  list is refused just when it has such a customer, or an id twice.
+- A `Planner` never has two current plans, or two add-ons, with one id.
+
+### Where the proofs stop
+- They begin at `Rules` and `Customer` values, and end at `Decision` and `Notice` values.
+- They cover calls that return. Working out a price path is proved to end without a panic, but the
+  bundle search isn't, and has no limit on its time or memory. Outside the path, indexes and overflow
+  are checked at run time, where the compiler can't rule them out.
+- The claims and the code share std's calendar, and the table of each period's months and bills in
+  src/billing.stet. The model has its own table, and the audit has its own calendar too.
 
 ## What's only tested
-- That a customer is moved, and their price raised, as soon and as far as the rules allow. Also that the
-  search is asked for no more features than they need, and that its price becomes the list price. Slow
-  models check these on generated cases.
-- Looking up a feature's equivalents, a product's price for a plan and period, and a customer's
-  defaults. The proofs rely on these few lines.
-- Ties, the reasons given for a hold, the checks on input, `decide_all`, the JSON and the tables.
-  test/large.py audits the built program's output for 100,000 customers.
+- The command: its options and exit codes, reading and writing JSON, and the tables.
+- That `Planner.new` accepts good rules, and refuses misspelled names and prices too large to add up.
+  Also which mistake an error names.
+- That a decision lists each feature once and its add-ons in the catalog's order, and that notices on
+  one date keep the customers' order.
 
-Indexes and overflow are checked at run time, where the compiler can't rule them out.
+Two more checks are written apart from both the code and its claims. src/model.tests compares whole
+decisions with a slow model, on generated customers, catalogs and guarantees of every kind.
+test/large.py audits the built program's JSON and tables for 100,000 customers with guarantees and
+events, including that each list price is the lowest.

@@ -15,8 +15,8 @@ import ./guarantees {
 }
 import ./money { Cap, Money, is_within_cap }
 import ./price_path {
-  Account, PricePath, can_move_on, has_full_notice, has_true_ending, is_prompt, is_a_year_after,
-  is_fair_step, is_unbroken, plan_path, rises_once_a_year,
+  Account, PricePath, can_move_on, has_full_notice, has_true_ending, is_a_year_after, is_fair_step,
+  is_prompt, is_unbroken, plan_path, rises_once_a_year,
 }
 import ./rules { OldPlan, Rules, first_unknown, is_known_feature }
 
@@ -119,6 +119,7 @@ pub fn Planner.decide(self, customer: Customer) -> Decision fails CustomerError 
       and @rules.old_catalog.plans.get(customer.plan)?.period == result.period
   }
 
+  // No promise is broken (rules 1 to 4).
   claim if succeeds and result.outcome is :moves(move) {
     gives_notice(move, @rules.policy.notice_days, @today)
       and respects_cap(move, @rules.policy.cap, result.period)
@@ -139,6 +140,7 @@ pub fn Planner.decide(self, customer: Customer) -> Decision fails CustomerError 
       and lists_discontinued(@rules.new_catalog, move.lost_features, recorded_uses(customer, plan))
   }
 
+  // The bundle is the cheapest that will do (rule 5).
   claim if succeeds and result.outcome is :moves(move) {
     @rules.old_catalog.plans.get(customer.plan) is some(plan)
       and under_owed_terms(self, customer, terms => {
@@ -147,6 +149,7 @@ pub fn Planner.decide(self, customer: Customer) -> Decision fails CustomerError 
       })
   }
 
+  // Nobody is held or kept back without a true reason, which a forfeited guarantee isn't (rule 6).
   claim if succeeds and result.outcome is :moves(move) {
     @rules.old_catalog.plans.get(customer.plan) is some(plan)
       and under_owed_terms(self, customer, terms => {
