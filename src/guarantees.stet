@@ -170,10 +170,11 @@ pub fn terms_for(
           or honors(terms, guarantee, seen.since))
     }
 
+    // Nothing gets into the terms except from the policy or a valid guarantee.
     invariant is_promised_lock(standing, terms.unlocked_on)
-    invariant is_promised_notice(standing, terms.notice_days)
-    invariant every cap in terms.caps { is_promised_cap(standing, cap) }
-    invariant every feature in terms.protected { is_protected(standing, feature) }
+      and is_promised_notice(standing, terms.notice_days)
+      and (every cap in terms.caps { is_promised_cap(standing, cap) })
+      and every feature in terms.protected { is_protected(standing, feature) }
 
     guarantee = guarantees.get(grant.guarantee) else fail UnknownGuarantee { id: grant.guarantee }
     if not guarantee.is_forfeited(grant.since, events, today) { terms.add(guarantee, grant.since) }
@@ -183,6 +184,13 @@ pub fn terms_for(
 }
 
 fn Terms.add(edit self, guarantee: Guarantee, since: Date) {
+  claim honors(self, guarantee, since)
+  claim every other: Guarantee {
+    every day: Date {
+      if honors(old self, other, day) { honors(self, other, day) }
+    }
+  }
+
   if guarantee.price_lock is some(lock) { @unlocked_on = later(@unlocked_on, lock.end(since)) }
   @notice_days = max(@notice_days, guarantee.notice_days)
   if guarantee.cap is some(cap) { @caps.push(cap) }

@@ -11,7 +11,7 @@ import ./catalog {
 }
 import ./guarantees {
   Event, Grant, Guarantee, Lock, Standing, Terms, are_owed, covers_day, for_valid_guarantees,
-  terms_for,
+  honors, terms_for,
 }
 import ./money { Cap, Money, is_within_cap }
 import ./price_path {
@@ -100,7 +100,6 @@ pub fn Planner.decide_all(self, customers: [Customer]) -> List<Decision> fails C
     }
 
     invariant not has_repeated_id(customers[..at])
-    invariant every done in 0..at { has_known_names(@rules, customers[done]) }
     invariant decisions.size == at
       and every done in 0..at { decisions[done] == @decide(customers[done]) }
 
@@ -190,6 +189,18 @@ pub fn Planner.decide(self, customer: Customer) -> Decision fails CustomerError 
   }
 
   outcome = choose_outcome(@rules.new_catalog, customer.account(old_plan), used, terms, @today)
+
+  // A move that's fair under the terms keeps any guarantee that those terms honor.
+  prove if outcome is :moves(move) {
+    every guarantee: Guarantee {
+      every since: Date {
+        if honors(terms, guarantee, since) {
+          keeps_guarantee(self, move, old_plan.period, guarantee, since)
+        }
+      }
+    }
+  }
+
   Decision { customer: customer.id, old_plan: customer.plan, period: old_plan.period, outcome }
 }
 
@@ -248,12 +259,10 @@ fn choose_outcome(
   // A protected feature is kept even if it isn't in use.
   var needed = terms.protected, lost_features = List<Text>()
   for at, feature in used {
-    invariant every kept in terms.protected { needed.has(kept) }
     invariant every kept in needed {
       terms.protected.has(kept) or used.has(kept) and is_still_offered(catalog, kept)
     }
 
-    invariant every lost in lost_features { used.has(lost) and not is_still_offered(catalog, lost) }
     invariant every seen in used[..at] {
       if is_still_offered(catalog, seen) { needed.has(seen) } else { lost_features.has(seen) }
     }

@@ -220,7 +220,6 @@ pub fn plan_path(account: Account, target: Money, terms: Terms, today: Date) -> 
     }
 
     steps.push(step)
-    prove is_prompt(steps, account, target, terms, today)
     spec now = after_step(now, step)
     if to > price { may_rise_from = on.plus_months(12) }
     price = to

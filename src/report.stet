@@ -33,17 +33,12 @@ pub fn notices(decisions: [Decision]) -> List<Notice> {
 
   var found = List<Notice>()
   for done, decision in decisions {
-    invariant every earlier in decisions[..done] { is_announced(earlier, found) }
-    invariant found.size == decisions[..done].sum(earlier => steps_of(earlier).size)
-
     :moves(move) = decision.outcome else continue
     for at, step in move.path.steps {
       invariant every earlier in decisions[..done] { is_announced(earlier, found) }
       invariant every seen in 0..at {
         any notice in found { announces(notice, decision, seen) }
       }
-
-      invariant found.size == decisions[..done].sum(earlier => steps_of(earlier).size) + at
 
       found.push(Notice { customer: decision.customer, step, is_move: at == 0 })
     }
