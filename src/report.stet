@@ -24,10 +24,17 @@ spec fn is_announced(decision: Decision, listed: [Notice]) -> Bool {
   }
 }
 
+spec fn is_for_a_step(notice: Notice, decisions: [Decision]) -> Bool {
+  any decision in decisions {
+    any at in 0..steps_of(decision).size { announces(notice, decision, at) }
+  }
+}
+
 // Lists every customer's notices by their dates. On one date, customers keep their order.
 pub fn notices(decisions: [Decision]) -> List<Notice> {
   // A step that's missing here would reach its customer with no notice at all.
   claim every decision in decisions { is_announced(decision, result) }
+  claim every notice in result { is_for_a_step(notice, decisions) }
   claim result.size == decisions.sum(decision => steps_of(decision).size)
   claim every at in 1..result.size { result[at - 1].step.notice_on <= result[at].step.notice_on }
 
