@@ -164,6 +164,8 @@ pub fn terms_for(
   spec standing = Standing { policy, guarantees, grants, events, today }
   for at, grant in grants {
     invariant terms.notice_days >= policy.notice_days and terms.caps.has(policy.cap)
+
+    // Each valid guarantee so far is honored.
     invariant every seen in grants[..at] {
       guarantees.get(seen.guarantee) is some(guarantee)
         and (was_forfeited(guarantee, seen.since, events, today)

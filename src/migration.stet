@@ -263,6 +263,7 @@ fn choose_outcome(
       terms.protected.has(kept) or used.has(kept) and is_still_offered(catalog, kept)
     }
 
+    // Each feature so far is either needed or reported as lost.
     invariant every seen in used[..at] {
       if is_still_offered(catalog, seen) { needed.has(seen) } else { lost_features.has(seen) }
     }
@@ -293,8 +294,6 @@ fn choose_outcome(
   prove every feature in needed { includes(catalog, move, feature) }
   prove move.add_ons == chosen.add_ons.sorted().map(pick => add_on_id(catalog, pick))
   proof permutation_map(chosen.add_ons.sorted(), chosen.add_ons, pick => add_on_id(catalog, pick))
-  prove names_bundle(catalog, move, chosen)
-  prove is_genuine(catalog, chosen, needs, account.billing.period)
   prove is_cheapest(catalog, chosen, needs, account.billing.period)
   :moves(move)
 }

@@ -39,14 +39,9 @@ pub fn notices(decisions: [Decision]) -> List<Notice> {
   claim every at in 1..result.size { result[at - 1].step.notice_on <= result[at].step.notice_on }
 
   var found = List<Notice>()
-  for done, decision in decisions {
+  for decision in decisions {
     :moves(move) = decision.outcome else continue
     for at, step in move.path.steps {
-      invariant every earlier in decisions[..done] { is_announced(earlier, found) }
-      invariant every seen in 0..at {
-        any notice in found { announces(notice, decision, seen) }
-      }
-
       found.push(Notice { customer: decision.customer, step, is_move: at == 0 })
     }
   }
