@@ -8,8 +8,8 @@ choices that the spec left open.
 
 ## The command
 
-    stet build
-    tmp/main example/rules.json example/customers.json --today 2027-01-06
+    stet build src/migrate/main.stet -o tmp/migrate
+    tmp/migrate example/rules.json example/customers.json --today 2027-01-06
 
 That prints [example/report.txt](example/report.txt), which begins:
 
@@ -41,13 +41,15 @@ most two decimal places, and a period is `monthly`, `quarterly` or `yearly`.
 | `guarantees?`, `events?` | Lists of `{"guarantee": ID, "since": DATE}` and of `{"kind": KIND, "on": DATE}` |
 
 ## The library
-Everything in src/ but main.stet is the library, and it does no input or output. Build `Rules` and
-`Customer` values, or decode them from JSON, and ask a `Planner`. From a file beside src/:
+The .stet files in this folder are the library, which does no input or output. Add it to a project
+with `stet add DIR acme/migration`, under a scope of your choice. Build `Rules` and `Customer`
+values, or decode them from JSON, and ask a `Planner`:
 
 ```stet
+import acme/migration { Customer, Planner }
+import acme/migration/report
+import acme/migration/rules { Rules }
 import time { Date }
-import ./src/migration { Customer, Planner }
-import ./src/rules { Rules }
 
 pub fn print_plan(rules: Rules, customer: Customer, today: Date) {
   planner = Planner.new(rules, today)  // Fails if the rules don't fit together.
@@ -55,7 +57,7 @@ pub fn print_plan(rules: Rules, customer: Customer, today: Date) {
     :moves(move) => for step in move.path.steps {
       Console.print("tell them by {step.notice_on}: the bill is {step.to} from {step.on}")
     }
-    :stays(obstacle) => Console.print("can't be moved: {obstacle}")
+    :stays(obstacle) => Console.print("can't be moved: {report.reason(obstacle)}")
   }
 }
 ```
@@ -70,7 +72,7 @@ where many multi-feature add-ons overlap. With a customer who uses 100 features,
 ## What's proved
 These hold of every decision from `Planner.decide`, and `Planner.decide_all` gives just those
 decisions, one for each customer and in order. The claims are stated from the caller's own records,
-and don't call the lookups that the code uses. Most of their terms are in src/promises.stet.
+and don't call the lookups that the code uses. Most of their terms are in promises.stet.
 
 **Guarantees**
 - A guarantee is forfeited just when an event that it names came after its grant, and by today.
@@ -108,7 +110,7 @@ and don't call the lookups that the code uses. Most of their terms are in src/pr
   bundle search isn't, and has no limit on its time or memory. Outside the path, indexes and overflow
   are checked at run time, where the compiler can't rule them out.
 - The claims and the code share std's calendar, and the table of each period's months and bills in
-  src/billing.stet. The model has its own table, and the audit has its own calendar too.
+  billing.stet. The model has its own table, and the audit has its own calendar too.
 
 ## What's only tested
 - The command: its options and exit codes, reading and writing JSON, and the tables.

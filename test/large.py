@@ -7,6 +7,7 @@ import os
 import random
 import re
 import subprocess
+import tempfile
 from collections import Counter
 from datetime import date, timedelta
 from functools import cache
@@ -91,7 +92,7 @@ def make_customer(n):
 
 
 def run(*options):
-    command = [os.environ["PROGRAM"], "rules.json", "customers.json", "--today", str(TODAY)]
+    command = ["./migrate", "rules.json", "customers.json", "--today", str(TODAY)]
     return subprocess.run([*command, *options], check=True, stdout=subprocess.PIPE, text=True).stdout
 
 
@@ -255,6 +256,11 @@ def audit_tables(text, decisions):
     assert notice_rows == sorted(notices, key=lambda notice: notice[0])
     assert [row[0] for row in stay_rows] == stays
 
+
+scratch = tempfile.TemporaryDirectory()
+build = ["stet", "build", "src/migrate/main.stet", "-o", f"{scratch.name}/migrate"]
+subprocess.run(build, check=True)
+os.chdir(scratch.name)
 
 customers = [make_customer(n) for n in range(100_000)]
 for name, value in [("rules.json", rules), ("customers.json", customers)]:

@@ -2,11 +2,11 @@
 import cli
 import io
 import json { Json }
+import migration { Customer, Decision, Planner }
+import report
+import rules { Rules }
 import system
 import time { Date }
-import ./migration { Customer, Decision, Planner }
-import ./report
-import ./rules { Rules }
 
 // Plans how to move customers from retired plans to current ones.
 data Options {

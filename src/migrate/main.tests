@@ -1,9 +1,9 @@
 // These tests run the real main on a simulated machine.
 import server/scenarios { CommandResult, run_command, write_file }
 
-const example_rules: Str = embed "../example/rules.json"
-const example_customers: Str = embed "../example/customers.json"
-const example_report: Str = embed "../example/report.txt"
+const example_rules: Str = embed "../../example/rules.json"
+const example_customers: Str = embed "../../example/customers.json"
+const example_report: Str = embed "../../example/report.txt"
 const arguments = "rules.json customers.json --today 2027-01-06"
 
 fn with_example(scene: fn()) {

@@ -115,7 +115,8 @@ table cause(hold: Hold) -> Str {
   :calendar_ends    => "the end of the calendar"
 }
 
-fn reason(obstacle: Obstacle) -> Text {
+// Says why a customer can't be moved.
+pub fn reason(obstacle: Obstacle) -> Text {
   match obstacle {
     :no_equivalent(features) => "protected, with no current equivalent: {features.join(", ")}"
     :not_sold_together([]) => "no current plan has their billing period"
