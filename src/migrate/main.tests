@@ -85,3 +85,10 @@ test "a missing file exits with 1, and a wrong command line with 2" with scenari
     expect run_command("rules.json customers.json --today soon").exit_code == 2
   })
 }
+
+test "a mistake inside an old plan or a guarantee says which one" with scenarios {
+  with_example(() => {
+    expect complaint("rules.json", "34.00", "34.005").contains("old_catalog.plans.pro-2019.price")
+    expect complaint("rules.json", `"months": 24`, `"months": 0`).contains("two-year-lock")
+  })
+}
