@@ -25,7 +25,9 @@ data BadInput { message: Text }
 // Reading is strict, since a misspelled field could drop a customer's guarantee without a word.
 fn load<T: Json + Owned>(file: cli.File) -> T {
   contents = io.read(file.path()) catch e { fail BadInput { message: e.unquoted() } }
-  json.decode_strict<T>(contents) catch e { fail BadInput { message: "{file.text()}: {e}" } }
+  json.decode_strict<T>(contents) catch e {
+    fail BadInput { message: "{file.text()}: {e.public_message()}" }
+  }
 }
 
 fn decide(options: Options) -> List<Decision> {
