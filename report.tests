@@ -41,3 +41,9 @@ test "a customer's id can't break the table or drive the terminal" {
   text = as_text(decisions_for([Customer { ..ann, id: "a\nb\u{1b}" }]))
   expect text.contains("a\u{fffd}b\u{fffd}      classic")
 }
+
+test "one long id doesn't pad every other customer's row" {
+  var customers = List.filled_by(100, at => Customer { ..ann, id: "{at}" })
+  customers[50].id = "x".repeat(5000)
+  expect as_text(decisions_for(customers)).lines().count(line => line.size > 200) == 3
+}
