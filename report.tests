@@ -47,3 +47,30 @@ test "one long id doesn't pad every other customer's row" {
   customers[50].id = "x".repeat(5000)
   expect as_text(decisions_for(customers)).lines().count(line => line.size > 200) == 3
 }
+
+type Field = customer | old_plan | plan | add_on | feature
+
+fn decision_with(field: Field, text: Str, is_move: Bool) -> Decision {
+  var decision = decisions_for([ann])[0]
+  if field is :customer { decision.customer = text }
+  if field is :old_plan { decision.old_plan = text }
+  if not is_move { decision.outcome = :stays(:no_equivalent([text])) }
+  if edit decision.outcome is :moves(move) {
+    if field is :plan { move.plan = text }
+    if field is :add_on { move.add_ons.push(text) }
+    if field is :feature { move.lost_features.push(text) }
+  }
+
+  decision
+}
+
+test "a long name in any field is printed whole, and leaves the other rows as they were" {
+  long = "x".repeat(each(101, 5000))
+  usual = [decision_with(:customer, "bob", true), decision_with(:customer, "cho", false)]
+  odd = decision_with(each(Field.all), "{long}\n", each(true, false))
+  lines = as_text([usual[0], odd, usual[1]]).lines().map(line => "{line}")
+  expect lines.any(line => line.contains("{long}\u{fffd}"))
+  for row in as_text(usual).lines() {
+    if row.contains("  ") { expect lines.has(row) }
+  }
+}
