@@ -39,3 +39,4 @@ Each has the answer that the program gives today.
 - An unknown field, plan, feature or guarantee, or a repeated id, stops the command before it prints
   anything. An event of a kind that no guarantee names is accepted, and has no effect.
 - Nothing is remembered between runs, so a later run gives full notice again from its own `--today`.
+- In the tables, a row with a cell over 100 columns wide is printed whole, but isn't lined up.

@@ -5,6 +5,9 @@ import unicode
 import ./migration { Decision, Move, Obstacle }
 import ./price_path { Hold, Step }
 
+// About a whole screen, past which lining cells up no longer helps a reader.
+const widest_column = 100
+
 // One step of a customer's path, to be announced on or before `step.notice_on`.
 pub data Notice { customer: Text, step: Step, is_move: Bool }
 
@@ -69,9 +72,33 @@ pub fn as_text(decisions: [Decision]) -> Text {
 }
 
 // The first row has the headings.
-fn section(title: Str, rows: [List<Text>]) -> Text {
+fn section(title: Str, take rows: List<List<Text>>) -> Text {
   count = rows.size - 1
-  if count == 0 { "{title}: none\n" } else { "{title}: {count}\n{unicode.format_table(rows, [])}" }
+  if count == 0 { "{title}: none\n" } else { "{title}: {count}\n{lined_up(rows)}" }
+}
+
+// A column is as wide as its widest cell, so a row that would stretch one is laid out by itself.
+fn lined_up(take rows: List<List<Text>>) -> Text {
+  var wide_rows = Map<Int, List<Text>>()
+  for at, edit row in rows {
+    if row[..row.size - 1].any(cell => unicode.display_width(cell) > widest_column) {
+      wide_rows[at] = replace(edit row, [""])
+    }
+  }
+
+  text = unicode.format_table(rows, [])
+  if wide_rows.is_empty() { return text }
+
+  var merged = ""
+  for at, line in text.lines() {
+    if wide_rows.get(at) is some(row) {
+      merged.add(unicode.format_table([row], []))
+    } else {
+      merged.add("{line}\n")
+    }
+  }
+
+  merged
 }
 
 fn move_row(decision: Decision, move: Move) -> List<Text> {
