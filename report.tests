@@ -1,3 +1,4 @@
+import json
 import ./fixtures { date, sample_rules }
 import ./migration { Customer, Planner }
 
@@ -73,4 +74,12 @@ test "a long name in any field is printed whole, and leaves the other rows as th
   for row in as_text(usual).lines() {
     if row.contains("  ") { expect lines.has(row) }
   }
+}
+
+fn report_of_saved(saved: Str) -> Text { as_text([json.decode_strict<Decision>(saved)]) }
+
+test "a move with no steps can't be read from JSON" {
+  saved = `{"customer":"ann","old_plan":"classic","period":"monthly","outcome":{"moves":`
+    + `{"plan":"basic","add_ons":[],"list_price":10,"lost_features":[],"path":{"steps":[]}}}}`
+  expect report_of_saved(saved) fails json.Error { .. }
 }
