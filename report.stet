@@ -54,6 +54,9 @@ pub fn notices(decisions: [Decision]) -> List<Notice> {
 }
 
 pub fn as_text(decisions: [Decision]) -> Text {
+  // A caller may build or decode any Decision, so its type alone has to make this safe.
+  claim never panics
+
   var moves: List<List<Text>> = [["customer", "from", "to", "billed", "price path", "notes"]]
   var stays: List<List<Text>> = [["customer", "plan", "reason"]]
   for decision in decisions {
