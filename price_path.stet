@@ -19,6 +19,7 @@ pub type Hold = price_lock | cap_below_a_cent | calendar_ends
 // The first step is the move to the new plan, which may leave the price alone or lower it. Each
 // later step is a rise.
 pub data PricePath { steps: List<Step>, held_by: Hold? = none }
+  where not steps.is_empty(), "needs a step"
 
 pub PricePath is Json
 

@@ -84,7 +84,8 @@ fn section(title: Str, take rows: List<List<Text>>) -> Text {
 fn lined_up(take rows: List<List<Text>>) -> Text {
   var wide_rows = Map<Int, List<Text>>()
   for at, edit row in rows {
-    if row[..row.size - 1].any(cell => unicode.display_width(cell) > widest_column) {
+    padded = row[..max(row.size - 1, 0)]
+    if padded.any(cell => unicode.display_width(cell) > widest_column) {
       wide_rows[at] = replace(edit row, [""])
     }
   }
