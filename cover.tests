@@ -1,3 +1,5 @@
+import random
+
 fn cover_all(market: Market) -> Cover? {
   cover = try market.cheapest_cover(List.filled_by(market.providers.size, need => Size(need)))
   Cover { ..cover, picks: cover.picks.sorted() }
@@ -54,4 +56,22 @@ test "packs whose needs are listed far apart don't multiply the search" {
 
   for need in 0..80 { market.providers.push([need, 80 + need % 40]) }
   expect cover_all(market)?.price == 220
+}
+
+fn Market.offer(edit self, needs: [Size], cents: Int) {
+  for need in needs { @providers[need].push(@prices.size) }
+  @prices.push(Money.units(cents))
+}
+
+// The price was found apart from this code, by trying all 2^25 sets of packs.
+test "25 overlapping packs don't hang the search" {
+  var rng = random.new(1), needs = List.filled_by(100, need => Size(need))
+  var market = Market { prices: [], providers: List.filled(100, List<Size>()) }
+  for need in needs { market.offer([need], 400) }
+  for _ in 0..25 {
+    rng.shuffle(edit needs)
+    market.offer(needs[..10], 3000)
+  }
+
+  expect cover_all(market)?.price == 358
 }
