@@ -75,3 +75,36 @@ test "25 overlapping packs don't hang the search" {
 
   expect cover_all(market)?.price == 358
 }
+
+type PackSize = Int where 2 <= it <= 15
+type PackCount = Int where 15 <= it <= 30
+
+// Each need has a worth. One set of packs meets every need once, at just that worth, and all the
+// other offers cost more than theirs. So the lowest price is known at sizes too large to enumerate.
+test "a large market's cheapest cover, or its lack of one, is found in time" (
+  seed: u32,
+  pack_size: PackSize,
+  decoys: PackCount,
+  has_unmet_need: Bool,
+) {
+  var rng = random.new(seed), needs = List.filled_by(60, need => Size(need))
+  var market = Market { prices: [], providers: List.filled(60, List<Size>()) }
+  worth = List.filled_by(60, _ => 200 + rng.below(200))
+  for need in needs { market.offer([need], worth[need] * 2) }
+  for _ in 0..decoys {
+    rng.shuffle(edit needs)
+    pack = needs[..pack_size]
+    market.offer(pack, pack.sum(need => worth[need]) * (101 + rng.below(50)) / 100)
+  }
+
+  rng.shuffle(edit needs)
+  for pack in needs.chunks(pack_size) { market.offer(pack, pack.sum(need => worth[need])) }
+  if has_unmet_need {
+    // With so many offers, none of them for sale, it's the last need that the search comes to.
+    market.providers.push(List.filled_by(40, at => Size(market.prices.size + at)))
+    market.prices.grow_by(40, none)
+    expect cover_all(market) is none
+  } else {
+    expect cover_all(market)?.price == Money.units(worth.sum())
+  }
+}
