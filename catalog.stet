@@ -3,7 +3,7 @@ pub module
 
 import json { Json }
 import ./billing { Period }
-import ./cover { Cover, Market, is_cover, total_cents }
+import ./cover { Cover, Market, left_after }
 import ./money { Money }
 
 // The price of one bill, for each period that a product is sold by.
@@ -198,9 +198,10 @@ pub fn Catalog.cheapest_bundle(self, features: [Text], period: Period) -> Bundle
     invariant every tried in 0..at { is_cheapest_for(self, tried, best, features, period) }
 
     base = plan.prices.per(period) else continue
+    budget = left_after(base, best?.price)
     market.prices = @add_ons.map(add_on => add_on.price_with(plan, period))
     missing = positions_where(features, feature => not @keeps(plan.features, feature))
-    extras = market.cheapest_cover(missing) else continue
+    extras = market.cheapest_cover(missing, budget) else continue
     bundle = Bundle { plan: at, add_ons: extras.picks, price: base + extras.price }
     if bundle.beats(best) { best = bundle }
   }

@@ -1,6 +1,6 @@
 // Finds the cheapest set of offers that meets some needs. This is weighted set cover, solved
 // exactly: a greedy choice can overcharge. Offers and needs are both named by their indexes.
-import ./money { Money }
+import ./money { Amount, Money }
 
 pub data Market {
   prices: List<Money?>,         // for each offer, or none if it isn't for sale
@@ -9,8 +9,14 @@ pub data Market {
 
 pub data Cover { picks: List<Size> = [], price: Money = 0 }
 
+// The most that a cover may cost, or none for no limit.
+pub type Budget = Amount?
+
 // The answer for each list of unmet needs that the search has already finished.
-type Answers = Map<List<Size>, Cover?>
+type Answers = Map<List<Size>, Answer>
+
+// The cheapest cover, or none if there's none within the budget.
+data Answer { budget: Budget, cover: Cover? }
 
 pub spec fn is_cover(market: Market, needs: [Size], picks: [Size]) -> Bool {
   (every pick in picks { market.price_of(pick) is not none }) and every need in needs {
@@ -41,22 +47,40 @@ pub spec fn is_no_worse(market: Market, answer: Cover?, rival: [Size]) -> Bool {
     and if cover.price.units == cents { cover.picks.size <= rival.size }
 }
 
-pub spec fn is_unbeaten(market: Market, needs: [Size], answer: Cover?) -> Bool {
-  every rival: [Size] {
-    if is_cover(market, needs, rival) { is_no_worse(market, answer, rival) }
+spec fn is_within(cents: Int, budget: Budget) -> Bool {
+  if budget is some(most) { cents <= most.units }
+}
+
+spec fn is_affordable(market: Market, needs: [Size], budget: Budget, picks: [Size]) -> Bool {
+  is_cover(market, needs, picks) and is_within(total_cents(market, picks), budget)
+}
+
+// Says that the answer is within the budget, and that nothing else within it is better.
+pub spec fn is_unbeaten(market: Market, needs: [Size], budget: Budget, answer: Cover?) -> Bool {
+  (if answer is some(cover) { is_within(cover.price.units, budget) }) and every rival: [Size] {
+    if is_affordable(market, needs, budget, rival) { is_no_worse(market, answer, rival) }
   }
 }
 
 // Says the same of just the rivals that include one offer.
-spec fn is_unbeaten_with(market: Market, needs: [Size], offer: Size, answer: Cover?) -> Bool {
+spec fn is_unbeaten_with(
+  market: Market,
+  needs: [Size],
+  offer: Size,
+  budget: Budget,
+  answer: Cover?,
+) -> Bool {
   every rival: [Size] {
-    if is_cover(market, needs, rival) and rival.has(offer) { is_no_worse(market, answer, rival) }
+    if is_affordable(market, needs, budget, rival) and rival.has(offer) {
+      is_no_worse(market, answer, rival)
+    }
   }
 }
 
 spec fn are_right(market: Market, answers: Answers) -> Bool {
   every needs, answer in answers {
-    is_sound(market, needs, answer) and is_unbeaten(market, needs, answer)
+    is_sound(market, needs, answer.cover)
+      and is_unbeaten(market, needs, answer.budget, answer.cover)
   }
 }
 
@@ -66,12 +90,17 @@ pub fn Market.meets(self, offer: Size, need: Size) -> Bool {
   @providers.get(need) is some(offers) and offers.has(offer)
 }
 
-// Returns none if the needs can't all be met. Of equal prices, the fewest offers win.
-pub fn Market.cheapest_cover(self, needs: [Size]) -> Cover? {
-  claim is_sound(self, needs, result) and is_unbeaten(self, needs, result)
+fn allows(budget: Budget, price: Amount) -> Bool { price <= (budget else price) }
+
+pub fn left_after(price: Money, budget: Budget) -> Budget { (try budget) - price }
+
+// Returns none if the needs can't all be met within the budget. Of equal prices, the fewest offers
+// win.
+pub fn Market.cheapest_cover(self, needs: [Size], budget: Budget = none) -> Cover? {
+  claim is_sound(self, needs, result) and is_unbeaten(self, needs, budget, result)
 
   var answers = Answers()
-  @search(@related_together(needs), edit answers)
+  @search(@related_together(needs), budget, edit answers)
 }
 
 // The search remembers an answer for each list of unmet needs, and the number of such lists can
@@ -96,37 +125,135 @@ fn Market.related_together(self, needs: [Size]) -> List<Size> {
 }
 
 // Some offer has to meet the first need, so this tries each one, with the best cover of the rest.
-fn Market.search(self, needs: [Size], edit answers: Answers) -> Cover? {
+// It returns none if every cover costs more than the budget.
+fn Market.search(self, needs: [Size], budget: Budget, edit answers: Answers) -> Cover? {
   proved require are_right(self, answers)
+  claim terminates
   claim are_right(self, answers)
   claim is_sound(self, needs, result)
-  claim is_unbeaten(self, needs, result)
+  claim is_unbeaten(self, needs, budget, result)
+  decreases needs.size
 
+  if not allows(budget, 0) { return none }
   first = needs.first() else return Cover {}
-  if answers.get(needs) is some(answer) { return answer }
+  if answers.get(needs) is some(answer) {
+    if answer.cover is some(cover) {
+      return if allows(budget, cover.price) { cover } else { none }
+    }
+
+    if answer.budget is none or budget is some(most) and allows(answer.budget, most) { return none }
+  }
+
+  least = try @least_cents(needs)
+  if not allows(budget, Amount.units(least)) { return none }
 
   var best: Cover? = none
-  offers = @providers[first]
+  offers = @best_value_first(@providers[first], needs)
   for at, offer in offers {
     invariant are_right(self, answers) and is_sound(self, needs, best)
-    invariant every tried in offers[..at] { is_unbeaten_with(self, needs, tried, best) }
+    invariant if best is some(cover) { is_within(cover.price.units, budget) }
+    invariant every tried in offers[..at] { is_unbeaten_with(self, needs, tried, budget, best) }
 
     price = @price_of(offer) else continue
+    left = left_after(price, if best is some(cover) { cover.price } else { budget })
     unmet = needs.filter(need => not @meets(offer, need))
-    rest = @search(unmet, edit answers)
-    proof rest_bounds_rivals(self, needs, offer, unmet, rest)
+
+    // allow(deep-input): each level buys an offer for a need, so it's no deeper than a bundle is large.
+    rest = @search(unmet, left, edit answers)
+    proof rest_bounds_rivals(self, needs, offer, unmet, left, rest)
     some(others) = rest else continue
     cover = Cover { picks: others.picks + [offer], price: others.price + price }
     if cover.beats(best) { best = cover }
   }
 
-  answers[copy needs] = best
+  answers[copy needs] = Answer { budget, cover: best }
   best
 }
 
+// A cheap cover that's found early leaves a small budget for the others. Any order is correct.
+fn Market.best_value_first(self, offers: [Size], needs: [Size]) -> List<Size> {
+  claim is_permutation(result, offers)
+
+  offers.sorted_by(offer => {
+    (@price_of(offer) else 0).units / needs.count(need => @meets(offer, need))
+  })
+}
+
+// Returns a price that no cover is below, or none if some need can't be met. Each need is charged a
+// share of the price of every offer that meets it, and no offer's shares add up to more than its
+// price. A cover pays each need's share at least once.
+fn Market.least_cents(self, needs: [Size]) -> Int? {
+  claim every rival: [Size] {
+    if is_cover(self, needs, rival) { result is some(least) and least <= total_cents(self, rival) }
+  }
+
+  var unshared = @prices.map(price => (price else 0).units)
+  var waiting = List.filled(@prices.size, Size(0))
+  for need in needs {
+    for offer in @providers[need] { waiting[offer] += 1 }
+  }
+
+  var least = 0
+  for need in needs {
+    invariant unshared.size == @prices.size and every cents in unshared { cents >= 0 }
+    invariant every rival: [Size] {
+      if is_cover(self, needs, rival) {
+        least + sum_at(unshared, rival) <= total_cents(self, rival)
+      }
+    }
+
+    share = try @fair_share(need, unshared, waiting)
+    spec before = unshared
+    charge(@providers[need], share, edit unshared)
+    for offer in @providers[need] { waiting[offer] -= 1 }
+    proof a_cover_pays_the_share(self, needs, need, share, before, unshared)
+    least += share
+  }
+
+  least
+}
+
+// Splits what's left of each offer's price among the needs that are waiting for a share of it, and
+// returns this need's smallest part.
+fn Market.fair_share(self, need: Size, unshared: [Int], waiting: [Size]) -> Int? {
+  proved require every cents in unshared { cents >= 0 }
+  claim if result is some(share) { share >= 0 }
+  claim every offer: Size {
+    if @meets(offer, need) and @price_of(offer) is not none {
+      result is some(share) and share <= cents_at(unshared, offer)
+    }
+  }
+
+  var share: Int? = none
+  for offer in @providers[need] {
+    if @price_of(offer) is none { continue }
+    part = unshared[offer] / waiting[offer]
+    share = min(part, share else part)
+  }
+
+  share
+}
+
+// An offer that isn't for sale has nothing to take the share from, and stays at 0.
+fn charge(offers: [Size], share: Int, edit unshared: List<Int>) {
+  proved require share >= 0 and every cents in unshared { cents >= 0 }
+  claim unshared.size == (old unshared).size
+  claim every offer, cents in unshared {
+    0 <= cents <= max((old unshared)[offer] - if offers.has(offer) { share } else { 0 }, 0)
+  }
+
+  for offer in offers { unshared[offer] = max(unshared[offer] - share, 0) }
+}
+
+spec fn cents_at(cents: [Int], offer: Size) -> Int { cents.get(offer) else 0 }
+spec fn sum_at(cents: [Int], picks: [Size]) -> Int { picks.sum(pick => cents_at(cents, pick)) }
+
+// The last pick is the one for the first need, so a full tie doesn't depend on the order of trying.
 fn Cover.beats(self, other: Cover?) -> Bool {
   rival = other else return true
-  @price < rival.price or @price == rival.price and @picks.size < rival.picks.size
+  if @price != rival.price { return @price < rival.price }
+  if @picks.size != rival.picks.size { return @picks.size < rival.picks.size }
+  @picks.last() is some(own) and rival.picks.last() is some(theirs) and own < theirs
 }
 
 // Take an offer out of any cover, and what's left covers the needs that the offer doesn't meet. So
@@ -136,12 +263,15 @@ proof fn rest_bounds_rivals(
   needs: [Size],
   offer: Size,
   unmet: [Size],
+  left: Budget,
   rest: Cover?,
 ) {
   require every need in unmet { needs.has(need) and not market.meets(offer, need) }
-  require is_unbeaten(market, unmet, rest)
+  require is_unbeaten(market, unmet, left, rest)
   claim every rival: [Size] {
-    if is_cover(market, needs, rival) and rival.has(offer) {
+    if is_cover(market, needs, rival)
+        and rival.has(offer)
+        and is_within(total_cents(market, rival) - cents_of(market, offer), left) {
       rest is some(others)
         and others.price.units + cents_of(market, offer) <= total_cents(market, rival)
         and if others.price.units + cents_of(market, offer) == total_cents(market, rival) {
@@ -150,5 +280,33 @@ proof fn rest_bounds_rivals(
     }
   } by {
     if rival.find(offer) is some(at) { prove is_cover(market, unmet, rival.without(at)) }
+  }
+}
+
+// Some offer in a cover meets the need, and the share came out of that offer's price.
+proof fn a_cover_pays_the_share(
+  market: Market,
+  needs: [Size],
+  need: Size,
+  share: Int,
+  before: [Int],
+  after: [Int],
+) {
+  require needs.has(need)
+  require every offer: Size {
+    cents_at(after, offer) <= cents_at(before, offer)
+      and if market.meets(offer, need) and market.price_of(offer) is not none {
+        cents_at(after, offer) + share <= cents_at(before, offer)
+      }
+  }
+
+  claim every rival: [Size] {
+    if is_cover(market, needs, rival) { sum_at(after, rival) + share <= sum_at(before, rival) }
+  } by {
+    if rival.find_where(pick => market.meets(pick, need)) is some(at) {
+      sum_without(rival, at, pick => cents_at(after, pick))
+      sum_without(rival, at, pick => cents_at(before, pick))
+      sum_le(rival.without(at), pick => cents_at(after, pick), pick => cents_at(before, pick))
+    }
   }
 }

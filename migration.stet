@@ -111,6 +111,7 @@ pub fn Planner.decide_all(self, customers: [Customer]) -> List<Decision> fails C
 }
 
 pub fn Planner.decide(self, customer: Customer) -> Decision fails CustomerError {
+  claim terminates
   claim succeeds == has_known_names(@rules, customer)
   claim if succeeds {
     result.customer == customer.id
