@@ -102,7 +102,8 @@ and don't call the lookups that the code uses. Most of their terms are in promis
   do, or no renewal is left after full notice. The reason and the features that it lists are true.
 - A customer is refused just when their plan, a feature that they use or a guarantee is unknown. A
   list is refused just when it has such a customer, or an id twice.
-- A `Planner` never has two current plans, or two add-ons, with one id.
+- A `Planner` never has two current plans, or two add-ons, with one id, and its rules name only
+  plans and features that the catalogs have.
 
 ### Where the proofs stop
 - They begin at `Rules` and `Customer` values, and end at `Decision` and `Notice` values.
@@ -114,8 +115,8 @@ and don't call the lookups that the code uses. Most of their terms are in promis
 
 ## What's only tested
 - The command: its options and exit codes, reading and writing JSON, and the tables.
-- That `Planner.new` accepts good rules, and refuses misspelled names and prices too large to add up.
-  Also which mistake an error names.
+- That `Planner.new` accepts good rules, and refuses prices too large to add up. Also which mistake
+  an error names.
 - That a decision lists each feature once and its add-ons in the catalog's order, and that notices on
   one date keep the customers' order.
 

@@ -18,7 +18,7 @@ import ./price_path {
   Account, PricePath, can_move_on, has_full_notice, has_true_ending, is_a_year_after, is_fair_step,
   is_prompt, is_unbroken, plan_path, rises_once_a_year,
 }
-import ./rules { OldPlan, Rules, first_unknown, is_known_feature }
+import ./rules { OldPlan, Rules, first_unknown, has_matching_names, is_known_feature }
 
 pub data Customer {
   id: Text,
@@ -69,6 +69,8 @@ pub fn CustomerError.message(self) -> Text {
 pub type Planner { pub readonly rules: Rules, pub readonly today: Date, known_features: Set<Text> }
   // So the ids in a move mean one plan and one set of add-ons.
   claim has_distinct_ids(@rules.new_catalog)
+  // So no misspelling costs a customer a feature, or a cheaper bundle.
+  claim has_matching_names(@rules)
   claim every feature: Text {
     @known_features.has(feature) == is_known_feature(@rules, feature)
   }

@@ -54,6 +54,24 @@ spec fn is_current_feature(catalog: Catalog, feature: Text) -> Bool {
     or any add_on in catalog.add_ons { add_on.features.has(feature) }
 }
 
+// Says that each plan and feature that the rules refer to is one that a catalog has.
+pub spec fn has_matching_names(rules: Rules) -> Bool {
+  catalog = rules.new_catalog
+  (every add_on in catalog.add_ons {
+    if add_on.plans is some(ids) {
+      every id in ids {
+        any plan in catalog.plans { plan.id == id }
+      }
+    }
+  })
+    and (every feature, names in catalog.equivalents {
+      is_known_feature(rules, feature) and every name in names { is_current_feature(catalog, name) }
+    })
+    and every _, guarantee in rules.guarantees {
+      every feature in guarantee.protects { is_known_feature(rules, feature) }
+    }
+}
+
 // Returns every feature that either catalog has.
 pub fn Rules.known_features(self) -> Set<Text> {
   claim every feature: Text { result.has(feature) == is_known_feature(self, feature) }
@@ -65,9 +83,17 @@ pub fn Rules.known_features(self) -> Set<Text> {
 }
 
 pub fn Rules.validate(self) fails RulesError {
-  claim if succeeds { has_distinct_ids(@new_catalog) }
+  spec fits = has_distinct_ids(@new_catalog) and has_matching_names(self)
+  claim if fits { succeeds or fails RulesError.prices_too_large } else { fails }
 
-  catalog = @new_catalog
+  check_ids(@new_catalog)
+  @check_names()
+  check_totals(@new_catalog)
+}
+
+fn check_ids(catalog: Catalog) fails RulesError {
+  claim succeeds == has_distinct_ids(catalog)
+
   var plan_ids = Set<Text>(), add_on_ids = Set<Text>()
   for at, plan in catalog.plans {
     invariant every seen in 0..at { plan_ids.has(catalog.plans[seen].id) }
@@ -85,6 +111,15 @@ pub fn Rules.validate(self) fails RulesError {
     }
 
     if not add_on_ids.add(add_on.id) { fail RulesError.repeated_add_on(add_on.id) }
+  }
+}
+
+fn Rules.check_names(self) fails RulesError {
+  claim succeeds == has_matching_names(self)
+
+  catalog = @new_catalog
+  plan_ids = Set.of(catalog.plans.map(plan => plan.id))
+  for add_on in catalog.add_ons {
     if add_on.plans is some(ids) and first_unknown(ids, plan_ids) is some(id) {
       fail RulesError.unknown_plan(id)
     }
@@ -102,11 +137,11 @@ pub fn Rules.validate(self) fails RulesError {
       fail RulesError.unknown_feature(name)
     }
   }
-
-  check_totals(catalog)
 }
 
 pub fn first_unknown(names: [Text], known: Set<Text>) -> Text? {
+  claim (result is none) == every name in names { known.has(name) }
+
   names.first_where(name => not known.has(name))
 }
 
