@@ -19,7 +19,8 @@ That prints [example/report.txt](example/report.txt), which begins:
     bob       classic       basic + efax  monthly  7.50                          held below 14.00 by a price lock
 
 `--today` is the first day on which a notice can go out. Add `--json` for a line of JSON for each
-customer. It exits with 1 if a file is unreadable or has a mistake, and with 2 for a wrong option.
+customer. It exits with 1 if a file is unreadable or has a mistake, with 2 for a wrong option, and
+with 3 if the output couldn't all be written.
 
 ### Input
 Start from the files in example/. A field marked `?` may be left out. A price is for one bill, with at

@@ -14,6 +14,7 @@ from functools import cache
 from itertools import combinations
 
 TODAY = date(2027, 1, 6)
+COMMAND = ["./migrate", "rules.json", "customers.json", "--today", str(TODAY)]
 MONTHS = {"monthly": 1, "quarterly": 3, "yearly": 12}
 rng = random.Random(1)
 gc.disable()  # Nothing here makes a cycle, and looking for them takes a large part of the time.
@@ -92,8 +93,7 @@ def make_customer(n):
 
 
 def run(*options):
-    command = ["./migrate", "rules.json", "customers.json", "--today", str(TODAY)]
-    return subprocess.run([*command, *options], check=True, stdout=subprocess.PIPE, text=True).stdout
+    return subprocess.run([*COMMAND, *options], check=True, stdout=subprocess.PIPE, text=True).stdout
 
 
 def cents(amount):
@@ -280,3 +280,8 @@ for customer, decision in zip(customers, decisions):
 # The audit says little of a kind of outcome that the customers don't reach.
 assert len(kinds) == 5 and min(kinds.values()) >= 100, kinds
 audit_tables(run(), decisions)
+
+# A report that's cut short must not look like a whole one.
+with open("/dev/full", "w") as full:
+    ended = subprocess.run(COMMAND, stdout=full, stderr=subprocess.PIPE, text=True)
+assert ended.returncode == 3 and "the output is incomplete" in ended.stderr
