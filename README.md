@@ -67,8 +67,9 @@ pub fn print_plan(rules: Rules, customer: Customer, today: Date) {
 
 The 100,000 customers in test/large.py, with 8 plans and 46 add-ons, take 2 to 3 seconds and under
 200 MB. The search for the cheapest bundle is exact, so its time and memory can grow exponentially
-where many multi-feature add-ons overlap. With a customer who uses 100 features, 50 such packs took
-0.04 s, but 100 hadn't finished after 20 s and 3 GB.
+where many multi-feature add-ons overlap. For one customer who uses 100 features, 50 packs of ten took
+0.1 s, and 100 packs of three or five took about 5 s. Price can't tell free add-ons apart, so they're
+the worst case: with 25 packs of ten, and every add-on free, the search hadn't finished after 10 s.
 
 ## What's proved
 These hold of every decision from `Planner.decide`, and `Planner.decide_all` gives just those
@@ -108,9 +109,9 @@ and don't call the lookups that the code uses. Most of their terms are in promis
 
 ### Where the proofs stop
 - They begin at `Rules` and `Customer` values, and end at `Decision` and `Notice` values.
-- They cover calls that return. Working out a price path is proved to end without a panic, but the
-  bundle search isn't, and has no limit on its time or memory. Outside the path, indexes and overflow
-  are checked at run time, where the compiler can't rule them out.
+- They cover calls that return. `Planner.decide` is proved to end, but the bundle search has no limit
+  on its time or memory. Working out a price path and laying out the tables are proved not to panic.
+  Elsewhere, indexes and arithmetic are checked at run time, where the compiler can't prove them.
 - The claims and the code share std's calendar, and the table of each period's months and bills in
   billing.stet. The model has its own table, and the audit has its own calendar too.
 
@@ -125,3 +126,5 @@ Two more checks are written apart from both the code and its claims. src/model.t
 decisions with a slow model, on generated customers, catalogs and guarantees of every kind.
 test/large.py audits the built program's JSON and tables for 100,000 customers with guarantees and
 events, including that each list price is the lowest.
+
+test/library.sh adds the library to a new project, and runs the sample above there.

@@ -69,6 +69,13 @@ test "a protected feature is kept even if it isn't in use" {
   expect move_of(Customer { ..ann.holding("keep fax"), uses: [] }).add_ons == ["efax"]
 }
 
+// This is an open question in NOTES.md.
+test "a protection counts even if the customer's plan never had the feature" {
+  expect planner().decide(ann.holding("keep pager")).outcome == :stays(:no_equivalent(["pager"]))
+  expect move_of(bob).list_price == 100
+  expect move_of(bob.holding("keep fax")).list_price == 140
+}
+
 test "an unprotected feature with no equivalent is reported once as lost" {
   expect move_of(Customer { ..ann, uses: ["telex", "mail", "telex"] }).lost_features == ["telex"]
 }
