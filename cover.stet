@@ -158,7 +158,7 @@ fn Market.search(self, needs: [Size], budget: Budget, edit answers: Answers) -> 
     left = left_after(price, if best is some(cover) { cover.price } else { budget })
     unmet = needs.filter(need => not @meets(offer, need))
 
-    // allow(deep-input): each level buys an offer for a need, so it's no deeper than a bundle is large.
+    // allow(deep-input): each level meets a need, so it's no deeper than there are needs.
     rest = @search(unmet, left, edit answers)
     proof rest_bounds_rivals(self, needs, offer, unmet, left, rest)
     some(others) = rest else continue
@@ -195,7 +195,6 @@ fn Market.least_cents(self, needs: [Size]) -> Int? {
 
   var least = 0
   for need in needs {
-    invariant unshared.size == @prices.size and every cents in unshared { cents >= 0 }
     invariant every rival: [Size] {
       if is_cover(self, needs, rival) {
         least + sum_at(unshared, rival) <= total_cents(self, rival)
@@ -302,11 +301,5 @@ proof fn a_cover_pays_the_share(
 
   claim every rival: [Size] {
     if is_cover(market, needs, rival) { sum_at(after, rival) + share <= sum_at(before, rival) }
-  } by {
-    if rival.find_where(pick => market.meets(pick, need)) is some(at) {
-      sum_without(rival, at, pick => cents_at(after, pick))
-      sum_without(rival, at, pick => cents_at(before, pick))
-      sum_le(rival.without(at), pick => cents_at(after, pick), pick => cents_at(before, pick))
-    }
   }
 }
