@@ -122,7 +122,7 @@ and don't call the lookups that the code uses. Most of their terms are in promis
 - That a decision lists each feature once and its add-ons in the catalog's order, and that notices on
   one date keep the customers' order.
 
-Two more checks are written apart from both the code and its claims. src/model.tests compares whole
+Two more checks are written apart from both the code and its claims. model.tests compares whole
 decisions with a slow model, on generated customers, catalogs and guarantees of every kind.
 test/large.py audits the built program's JSON and tables for 100,000 customers with guarantees and
 events, including that each list price is the lowest.
