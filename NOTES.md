@@ -7,26 +7,6 @@ Each has the answer that the program gives today.
   only record of it. So one promotion that protects fax and pager, across several plans, can keep a
   fax-only customer on their old plan for the pager, or bill a pager-only one for fax. The alternative
   is to protect only what's in the customer's old plan or their `uses`.
-- **Should the bundle search ever give up?** It doesn't, so one very hard customer holds up the whole
-  run (README.md has the sizes). The alternative is a limit, past which they're listed as undecided.
-- **Should a customer be offered another billing period?** No, so if the new catalog has no quarterly
-  prices, every quarterly customer stays. The alternative needs a rule for the cap across periods.
-- **Is an event of a kind that no guarantee names a mistake?** No, it has no effect. So
-  "late-payment" for "late_payment" silently leaves a lock in place. The alternative is to list the
-  kinds in the rules, and refuse any other.
-- **How far ahead should a path go?** To the list price, or the year 9999. A cap of a cent a bill can
-  make some 8,000 steps for each customer. The alternative is a horizon.
-- **Does a price lock stop the move too?** No. The customer moves at the locked price, and rises wait
-  for the lock to end. A customer with a lock for life moves too, and is reported as held below the
-  list price. So is one whose cap allows less than a cent, as a percentage of a free plan does.
-- **What about a feature that's used, isn't protected and has no equivalent?** The customer moves, and
-  the feature is reported as lost. If the features that do have equivalents can't all be bought
-  together, the customer stays: the program doesn't pick one to give up.
-- **Is the cap for each renewal or for each year?** For each year. Rises are at least twelve months
-  apart, so a monthly customer takes one step every twelfth renewal. A cap in money limits the rise in
-  a whole year's bills, so 24.00 lets a monthly bill rise by 2.00.
-- **Does an event on the day that a guarantee was given forfeit it?** No, since a date can't say which
-  came first. Nor does an event that's dated after the planning day, since it may never happen.
 
 ## Rules that must always hold
 1. My price never rises while I hold a valid price lock.
@@ -35,8 +15,28 @@ Each has the answer that the program gives today.
 4. I never lose a protected feature. If it has no current equivalent, I stay on my old plan.
 5. I get the cheapest plan and add-ons that keep what I use, and I'm never raised above their price.
 6. I lose a guarantee only by an event that its own terms name, and that happened while I held it.
+7. Where the kinds of event are listed, I'm never planned from an event or a guarantee with a kind
+   that isn't.
 
 ## Other rules
+- The bundle search is exact and never gives up, so one very hard customer holds up the whole run.
+- A customer keeps their billing period. If the new catalog has no quarterly prices, every quarterly
+  customer stays.
+- A path has no horizon. It goes on to the list price or the year 9999, even at a cent a step.
+- A lock holds the price, and not the move. The customer moves at the locked price, and rises wait for
+  the lock to end. One with a lock for life is reported as held below the list price. So is one whose
+  cap allows less than a cent, as a percentage of a free plan does.
+- A feature that's used, isn't protected and has no equivalent is dropped, and reported as lost. If the
+  features that do have equivalents can't all be bought together, the customer stays: the program
+  doesn't pick one to give up.
+- The cap is for each year, so a monthly customer takes one step every twelfth renewal. A cap in money
+  limits the rise in a whole year's bills, so 24.00 lets a monthly bill rise by 2.00.
+- An event on the day of the grant, or after the planning day, forfeits nothing.
+- Where the rules have `event_kinds`, any other kind is refused: in a guarantee that nobody holds too,
+  and in an event of any date, even for a customer with no guarantee. The error names the guarantee or
+  the customer, and the kind. Where it's left out or null, any kind is accepted.
+- Kinds must match exactly. An empty `event_kinds` allows none, a kind that's listed twice is harmless,
+  and one that no guarantee names has no effect.
 - The move is at the first renewal after full notice, even if the price stays or falls. A lower price
   applies at once. Each later rise has its own notice, which may run during a lock.
 - A notice date is the last day to send it: 30 days' notice of January 31 is due on January 1.
@@ -51,7 +51,7 @@ Each has the answer that the program gives today.
 - Of bundles with equal prices, the one with the fewest add-ons wins, and then the plan listed first.
 - The calendar ends with the year 9999. A path that gets there is reported as held, and a customer with
   no renewal left stays.
-- An unknown field, plan, feature or guarantee, or a repeated id, stops the command before it prints
-  anything.
+- An unknown field, plan, feature, guarantee or kind of event, or a repeated id, stops the command
+  before it prints anything.
 - Nothing is remembered between runs, so a later run gives full notice again from its own `--today`.
 - In the tables, a row with a cell over 100 columns wide is printed whole, but isn't lined up.
