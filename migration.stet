@@ -130,7 +130,7 @@ pub fn Planner.decide(self, customer: Customer) -> Decision fails CustomerError 
   claim if succeeds and result.outcome is :moves(move) {
     for_valid_guarantees(
       standing_of(self, customer),
-      (guarantee, since) => keeps_guarantee(self, move, result.period, guarantee, since),
+      (guarantee, since) => keeps_guarantee(self, customer, move, result.period, guarantee, since),
     )
   }
 
@@ -173,10 +173,15 @@ pub fn Planner.decide(self, customer: Customer) -> Decision fails CustomerError 
     for_valid_guarantees(
       standing_of(self, customer),
       (guarantee, _) => every feature in guarantee.protects {
-        is_still_offered(@rules.new_catalog, feature)
+        if protection_counts(@rules, customer, feature) {
+          is_still_offered(@rules.new_catalog, feature)
+        }
       },
     )
   }
+
+  // Nobody is charged for, or kept back by, a feature that they never had (rule 8).
+  claim if succeeds { ignores_features_of_others(@rules, customer, result) }
 
   old_plan = @rules.old_catalog.plans.get(customer.plan)
     else fail customer.error(:unknown_plan(customer.plan))
@@ -198,7 +203,7 @@ pub fn Planner.decide(self, customer: Customer) -> Decision fails CustomerError 
     every guarantee: Guarantee {
       every since: Date {
         if honors(terms, guarantee, since) {
-          keeps_guarantee(self, move, old_plan.period, guarantee, since)
+          keeps_guarantee(self, customer, move, old_plan.period, guarantee, since)
         }
       }
     }

@@ -40,6 +40,9 @@ table Today  | text: Str {
   last_years | "9996-10-30"
 }
 
+// Where the old catalog has a feature, apart from the customer's own plan.
+type Source = extra | other_plan | both | nowhere
+
 type Kind = late | paused
 type Dollars = Int where 0 <= it <= 12
 type Count = Int where 0 <= it <= 30
@@ -78,6 +81,7 @@ data World {
   anchor: When,
   plan_dollars: Dollars,
   plan_features: [Feature; 2],
+  sources: [Source; 5] = [:extra; 5],  // one for each Feature
   own_dollars: Dollars? = none,
   uses: [Feature; 3]? = none,
   last_rise: When?,
@@ -91,6 +95,17 @@ fn World.day(self, when: When) -> Date {
 }
 
 fn World.old_cents(self, dollars: Dollars) -> Int { dollars * 99 * months_in(@period) }
+
+// The rules are refused if they name a feature that neither catalog has, so that one is an extra.
+fn World.source(self, feature: Feature) -> Source {
+  source = @sources[Int(feature)]
+  is_sold = @products().any(product => product.features.any(sold => sold.name == feature.name))
+  if source is :nowhere and not is_sold { :extra } else { source }
+}
+
+fn World.features_in(self, place: Source) -> List<Feature> {
+  Feature.all.filter(feature => @source(feature) == place or @source(feature) is :both)
+}
 
 // ---- The world as the library's input
 
@@ -162,11 +177,12 @@ fn World.real_outcome(self) -> Outcome {
     features: names(@plan_features),
   }
 
+  other_plan = OldPlan { ..old_plan, features: names(@features_in(:other_plan)) }
   var rules = Rules {
     policy: Policy { notice_days: 30, cap: Cap { percent: 20, amount: 10 } },
     old_catalog: OldCatalog {
-      plans: Map.of_pairs([("old", old_plan)]),
-      extras: names(Feature.all),
+      plans: Map.of_pairs([("other", other_plan), ("old", old_plan)]),
+      extras: names(@features_in(:extra)),
     },
     new_catalog: @catalog(),
   }
@@ -205,6 +221,13 @@ fn World.valid_promises(self) -> List<Promise> {
       kind == promise.forfeited_by and @day(promise.since) < @day(when) <= @first_day()
     })
   })
+}
+
+fn World.protection_counts(self, feature: Feature) -> Bool {
+  @plan_features.has(feature)
+    or (@uses is some(own) and own.has(feature))
+    or @features_in(:extra).has(feature)
+    or not (@features_in(:other_plan).has(feature) or @plan_features.has(feature))
 }
 
 data Choice { cents: Int, plan: Text, add_ons: List<Text> }
@@ -300,7 +323,9 @@ fn World.expect_path(self, valid: [Promise], move: Move) {
 
 fn expect_agreement(world: World) {
   valid = world.valid_promises()
-  protected = valid.filter_map(promise => promise.protects)
+  protected = valid
+    .filter_map(promise => promise.protects)
+    .filter(feature => world.protection_counts(feature))
   outcome = world.real_outcome()
   stranded = protected.filter(feature => not keep(world.products(), feature))
   if not stranded.is_empty() {
@@ -354,5 +379,27 @@ test "a lock or a last rise that runs out around a renewal agrees with the model
     plan_dollars: 8,
     plan_features: [:a, :b],
     last_rise,
+  })
+}
+
+test "a protection agrees with the model, wherever its feature is recorded" {
+  feature = each(Feature.b, Feature.d, Feature.e)
+  plan = Product { dollars: 5, features: [:a, :a], not_sold_by: none, first_plan_only: false }
+  add_on = Product { ..plan, features: [:b, :new_d], not_sold_by: :yearly }
+  long_ago = When { months: -14, days: 0 }
+  promise = Promise { since: long_ago, lock: none, protects: feature, forfeited_by: :late }
+  expect_agreement(World {
+    today: :ordinary,
+    plans: [plan; 3],
+    add_ons: [add_on; 4],
+    promises: [promise, none, none],
+    events: [(:paused, long_ago); 2],
+    period: each(Period.monthly, Period.yearly),
+    anchor: long_ago,
+    plan_dollars: 8,
+    plan_features: [:a, each(Feature.a, feature)],
+    sources: [each(Source.all); 5],
+    uses: if each(true, false) { [:a, :a, each(Feature.a, feature)] } else { none },
+    last_rise: none,
   })
 }

@@ -23,6 +23,15 @@ spec fn standing_of(planner: Planner, customer: Customer) -> Standing {
   }
 }
 
+// Rule 4: a protection keeps what its holder has. For an extra, or a feature that no old plan has,
+// the guarantee may be the only record that they were given it.
+spec fn protection_counts(rules: Rules, customer: Customer, feature: Text) -> Bool {
+  (rules.old_catalog.plans.get(customer.plan) is some(own) and own.features.has(feature))
+    or (customer.uses is some(used) and used.has(feature))
+    or rules.old_catalog.extras.has(feature)
+    or every _, plan in rules.old_catalog.plans { not plan.features.has(feature) }
+}
+
 spec fn respects_lock(move: Move, lock: Lock, since: Date) -> Bool {
   every step in move.path.steps {
     if covers_day(lock, since, step.on) { step.to <= step.from }
@@ -53,6 +62,7 @@ spec fn includes(catalog: Catalog, move: Move, feature: Text) -> Bool {
 
 spec fn keeps_guarantee(
   planner: Planner,
+  customer: Customer,
   move: Move,
   period: Period,
   guarantee: Guarantee,
@@ -61,7 +71,11 @@ spec fn keeps_guarantee(
   (if guarantee.price_lock is some(lock) { respects_lock(move, lock, since) })
     and gives_notice(move, guarantee.notice_days, planner.today)
     and (if guarantee.cap is some(cap) { respects_cap(move, cap, period) })
-    and every feature in guarantee.protects { includes(planner.rules.new_catalog, move, feature) }
+    and every feature in guarantee.protects {
+      if protection_counts(planner.rules, customer, feature) {
+        includes(planner.rules.new_catalog, move, feature)
+      }
+    }
 }
 
 // Says that the path starts at the customer's price, changes only at their renewals, never passes
@@ -89,10 +103,11 @@ spec fn keeps_or_reports(catalog: Catalog, move: Move, used: [Text]) -> Bool {
 }
 
 // Says that something holds under exactly the terms that the customer is owed: those of the policy
-// and their valid guarantees, and no others.
+// and their valid guarantees, less the protections that don't count for them.
 spec fn under_owed_terms(planner: Planner, customer: Customer, holds: fn(Terms) -> Bool) -> Bool {
-  any terms: Terms {
-    are_owed(terms, standing_of(planner, customer)) and holds(terms)
+  any promised: Terms {
+    protected = promised.protected.filter(name => protection_counts(planner.rules, customer, name))
+    are_owed(promised, standing_of(planner, customer)) and holds(Terms { ..promised, protected })
   }
 }
 
@@ -152,6 +167,34 @@ spec fn lists_discontinued(catalog: Catalog, listed: [Text], features: [Text]) -
 
 spec fn have_same_items(a: [Text], b: [Text]) -> Bool {
   (every item in a { b.has(item) }) and every item in b { a.has(item) }
+}
+
+// Says that other old plans had the feature, and that nothing shows this customer ever did.
+spec fn was_only_for_others(rules: Rules, customer: Customer, feature: Text) -> Bool {
+  (any _, plan in rules.old_catalog.plans { plan.features.has(feature) })
+    and (every id, plan in rules.old_catalog.plans {
+      if plan.features.has(feature) { id != customer.plan }
+    })
+    and not rules.old_catalog.extras.has(feature)
+    and if customer.uses is some(used) { not used.has(feature) }
+}
+
+// Rule 8, whatever the guarantees say: a move's price is the lowest for some features of which none
+// was only for others, and no such feature is named as lost or as a reason for staying.
+spec fn ignores_features_of_others(rules: Rules, customer: Customer, decision: Decision) -> Bool {
+  match decision.outcome {
+    :moves(move) => has_none_for_others(rules, customer, move.lost_features) and any needs: [Text] {
+      has_none_for_others(rules, customer, needs)
+        and has_cheapest_bundle(rules.new_catalog, move, needs, decision.period)
+    }
+    :stays(:no_equivalent(features)) => has_none_for_others(rules, customer, features)
+    :stays(:not_sold_together(features)) => has_none_for_others(rules, customer, features)
+    :stays(:calendar_ends) => true
+  }
+}
+
+spec fn has_none_for_others(rules: Rules, customer: Customer, features: [Text]) -> Bool {
+  every feature in features { not was_only_for_others(rules, customer, feature) }
 }
 
 // Says that the customer's plan, features and guarantees are all ones that the rules define.

@@ -55,6 +55,8 @@ guarantees = {
     "notice": {"notice_days": 180, "forfeited_by": ["paused"]},
     "gentle": {"cap": {"amount": 50}, "forfeited_by": ["late"]},
     "fax": {"protects": ["fax"]},
+    # Some old plans have each of the first two, and none has the last.
+    "promotion": {"protects": ["feature-4", "feature-25", "kiosk"], "forfeited_by": ["paused"]},
     "pager": {"protects": ["pager"], "forfeited_by": ["late"]},
 }
 rules = {
@@ -115,6 +117,18 @@ def valid_guarantees(customer):
             for event in customer["events"]
         ):
             yield {**guarantee, "since": date.fromisoformat(grant["since"])}
+
+
+in_old_plans = {name for plan in old_plans.values() for name in plan["features"]}
+
+
+def protection_counts(customer, feature):
+    return (
+        feature in old_plans[customer["plan"]]["features"]
+        or feature in customer.get("uses", [])
+        or feature in rules["old_catalog"]["extras"]
+        or feature not in in_old_plans
+    )
 
 
 def kept_by(product):
@@ -213,7 +227,8 @@ def audit_path(path, customer, held, target):
 def audit(customer, outcome):
     """Returns what kind of outcome it is."""
     old_plan, held = old_plans[customer["plan"]], list(valid_guarantees(customer))
-    protected = {name for guarantee in held for name in guarantee.get("protects", [])}
+    promised = {name for guarantee in held for name in guarantee.get("protects", [])}
+    protected = {name for name in promised if protection_counts(customer, name)}
     if "pager" in protected:
         assert outcome == {"stays": {"no_equivalent": ["pager"]}}
         return "no_equivalent"
