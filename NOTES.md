@@ -1,22 +1,20 @@
 # Notes
 
 ## Open questions about the spec
-Each has the answer that the program gives today.
-
-- **Does a guarantee protect a feature that its holder never had?** Yes, since the guarantee may be the
-  only record of it. So one promotion that protects fax and pager, across several plans, can keep a
-  fax-only customer on their old plan for the pager, or bill a pager-only one for fax. The alternative
-  is to protect only what's in the customer's old plan or their `uses`.
+None.
 
 ## Rules that must always hold
 1. My price never rises while I hold a valid price lock.
 2. Nothing changes until my full notice has run, and then only at a renewal.
 3. My price rises at most once in twelve months, and by no more than my cap, rounded down to a cent.
-4. I never lose a protected feature. If it has no current equivalent, I stay on my old plan.
+4. I never lose a protected feature that is in my old plan, my `uses` or the `extras`, or that no old
+   plan has. If it has no current equivalent, I stay on my old plan.
 5. I get the cheapest plan and add-ons that keep what I use, and I'm never raised above their price.
 6. I lose a guarantee only by an event that its own terms name, and that happened while I held it.
 7. Where the kinds of event are listed, I'm never planned from an event or a guarantee with a kind
    that isn't.
+8. I'm never charged for, or kept back by, a feature that only other old plans had, unless my `uses`
+   or the `extras` list it.
 
 ## Other rules
 - The bundle search is exact and never gives up, so one very hard customer holds up the whole run.
@@ -47,7 +45,6 @@ Each has the answer that the program gives today.
 - Nothing renews before `billing_anchor`, so an anchor in the future delays the move until then.
 - Where guarantees overlap, the strictest of each kind applies, and none can weaken the policy. One
   whose `since` is in the future is honored already. A forfeit ends all of that guarantee's promises.
-- A protected feature is kept even if the customer doesn't use it.
 - Of bundles with equal prices, the one with the fewest add-ons wins, and then the plan listed first.
 - The calendar ends with the year 9999. A path that gets there is reported as held, and a customer with
   no renewal left stays.

@@ -29,7 +29,7 @@ most two decimal places, and a period is `monthly`, `quarterly` or `yearly`.
 | In the rules | Fields |
 |-|-|
 | `policy` | `notice_days` and `cap`, which everyone gets. A cap has a `percent`, an `amount` per year, or both |
-| `old_catalog` | `plans` by id, each with `period`, `price` and `features`; `extras?`, the features outside any plan |
+| `old_catalog` | `plans` by id, each with `period`, `price` and `features`; `extras?`, the features that were sold or given apart from a plan |
 | `new_catalog` | `plans` and `add_ons?`, each with `id`, `prices` by period and `features`. An add-on's `plans?` limits what it's sold with. `equivalents?` lists, for an old feature, the current ones that can each replace it |
 | `guarantees?` | By id, each with `price_lock?`, `notice_days?`, `cap?`, `protects?` (features) and `forfeited_by?` (kinds of event). A lock is `"for_life"`, `{"through": DATE}` or `{"months": N}` |
 
@@ -40,6 +40,21 @@ most two decimal places, and a period is `monthly`, `quarterly` or `yearly`.
 | `price?`, `uses?` | What they pay and the features that they use, if not the old plan's price and all its features |
 | `last_rise_on?` | When their price last rose |
 | `guarantees?`, `events?` | Lists of `{"guarantee": ID, "since": DATE}` and of `{"kind": KIND, "on": DATE}` |
+
+### Protected features
+A protection keeps what its holder has. A feature that a valid guarantee protects counts for a
+customer just when at least one of these is true:
+- Their old plan has it, whether or not they use it.
+- Their `uses` lists it.
+- `extras` lists it, even if some old plan has it too.
+- No old plan has it.
+
+In the last two, the guarantee may be the only record that they were given the feature. So **a feature
+that a promotion gave away belongs in `extras`.**
+
+A protection that doesn't count has no effect for that customer. The feature isn't bought for them,
+doesn't keep them on the old plan, and isn't named as lost or as a reason for staying. The guarantee's
+other features, and its lock, notice and cap, still apply.
 
 ## The library
 The .stet files in this folder are the library, which does no input or output. Add it to a project
@@ -80,6 +95,9 @@ and don't call the lookups that the code uses. Most of their terms are in promis
 - A guarantee is forfeited just when an event that it names came after its grant, and by today.
 - The policy and every other guarantee are honored. A forfeited one has no effect on the lock, the
   notice, the cap or the protected features.
+- A protection counts just as "Protected features" says. Below, "protected" means one that counts.
+- A feature that only other old plans had, and that isn't in the customer's `uses` or the `extras`,
+  never adds to their list price, and is never named as lost or as a reason for staying.
 
 **The bundle**
 - The plan and add-ons that a move names are sold together, by the customer's period, and the list

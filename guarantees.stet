@@ -75,7 +75,7 @@ pub spec fn was_forfeited(guarantee: Guarantee, since: Date, events: [Event], to
   }
 }
 
-// All that decides what one customer is owed on the planning day.
+// All that decides what one customer has been promised on the planning day.
 pub spec data Standing {
   policy: Policy,
   guarantees: Map<Text, Guarantee>,
@@ -103,7 +103,7 @@ spec fn any_valid_guarantee(standing: Standing, holds: fn(Guarantee, Date) -> Bo
 
 // Says that the terms honor the policy and each valid guarantee, and that every part of them comes
 // from one of those. So a forfeited guarantee counts for nothing.
-pub spec fn are_owed(terms: Terms, standing: Standing) -> Bool {
+pub spec fn are_promised(terms: Terms, standing: Standing) -> Bool {
   terms.notice_days >= standing.policy.notice_days
     and terms.caps.has(standing.policy.cap)
     and for_valid_guarantees(standing, (guarantee, since) => honors(terms, guarantee, since))
@@ -147,7 +147,8 @@ pub fn Guarantee.is_forfeited(self, since: Date, events: [Event], today: Date) -
   events.any(event => since < event.on <= today and @forfeited_by.has(event.kind))
 }
 
-// Combines the policy with each of a customer's guarantees that hasn't been forfeited.
+// Combines the policy with each of a customer's guarantees that hasn't been forfeited. It lists
+// all that they protect, and `Planner.decide` then leaves out what the customer never had.
 pub fn terms_for(
   policy: Policy,
   guarantees: Map<Text, Guarantee>,
@@ -157,7 +158,7 @@ pub fn terms_for(
 ) -> Terms fails UnknownGuarantee {
   claim fails == any grant in grants { not guarantees.has(grant.guarantee) }
   claim if succeeds {
-    are_owed(result, Standing { policy, guarantees, grants, events, today })
+    are_promised(result, Standing { policy, guarantees, grants, events, today })
   }
 
   var terms = Terms { unlocked_on: today, notice_days: policy.notice_days, caps: [policy.cap] }

@@ -10,7 +10,7 @@ import ./catalog {
   Bundle, Catalog, has_distinct_ids, is_cheapest, is_genuine, is_still_offered, provides,
 }
 import ./guarantees {
-  Event, Grant, Guarantee, Lock, Standing, Terms, are_owed, covers_day, for_valid_guarantees,
+  Event, Grant, Guarantee, Lock, Standing, Terms, are_promised, covers_day, for_valid_guarantees,
   honors, terms_for,
 }
 import ./money { Cap, Money, is_within_cap }
@@ -18,7 +18,7 @@ import ./price_path {
   Account, PricePath, can_move_on, has_full_notice, has_true_ending, is_a_year_after, is_fair_step,
   is_prompt, is_unbroken, plan_path, rises_once_a_year,
 }
-import ./rules { OldPlan, Rules, first_unknown, has_matching_names, is_known_feature }
+import ./rules { OldPlan, Rules, first_unknown, has_matching_names, is_known_feature, is_plan_only }
 
 pub data Customer {
   id: Text,
@@ -66,7 +66,12 @@ pub fn CustomerError.message(self) -> Text {
 }
 
 // Rules that have been validated, and the first day on which a notice can go out.
-pub type Planner { pub readonly rules: Rules, pub readonly today: Date, known_features: Set<Text> }
+pub type Planner {
+  pub readonly rules: Rules,
+  pub readonly today: Date,
+  known_features: Set<Text>,
+  plan_only_features: Set<Text>,
+}
   // So the ids in a move mean one plan and one set of add-ons.
   claim has_distinct_ids(@rules.new_catalog)
   // So no misspelling costs a customer a feature, or a cheaper bundle.
@@ -74,13 +79,17 @@ pub type Planner { pub readonly rules: Rules, pub readonly today: Date, known_fe
   claim every feature: Text {
     @known_features.has(feature) == is_known_feature(@rules, feature)
   }
+  claim every feature: Text {
+    @plan_only_features.has(feature) == is_plan_only(@rules.old_catalog, feature)
+  }
 
 pub fn Planner.new(take rules: Rules, today: Date) -> Planner fails rules.RulesError {
   claim if succeeds { identical(result.rules, rules) and result.today == today }
 
   rules.validate()
   known_features = rules.known_features()
-  Planner { rules, today, known_features }
+  plan_only_features = rules.old_catalog.plan_only_features()
+  Planner { rules, today, known_features, plan_only_features }
 }
 
 // Returns a decision for each customer, in the same order.
@@ -190,19 +199,45 @@ pub fn Planner.decide(self, customer: Customer) -> Decision fails CustomerError 
     fail customer.error(:unknown_feature(name))
   }
 
-  terms = terms_for(
+  var terms = terms_for(
     @rules.policy, @rules.guarantees, customer.guarantees, customer.events, @today,
   ) catch e {
     fail customer.error(:unknown_guarantee(e.id))
   }
 
+  spec promised = terms
+  terms.protected.retain(feature => @may_have(old_plan, used, feature))
+  prove every feature: Text {
+    @may_have(old_plan, used, feature) == protection_counts(@rules, customer, feature)
+  }
+
+  prove terms.protected
+    == promised.protected.filter(name => protection_counts(@rules, customer, name))
+  prove are_owed(terms, self, customer)
+  prove has_none_for_others(@rules, customer, terms.protected)
+  prove has_none_for_others(@rules, customer, used)
+  spec needs = Needs { features: needs_of(@rules.new_catalog, used, terms) }
+  prove has_none_for_others(@rules, customer, needs.features)
   outcome = choose_outcome(@rules.new_catalog, customer.account(old_plan), used, terms, @today)
+
+  prove if outcome is :moves(move) { has_none_for_others(@rules, customer, move.lost_features) }
+  prove if outcome is :stays(:no_equivalent(features)) {
+    has_none_for_others(@rules, customer, features)
+  }
+
+  prove if outcome is :stays(:not_sold_together(features)) {
+    has_none_for_others(@rules, customer, features)
+  }
+
+  prove if outcome is :moves(move) {
+    has_cheapest_bundle(@rules.new_catalog, move, needs.features, old_plan.period)
+  }
 
   // A move that's fair under the terms keeps any guarantee that those terms honor.
   prove if outcome is :moves(move) {
     every guarantee: Guarantee {
       every since: Date {
-        if honors(terms, guarantee, since) {
+        if honors(promised, guarantee, since) {
           keeps_guarantee(self, customer, move, old_plan.period, guarantee, since)
         }
       }
@@ -210,6 +245,12 @@ pub fn Planner.decide(self, customer: Customer) -> Decision fails CustomerError 
   }
 
   Decision { customer: customer.id, old_plan: customer.plan, period: old_plan.period, outcome }
+}
+
+// A protection keeps what its holder has. Their plan and usage settle that only for a feature that
+// came with old plans alone. For any other, the guarantee may be the only record that they have it.
+fn Planner.may_have(self, old_plan: OldPlan, used: [Text], feature: Text) -> Bool {
+  not @plan_only_features.has(feature) or old_plan.features.has(feature) or used.has(feature)
 }
 
 pub fn Customer.used_features(self, old_plan: OldPlan) -> [Text] {

@@ -69,11 +69,10 @@ test "a protected feature is kept even if it isn't in use" {
   expect move_of(Customer { ..ann.holding("keep fax"), uses: [] }).add_ons == ["efax"]
 }
 
-// This is an open question in NOTES.md.
-test "a protection counts even if the customer's plan never had the feature" {
-  expect planner().decide(ann.holding("keep pager")).outcome == :stays(:no_equivalent(["pager"]))
+test "a protection has no effect if only another old plan had the feature" {
+  expect move_of(ann.holding("keep pager")) == move_of(ann)
   expect move_of(bob).list_price == 100
-  expect move_of(bob.holding("keep fax")).list_price == 140
+  expect move_of(bob.holding("keep fax")) == move_of(bob)
 }
 
 test "an unprotected feature with no equivalent is reported once as lost" {

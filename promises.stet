@@ -102,13 +102,18 @@ spec fn keeps_or_reports(catalog: Catalog, move: Move, used: [Text]) -> Bool {
   }
 }
 
-// Says that something holds under exactly the terms that the customer is owed: those of the policy
-// and their valid guarantees, less the protections that don't count for them.
-spec fn under_owed_terms(planner: Planner, customer: Customer, holds: fn(Terms) -> Bool) -> Bool {
+// Says that these are exactly the terms that the customer is owed: those of the policy and their
+// valid guarantees, less the protections that don't count for them.
+spec fn are_owed(terms: Terms, planner: Planner, customer: Customer) -> Bool {
   any promised: Terms {
     protected = promised.protected.filter(name => protection_counts(planner.rules, customer, name))
-    are_owed(promised, standing_of(planner, customer)) and holds(Terms { ..promised, protected })
+    are_promised(promised, standing_of(planner, customer))
+      and terms == Terms { ..promised, protected }
   }
+}
+
+spec fn under_owed_terms(planner: Planner, customer: Customer, holds: fn(Terms) -> Bool) -> Bool {
+  any terms: Terms { are_owed(terms, planner, customer) and holds(terms) }
 }
 
 // All that a bundle has to keep, and so all that the customer can be made to pay for.
@@ -179,13 +184,16 @@ spec fn was_only_for_others(rules: Rules, customer: Customer, feature: Text) -> 
     and if customer.uses is some(used) { not used.has(feature) }
 }
 
+// A list of any length, which `any` over a plain list wouldn't cover.
+spec data Needs { features: [Text] }
+
 // Rule 8, whatever the guarantees say: a move's price is the lowest for some features of which none
 // was only for others, and no such feature is named as lost or as a reason for staying.
 spec fn ignores_features_of_others(rules: Rules, customer: Customer, decision: Decision) -> Bool {
   match decision.outcome {
-    :moves(move) => has_none_for_others(rules, customer, move.lost_features) and any needs: [Text] {
-      has_none_for_others(rules, customer, needs)
-        and has_cheapest_bundle(rules.new_catalog, move, needs, decision.period)
+    :moves(move) => has_none_for_others(rules, customer, move.lost_features) and any needs: Needs {
+      has_none_for_others(rules, customer, needs.features)
+        and has_cheapest_bundle(rules.new_catalog, move, needs.features, decision.period)
     }
     :stays(:no_equivalent(features)) => has_none_for_others(rules, customer, features)
     :stays(:not_sold_together(features)) => has_none_for_others(rules, customer, features)

@@ -49,6 +49,11 @@ pub spec fn is_known_feature(rules: Rules, feature: Text) -> Bool {
     or any _, plan in rules.old_catalog.plans { plan.features.has(feature) }
 }
 
+// Says that some old plan has the feature, and that it was never sold or given apart from one.
+pub spec fn is_plan_only(catalog: OldCatalog, feature: Text) -> Bool {
+  not catalog.extras.has(feature) and any _, plan in catalog.plans { plan.features.has(feature) }
+}
+
 spec fn is_current_feature(catalog: Catalog, feature: Text) -> Bool {
   (any plan in catalog.plans { plan.features.has(feature) })
     or any add_on in catalog.add_ons { add_on.features.has(feature) }
@@ -80,6 +85,15 @@ pub fn Rules.known_features(self) -> Set<Text> {
   features.extend(@old_catalog.extras)
   for _, plan in @old_catalog.plans { features.extend(plan.features) }
   features
+}
+
+// Returns the features that a customer could get only as part of an old plan.
+pub fn OldCatalog.plan_only_features(self) -> Set<Text> {
+  claim every feature: Text { result.has(feature) == is_plan_only(self, feature) }
+
+  var features = Set<Text>()
+  for _, plan in @plans { features.extend(plan.features) }
+  features.difference(Set.of(@extras))
 }
 
 pub fn Rules.validate(self) fails RulesError {
