@@ -29,6 +29,7 @@ most two decimal places, and a period is `monthly`, `quarterly` or `yearly`.
 | In the rules | Fields |
 |-|-|
 | `policy` | `notice_days` and `cap`, which everyone gets. A cap has a `percent`, an `amount` per year, or both |
+| `event_kinds?` | The kinds of event, which must match exactly. Any other kind is a mistake. If it's left out, any kind is accepted, and a misspelled one forfeits nothing |
 | `old_catalog` | `plans` by id, each with `period`, `price` and `features`; `extras?`, the features that were sold or given apart from a plan |
 | `new_catalog` | `plans` and `add_ons?`, each with `id`, `prices` by period and `features`. An add-on's `plans?` limits what it's sold with. `equivalents?` lists, for an old feature, the current ones that can each replace it |
 | `guarantees?` | By id, each with `price_lock?`, `notice_days?`, `cap?`, `protects?` (features) and `forfeited_by?` (kinds of event). A lock is `"for_life"`, `{"through": DATE}` or `{"months": N}` |

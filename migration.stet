@@ -18,7 +18,10 @@ import ./price_path {
   Account, PricePath, can_move_on, has_full_notice, has_true_ending, is_a_year_after, is_fair_step,
   is_prompt, is_unbroken, plan_path, rises_once_a_year,
 }
-import ./rules { OldPlan, Rules, first_unknown, has_matching_names, is_known_feature, is_plan_only }
+import ./rules {
+  OldPlan, Rules, first_unknown, has_allowed_kinds, has_matching_names, is_known_feature,
+  is_plan_only,
+}
 
 pub data Customer {
   id: Text,
@@ -76,6 +79,8 @@ pub type Planner {
   claim has_distinct_ids(@rules.new_catalog)
   // So no misspelling costs a customer a feature, or a cheaper bundle.
   claim has_matching_names(@rules)
+  // Nobody is planned from a guarantee with a kind of event that isn't listed (rule 7).
+  claim has_allowed_kinds(@rules)
   claim every feature: Text {
     @known_features.has(feature) == is_known_feature(@rules, feature)
   }

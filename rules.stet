@@ -16,6 +16,7 @@ pub data OldCatalog {
 
 pub data Rules {
   policy: Policy,
+  event_kinds: List<Text>? = none,  // the only kinds of event that may be named, or none for any
   old_catalog: OldCatalog,
   new_catalog: Catalog,
   guarantees: Map<Text, Guarantee> = Map(),
@@ -23,13 +24,15 @@ pub data Rules {
 
 pub Rules is Json
 
-// A misspelled name would otherwise cost a customer a feature, or make them pay for a larger plan.
+// A misspelled name would otherwise cost a customer a feature, make them pay for a larger plan, or
+// leave a forfeited guarantee in place.
 pub type RulesError =
   | repeated_plan(Text)
   | repeated_add_on(Text)
   | unknown_plan(Text)
   | unknown_feature(Text)
   | equivalent_not_sold(Text)
+  | unknown_event_kind(guarantee: Text, kind: Text)
   | prices_too_large
 
 pub fn RulesError.message(self) -> Text {
@@ -39,6 +42,8 @@ pub fn RulesError.message(self) -> Text {
     :unknown_plan(id) => "an add-on is sold with \"{id}\", which isn't a current plan"
     :unknown_feature(name) => "the feature \"{name}\" is in neither catalog"
     :equivalent_not_sold(name) => "the equivalent \"{name}\" isn't in the new catalog"
+    :unknown_event_kind(guarantee, kind) =>
+      "guarantee \"{guarantee}\": the kind of event \"{kind}\" isn't in event_kinds"
     :prices_too_large => "a plan and all of the add-ons would cost too much to count in cents"
   }
 }
@@ -77,6 +82,16 @@ pub spec fn has_matching_names(rules: Rules) -> Bool {
     }
 }
 
+pub spec fn is_allowed_kind(rules: Rules, kind: Text) -> Bool {
+  if rules.event_kinds is some(kinds) { kinds.has(kind) }
+}
+
+pub spec fn has_allowed_kinds(rules: Rules) -> Bool {
+  every _, guarantee in rules.guarantees {
+    every kind in guarantee.forfeited_by { is_allowed_kind(rules, kind) }
+  }
+}
+
 // Returns every feature that either catalog has.
 pub fn Rules.known_features(self) -> Set<Text> {
   claim every feature: Text { result.has(feature) == is_known_feature(self, feature) }
@@ -97,11 +112,13 @@ pub fn OldCatalog.plan_only_features(self) -> Set<Text> {
 }
 
 pub fn Rules.validate(self) fails RulesError {
-  spec fits = has_distinct_ids(@new_catalog) and has_matching_names(self)
+  spec fits =
+    has_distinct_ids(@new_catalog) and has_matching_names(self) and has_allowed_kinds(self)
   claim if fits { succeeds or fails RulesError.prices_too_large } else { fails }
 
   check_ids(@new_catalog)
   @check_names()
+  @check_event_kinds()
   check_totals(@new_catalog)
 }
 
@@ -143,6 +160,17 @@ fn Rules.check_names(self) fails RulesError {
   for _, guarantee in @guarantees {
     if first_unknown(guarantee.protects, known) is some(name) {
       fail RulesError.unknown_feature(name)
+    }
+  }
+}
+
+fn Rules.check_event_kinds(self) fails RulesError {
+  claim succeeds == has_allowed_kinds(self)
+
+  listed = Set.of(@event_kinds else return)
+  for id, guarantee in @guarantees {
+    if first_unknown(guarantee.forfeited_by, listed) is some(kind) {
+      fail RulesError.unknown_event_kind(guarantee: id, kind)
     }
   }
 }

@@ -38,6 +38,23 @@ test "an equivalent has to be a current feature" {
   ]) fails RulesError.equivalent_not_sold("pager")
 }
 
+test "where the kinds of event are listed, a guarantee can name no other" {
+  near_miss = each("upgrade", "Downgrade", "downgrade ", "down", "")
+  expect validate_after(rules => rules.event_kinds = [
+    "late_payment",
+    near_miss,
+  ]) fails RulesError.unknown_event_kind(guarantee: "keep pager", kind: "downgrade")
+  expect validate_after(rules => rules.event_kinds = some([])) fails RulesError.unknown_event_kind(
+    guarantee: "founder",
+    kind: "late_payment",
+  )
+}
+
+test "a kind of event may be listed twice, or be one that no guarantee names" {
+  kinds: List<Text> = ["downgrade", "moved_house", "late_payment", "downgrade"]
+  expect validate_after(rules => rules.event_kinds = kinds) succeeds
+}
+
 test "prices that would overflow are refused" {
   largest = Money.units(Int.max_value())
   expect validate_after(

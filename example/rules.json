@@ -1,5 +1,6 @@
 {
   "policy": { "notice_days": 30, "cap": { "percent": 15 } },
+  "event_kinds": ["late_payment", "downgrade"],
   "old_catalog": {
     "plans": {
       "classic": { "period": "monthly", "price": 9.99, "features": ["mail", "fax"] },

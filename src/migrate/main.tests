@@ -92,3 +92,16 @@ test "a mistake inside an old plan or a guarantee says which one" with scenarios
     expect complaint("rules.json", `"months": 24`, `"months": 0`).contains("two-year-lock")
   })
 }
+
+const example_kinds = `"event_kinds": ["late_payment", "downgrade"],`
+
+test "a guarantee with an unlisted kind of event is refused, even if nobody holds it"
+    with scenarios {
+  with_example(() => {
+    write_file("customers.json", "[]")
+    expect complaint("rules.json", example_kinds, `"event_kinds": ["late_payment"],`)
+      == `guarantee "pager-promise": the kind of event "downgrade" isn't in event_kinds`
+    expect complaint("rules.json", example_kinds, `"event_kinds": [],`)
+      == `guarantee "founder": the kind of event "late_payment" isn't in event_kinds`
+  })
+}
