@@ -121,10 +121,12 @@ and don't call the lookups that the code uses. Most of their terms are in promis
 **Staying, and refusals**
 - A customer whose protected feature has no equivalent stays. Anyone else stays only if no bundle will
   do, or no renewal is left after full notice. The reason and the features that it lists are true.
-- A customer is refused just when their plan, a feature that they use or a guarantee is unknown. A
-  list is refused just when it has such a customer, or an id twice.
+- A customer is refused just when their plan, a feature that they use or a guarantee is unknown, or
+  the rules have `event_kinds` and it lacks the kind of one of their events. A list is refused just
+  when it has such a customer, or an id twice.
 - A `Planner` never has two current plans, or two add-ons, with one id, and its rules name only
-  plans and features that the catalogs have.
+  plans and features that the catalogs have. If they have `event_kinds`, no guarantee names another
+  kind.
 
 ### Where the proofs stop
 - They begin at `Rules` and `Customer` values, and end at `Decision` and `Notice` values.

@@ -19,8 +19,8 @@ import ./price_path {
   is_prompt, is_unbroken, plan_path, rises_once_a_year,
 }
 import ./rules {
-  OldPlan, Rules, first_unknown, has_allowed_kinds, has_matching_names, is_known_feature,
-  is_plan_only,
+  OldPlan, Rules, first_unknown, has_allowed_kinds, has_matching_names, is_allowed_kind,
+  is_known_feature, is_plan_only,
 }
 
 pub data Customer {
@@ -54,7 +54,13 @@ pub data Decision { customer: Text, old_plan: Text, period: Period, outcome: Out
 pub Customer is Json
 pub Decision is Json
 
-pub type Mistake = unknown_plan(Text) | unknown_feature(Text) | unknown_guarantee(Text) | repeated
+pub type Mistake =
+  | unknown_plan(Text)
+  | unknown_feature(Text)
+  | unknown_guarantee(Text)
+  | unknown_event_kind(Text)
+  | repeated
+
 pub data CustomerError { customer: Text, mistake: Mistake }
 
 pub fn CustomerError.message(self) -> Text {
@@ -62,6 +68,7 @@ pub fn CustomerError.message(self) -> Text {
     :unknown_plan(id) => "the plan \"{id}\" isn't in the old catalog"
     :unknown_feature(name) => "the feature \"{name}\" is in neither catalog"
     :unknown_guarantee(id) => "the guarantee \"{id}\" isn't defined"
+    :unknown_event_kind(kind) => "the kind of event \"{kind}\" isn't in event_kinds"
     :repeated => "this id is used twice"
   }
 
@@ -74,6 +81,7 @@ pub type Planner {
   pub readonly today: Date,
   known_features: Set<Text>,
   plan_only_features: Set<Text>,
+  event_kinds: Set<Text>?,
 }
   // So the ids in a move mean one plan and one set of add-ons.
   claim has_distinct_ids(@rules.new_catalog)
@@ -87,6 +95,9 @@ pub type Planner {
   claim every feature: Text {
     @plan_only_features.has(feature) == is_plan_only(@rules.old_catalog, feature)
   }
+  claim every kind: Text {
+    is_allowed_kind(@rules, kind) == if @event_kinds is some(listed) { listed.has(kind) }
+  }
 
 pub fn Planner.new(take rules: Rules, today: Date) -> Planner fails rules.RulesError {
   claim if succeeds { identical(result.rules, rules) and result.today == today }
@@ -94,7 +105,8 @@ pub fn Planner.new(take rules: Rules, today: Date) -> Planner fails rules.RulesE
   rules.validate()
   known_features = rules.known_features()
   plan_only_features = rules.old_catalog.plan_only_features()
-  Planner { rules, today, known_features, plan_only_features }
+  event_kinds = rules.event_kinds.map(kinds => Set.of(kinds))
+  Planner { rules, today, known_features, plan_only_features, event_kinds }
 }
 
 // Returns a decision for each customer, in the same order.
@@ -208,6 +220,12 @@ pub fn Planner.decide(self, customer: Customer) -> Decision fails CustomerError 
     @rules.policy, @rules.guarantees, customer.guarantees, customer.events, @today,
   ) catch e {
     fail customer.error(:unknown_guarantee(e.id))
+  }
+
+  if @event_kinds is some(listed) {
+    for event in customer.events {
+      if not listed.has(event.kind) { fail customer.error(:unknown_event_kind(event.kind)) }
+    }
   }
 
   spec promised = terms

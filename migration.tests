@@ -116,3 +116,25 @@ test "a planner can't be made from invalid rules" {
   rules.new_catalog.plans[2].id = "basic"
   expect Planner.new(rules, date("2027-01-06")) fails RulesError.repeated_plan("basic")
 }
+
+test "where the kinds of event are listed, an event of any other is refused, whatever its date" {
+  rules = Rules { ..sample_rules(), event_kinds: ["late_payment", "downgrade"] }
+  kind = each("late-payment", "Downgrade", "downgrade ", "late", "")
+  on = date(each("2001-01-01", "2026-08-01", "9999-12-31"))
+  events: List<Event> = [Event { kind: "downgrade", on }, Event { kind, on }]
+  customer = Customer { ..each(ann, ann.holding("founder")), events }
+  expect Planner.new(rules, date("2027-01-06")).decide_all([bob, customer]) fails CustomerError {
+    customer: "ann",
+    mistake: :unknown_event_kind(kind),
+  }
+}
+
+test "an empty list of kinds allows no event" {
+  rules = Rules { ..sample_rules(), event_kinds: some([]), guarantees: Map() }
+  strict = Planner.new(rules, date("2027-01-06"))
+  expect strict.decide(ann) == planner().decide(ann)
+  expect strict.decide(ann.after_event("downgrade")) fails CustomerError {
+    customer: "ann",
+    mistake: :unknown_event_kind("downgrade"),
+  }
+}

@@ -205,11 +205,13 @@ spec fn has_none_for_others(rules: Rules, customer: Customer, features: [Text]) 
   every feature in features { not was_only_for_others(rules, customer, feature) }
 }
 
-// Says that the customer's plan, features and guarantees are all ones that the rules define.
+// Says that the customer's plan, features, guarantees and kinds of event are all ones that the
+// rules allow.
 spec fn has_known_names(rules: Rules, customer: Customer) -> Bool {
   rules.old_catalog.plans.get(customer.plan) is some(plan)
     and (every feature in recorded_uses(customer, plan) { is_known_feature(rules, feature) })
-    and every grant in customer.guarantees { rules.guarantees.has(grant.guarantee) }
+    and (every grant in customer.guarantees { rules.guarantees.has(grant.guarantee) })
+    and every event in customer.events { is_allowed_kind(rules, event.kind) }
 }
 
 spec fn has_repeated_id(customers: [Customer]) -> Bool {

@@ -61,6 +61,7 @@ guarantees = {
 }
 rules = {
     "policy": {"notice_days": 30, "cap": {"percent": 12}},
+    "event_kinds": ["late", "paused", "upgraded"],
     "old_catalog": {"plans": old_plans, "extras": ["fax", "pager"]},
     "new_catalog": {"plans": plans, "add_ons": add_ons, "equivalents": equivalents},
     "guarantees": guarantees,

@@ -105,3 +105,33 @@ test "a guarantee with an unlisted kind of event is refused, even if nobody hold
       == `guarantee "founder": the kind of event "late_payment" isn't in event_kinds`
   })
 }
+
+test "a customer with an unlisted kind of event is refused" with scenarios {
+  with_example(() => {
+    expect complaint("customers.json", "late_payment", "late-payment")
+      == `customer "cho": the kind of event "late-payment" isn't in event_kinds`
+    with_event = `"id": "eli", "events": [{ "kind": "Downgrade", "on": "2030-01-01" }]`
+    expect complaint("customers.json", `"id": "eli"`, with_event)
+      == `customer "eli": the kind of event "Downgrade" isn't in event_kinds`
+  })
+}
+
+test "an accepted kind of event that no guarantee names forfeits nothing" with scenarios {
+  (kinds, kind) = each(
+    ("", "late-payment"),
+    (`"event_kinds": null,`, "late-payment"),
+    (`"event_kinds": ["late_payment", "downgrade", "moved_house"],`, "moved_house"),
+  )
+
+  with_example(() => {
+    write_file("rules.json", example_rules.replace(example_kinds, kinds))
+    write_file("customers.json", example_customers.replace("late_payment", kind))
+    ran = run_command("{arguments} --json")
+    expect ran.exit_code == 0
+    expect ran.stdout.lines()[2]
+      == `{"customer":"cho","old_plan":"annual-promo","period":"yearly","outcome":`
+        + `{"moves":{"plan":"basic","add_ons":[],"list_price":100.00,"lost_features":["pager"],`
+        + `"path":{"steps":[{"notice_on":"2027-06-01","on":"2027-07-01","from":79.00,"to":79.00}],`
+        + `"held_by":"price_lock"}}}}`
+  })
+}
