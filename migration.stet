@@ -207,7 +207,9 @@ pub fn Planner.decide(self, customer: Customer) -> Decision fails CustomerError 
   }
 
   // Nobody is charged for, or kept back by, a feature that they never had (rule 8).
-  claim if succeeds { ignores_features_of_others(@rules, customer, result) }
+  claim if succeeds {
+    ignores_features_of_others(@rules, customer, result.period, result.outcome)
+  }
 
   old_plan = @rules.old_catalog.plans.get(customer.plan)
     else fail customer.error(:unknown_plan(customer.plan))
@@ -230,31 +232,11 @@ pub fn Planner.decide(self, customer: Customer) -> Decision fails CustomerError 
 
   spec promised = terms
   terms.protected.retain(feature => @may_have(old_plan, used, feature))
-  prove every feature: Text {
-    @may_have(old_plan, used, feature) == protection_counts(@rules, customer, feature)
-  }
-
   prove terms.protected
     == promised.protected.filter(name => protection_counts(@rules, customer, name))
   prove are_owed(terms, self, customer)
-  prove has_none_for_others(@rules, customer, terms.protected)
-  prove has_none_for_others(@rules, customer, used)
-  spec needs = Needs { features: needs_of(@rules.new_catalog, used, terms) }
-  prove has_none_for_others(@rules, customer, needs.features)
   outcome = choose_outcome(@rules.new_catalog, customer.account(old_plan), used, terms, @today)
-
-  prove if outcome is :moves(move) { has_none_for_others(@rules, customer, move.lost_features) }
-  prove if outcome is :stays(:no_equivalent(features)) {
-    has_none_for_others(@rules, customer, features)
-  }
-
-  prove if outcome is :stays(:not_sold_together(features)) {
-    has_none_for_others(@rules, customer, features)
-  }
-
-  prove if outcome is :moves(move) {
-    has_cheapest_bundle(@rules.new_catalog, move, needs.features, old_plan.period)
-  }
+  proof others_add_nothing(@rules, customer, old_plan, terms, outcome, @today)
 
   // A move that's fair under the terms keeps any guarantee that those terms honor.
   prove if outcome is :moves(move) {
@@ -368,4 +350,40 @@ fn choose_outcome(
   proof permutation_map(chosen.add_ons.sorted(), chosen.add_ons, pick => add_on_id(catalog, pick))
   prove is_cheapest(catalog, chosen, needs, account.billing.period)
   :moves(move)
+}
+
+// Rule 8 follows from rules 4 and 5: an outcome rests only on what's used and on protections that
+// count, and neither has a feature that was only for others.
+proof fn others_add_nothing(
+  rules: Rules,
+  customer: Customer,
+  plan: OldPlan,
+  terms: Terms,
+  outcome: Outcome,
+  today: Date,
+) {
+  spec catalog = rules.new_catalog
+  spec used = recorded_uses(customer, plan)
+  spec needs = Needs { features: needs_of(catalog, used, terms) }
+
+  require rules.old_catalog.plans.get(customer.plan) == plan
+  require every feature in terms.protected { protection_counts(rules, customer, feature) }
+  require match outcome {
+    :moves(move) => has_cheapest_bundle(catalog, move, needs.features, plan.period)
+      and lists_discontinued(catalog, move.lost_features, used)
+    :stays(obstacle) => is_true_obstacle(
+      obstacle,
+      catalog,
+      recorded_account(customer, plan).billing,
+      used,
+      terms,
+      today,
+    )
+  }
+
+  claim ignores_features_of_others(rules, customer, plan.period, outcome)
+
+  prove has_none_for_others(rules, customer, terms.protected)
+  prove has_none_for_others(rules, customer, used)
+  prove has_none_for_others(rules, customer, needs.features)
 }

@@ -189,11 +189,16 @@ spec data Needs { features: [Text] }
 
 // Rule 8, whatever the guarantees say: a move's price is the lowest for some features of which none
 // was only for others, and no such feature is named as lost or as a reason for staying.
-spec fn ignores_features_of_others(rules: Rules, customer: Customer, decision: Decision) -> Bool {
-  match decision.outcome {
+spec fn ignores_features_of_others(
+  rules: Rules,
+  customer: Customer,
+  period: Period,
+  outcome: Outcome,
+) -> Bool {
+  match outcome {
     :moves(move) => has_none_for_others(rules, customer, move.lost_features) and any needs: Needs {
       has_none_for_others(rules, customer, needs.features)
-        and has_cheapest_bundle(rules.new_catalog, move, needs.features, decision.period)
+        and has_cheapest_bundle(rules.new_catalog, move, needs.features, period)
     }
     :stays(:no_equivalent(features)) => has_none_for_others(rules, customer, features)
     :stays(:not_sold_together(features)) => has_none_for_others(rules, customer, features)
