@@ -382,8 +382,4 @@ proof fn others_add_nothing(
   }
 
   claim ignores_features_of_others(rules, customer, plan.period, outcome)
-
-  prove has_none_for_others(rules, customer, terms.protected)
-  prove has_none_for_others(rules, customer, used)
-  prove has_none_for_others(rules, customer, needs.features)
 }
