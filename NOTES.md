@@ -8,13 +8,19 @@ None.
 2. Nothing changes until my full notice has run, and then only at a renewal.
 3. My price rises at most once in twelve months, and by no more than my cap, rounded down to a cent.
 4. I never lose a protected feature that is in my old plan, my `uses` or the `extras`, or that no old
-   plan has. If it has no current equivalent, I stay on my old plan.
+   plan has. If it has no current equivalent, I stay where I am.
 5. I get the cheapest plan and add-ons that keep what I use, and I'm never raised above their price.
 6. I lose a guarantee only by an event that its own terms name, and that happened while I held it.
 7. Where the kinds of event are listed, I'm never planned from an event or a guarantee with a kind
    that isn't.
 8. I'm never charged for, or kept back by, a feature that only other old plans had, unless my `uses`
    or the `extras` list it.
+9. Up to the last date that I've been told of, nothing changes but what I was told: on that date, to
+   that bundle, and at no more than that price.
+10. No notice lets a change break my lock, my cap, my twelve months or my full notice, counted from
+    when it was sent.
+11. If each notice goes out on its date, my record is kept up to date, and nothing else changes, a
+    later run gives exactly the steps that remained.
 
 ## Other rules
 - The bundle search is exact and never gives up, so one very hard customer holds up the whole run.
@@ -35,8 +41,9 @@ None.
   the customer, and the kind. Where it's left out or null, any kind is accepted.
 - Kinds must match exactly. An empty `event_kinds` allows none, a kind that's listed twice is harmless,
   and one that no guarantee names has no effect.
-- The move is at the first renewal after full notice, even if the price stays or falls. A lower price
-  applies at once. Each later rise has its own notice, which may run during a lock.
+- A move that no notice has announced is at the first renewal after full notice and the last pending
+  date, even if the price stays or falls. A lower price applies at once. Each later rise has its own
+  notice, which may run during a lock.
 - A notice date is the last day to send it: 30 days' notice of January 31 is due on January 1.
 - A renewal on the 29th to 31st falls on the last day of a shorter month, and then returns to its day.
 - A lock of 24 months from January 31, 2026 allows a rise on January 31, 2028. One of 6 months from
@@ -46,9 +53,20 @@ None.
 - Where guarantees overlap, the strictest of each kind applies, and none can weaken the policy. One
   whose `since` is in the future is honored already. A forfeit ends all of that guarantee's promises.
 - Of bundles with equal prices, the one with the fewest add-ons wins, and then the plan listed first.
-- The calendar ends with the year 9999. A path that gets there is reported as held, and a customer with
-  no renewal left stays.
+- The calendar ends with the year 9999. A path that gets there is reported as held. A customer with no
+  renewal left to move on stays, and one who has moved is held, below or above the list price.
 - An unknown field, plan, feature, guarantee or kind of event, or a repeated id, stops the command
   before it prints anything.
-- Nothing is remembered between runs, so a later run gives full notice again from its own `--today`.
+- A run knows only what the customer's record says. A notice that's past doesn't stand in for
+  `moved_to`, `price` or `last_rise_on`.
+- A pending notice that's late, or names another bundle, still keeps any new step from coming on or
+  before its date, until it's deleted.
+- A notice for less than the customer pays lowers their price, even under a lock. A fall doesn't start
+  the twelve months, so the next rise can come at the next renewal that has full notice.
+- A notice that comes true needs no correcting, even if it was late, names a bundle that wasn't chosen,
+  or went to a customer who can't be moved.
+- An add-on that's named twice in `moved_to` or a notice counts once. Their plan and add-ons have to be
+  in the new catalog, but needn't be sold together.
+- For rule 11, an event on record that forfeits a guarantee between two runs is a change.
+- A customer who has moved is still shown as from their old plan, and with the features that they lost.
 - In the tables, a row with a cell over 100 columns wide is printed whole, but isn't lined up.
