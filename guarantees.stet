@@ -214,7 +214,7 @@ fn Lock.end(self, since: Date) -> Date? {
 }
 
 // Returns the later of two days, where none is a day that never comes.
-fn later(a: Date?, b: Date?) -> Date? {
+pub fn later(a: Date?, b: Date?) -> Date? {
   (first, second) = (try a, try b)
   if first < second { second } else { first }
 }

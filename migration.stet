@@ -13,10 +13,11 @@ import ./guarantees {
   Event, Grant, Guarantee, Lock, Standing, Terms, are_promised, covers_day, for_valid_guarantees,
   honors, terms_for,
 }
+import ./history { Selection }
 import ./money { Cap, Money, is_within_cap }
 import ./price_path {
-  Account, PricePath, can_move_on, has_full_notice, has_true_ending, is_a_year_after, is_fair_step,
-  is_prompt, is_unbroken, plan_path, rises_once_a_year,
+  Account, PricePath, Progress, can_move_on, has_full_notice, has_true_ending, is_a_year_after,
+  is_fair_step, is_prompt, is_unbroken, plan_path, rises_once_a_year,
 }
 import ./rules {
   OldPlan, Rules, first_unknown, has_allowed_kinds, has_matching_names, is_allowed_kind,
@@ -25,13 +26,14 @@ import ./rules {
 
 pub data Customer {
   id: Text,
-  plan: Text,
+  plan: Text,                // the old plan, even after a move
   billing_anchor: Date,      // the renewal that all later ones are counted from
   price: Money? = none,      // of one bill, if it isn't the old plan's
   uses: List<Text>? = none,  // if it isn't known, all of the old plan's features
   last_rise_on: Date? = none,
   guarantees: List<Grant> = [],
   events: List<Event> = [],
+  moved_to: Selection? = none,
 }
 
 pub data Move {
@@ -47,9 +49,18 @@ pub type Obstacle =
   | not_sold_together(List<Text>)  // no bundle with the customer's period keeps all of these
   | calendar_ends                  // before the first renewal after full notice
 
-pub type Outcome = moves(Move) | stays(Obstacle)
+pub type Outcome =
+  | moves(Move)
+  | moved(Move)  // they're on the chosen bundle already
+  | stays(Obstacle)
+
+// Returns the chosen bundle and its price path, unless the customer stays.
+pub fn Outcome.move(self) -> read Move? {
+  if self is :moves(move) | :moved(move) { move } else { none }
+}
 
 pub data Decision { customer: Text, old_plan: Text, period: Period, outcome: Outcome }
+  where if outcome is :moves(move) { not move.path.steps.is_empty() }, "a move needs a step"
 
 pub Customer is Json
 pub Decision is Json
@@ -60,6 +71,9 @@ pub type Mistake =
   | unknown_guarantee(Text)
   | unknown_event_kind(Text)
   | repeated
+  | moved_without_price
+  | unknown_new_plan(Text)
+  | unknown_add_on(Text)
 
 pub data CustomerError { customer: Text, mistake: Mistake }
 
@@ -70,6 +84,9 @@ pub fn CustomerError.message(self) -> Text {
     :unknown_guarantee(id) => "the guarantee \"{id}\" isn't defined"
     :unknown_event_kind(kind) => "the kind of event \"{kind}\" isn't in event_kinds"
     :repeated => "this id is used twice"
+    :moved_without_price => "moved_to needs a price"
+    :unknown_new_plan(id) => "the plan \"{id}\" isn't in the new catalog"
+    :unknown_add_on(id) => "the add-on \"{id}\" isn't in the new catalog"
   }
 
   "customer \"{@customer}\": {reason}"
@@ -230,12 +247,14 @@ pub fn Planner.decide(self, customer: Customer) -> Decision fails CustomerError 
     }
   }
 
+  @check_history(customer)
   spec promised = terms
   terms.protected.retain(feature => @may_have(old_plan, used, feature))
   prove terms.protected
     == promised.protected.filter(name => protection_counts(@rules, customer, name))
   prove are_owed(terms, self, customer)
-  outcome = choose_outcome(@rules.new_catalog, customer.account(old_plan), used, terms, @today)
+  account = customer.account(old_plan)
+  outcome = choose_outcome(@rules.new_catalog, customer, account, used, terms, @today)
   proof others_add_nothing(@rules, customer, old_plan, terms, outcome, @today)
 
   // A move that's fair under the terms keeps any guarantee that those terms honor.
@@ -250,6 +269,27 @@ pub fn Planner.decide(self, customer: Customer) -> Decision fails CustomerError 
   }
 
   Decision { customer: customer.id, old_plan: customer.plan, period: old_plan.period, outcome }
+}
+
+fn Planner.check_history(self, customer: Customer) fails CustomerError {
+  if customer.moved_to is some(bundle) {
+    // The old plan's price says nothing of what they pay now.
+    if customer.price is none { fail customer.error(:moved_without_price) }
+    @check_bundle(customer, bundle)
+  }
+}
+
+fn Planner.check_bundle(self, customer: Customer, bundle: Selection) fails CustomerError {
+  catalog = @rules.new_catalog
+  if not catalog.plans.any(plan => plan.id == bundle.plan) {
+    fail customer.error(:unknown_new_plan(bundle.plan))
+  }
+
+  for id in bundle.add_ons {
+    if not catalog.add_ons.any(add_on => add_on.id == id) {
+      fail customer.error(:unknown_add_on(id))
+    }
+  }
 }
 
 // A protection keeps what its holder has. Their plan and usage settle that only for a feature that
@@ -274,12 +314,17 @@ pub fn Customer.account(self, old_plan: OldPlan) -> Account {
   }
 }
 
+fn Customer.progress(self, plan: Text, add_ons: [Text]) -> Progress {
+  Progress { has_moved: @moved_to is some(bundle) and bundle.is_bundle(plan, add_ons) }
+}
+
 fn Customer.error(self, take mistake: Mistake) -> CustomerError {
   CustomerError { customer: @id, mistake }
 }
 
 fn choose_outcome(
   catalog: Catalog,
+  customer: Customer,
   account: Account,
   used: [Text],
   terms: Terms,
@@ -334,22 +379,18 @@ fn choose_outcome(
   prove every feature in needed { needs.has(feature) }
   bundle = catalog.cheapest_bundle(needed, account.billing.period)
     else return :stays(:not_sold_together(needed))
-  path = plan_path(account, bundle.price, terms, today) else return :stays(:calendar_ends)
   spec chosen = bundle
-  move = Move {
-    plan: catalog.plans[bundle.plan].id,
-    add_ons: bundle.add_ons.sorted().map(pick => catalog.add_ons[pick].id),
-    list_price: bundle.price,
-    lost_features,
-    path,
-  }
-
+  plan = catalog.plans[bundle.plan].id
+  add_ons = bundle.add_ons.sorted().map(pick => catalog.add_ons[pick].id)
+  progress = customer.progress(plan, add_ons)
+  path = plan_path(account, bundle.price, terms, today, progress) else return :stays(:calendar_ends)
+  move = Move { plan, add_ons, list_price: bundle.price, lost_features, path }
   prove every pick in chosen.add_ons { move.add_ons.has(catalog.add_ons[pick].id) }
   prove every feature in needed { includes(catalog, move, feature) }
   prove move.add_ons == chosen.add_ons.sorted().map(pick => add_on_id(catalog, pick))
   proof permutation_map(chosen.add_ons.sorted(), chosen.add_ons, pick => add_on_id(catalog, pick))
   prove is_cheapest(catalog, chosen, needs, account.billing.period)
-  :moves(move)
+  if progress.has_moved { :moved(move) } else { :moves(move) }
 }
 
 // Rule 8 follows from rules 4 and 5: an outcome rests only on what's used and on protections that
@@ -369,7 +410,7 @@ proof fn others_add_nothing(
   require rules.old_catalog.plans.get(customer.plan) == plan
   require every feature in terms.protected { protection_counts(rules, customer, feature) }
   require match outcome {
-    :moves(move) => has_cheapest_bundle(catalog, move, needs.features, plan.period)
+    :moves(move) | :moved(move) => has_cheapest_bundle(catalog, move, needs.features, plan.period)
       and lists_discontinued(catalog, move.lost_features, used)
     :stays(obstacle) => is_true_obstacle(
       obstacle,

@@ -4,11 +4,14 @@ pub module
 import json { Json }
 import time { Date }
 import ./billing { Billing, is_renewal }
-import ./guarantees { Terms, is_unlocked }
+import ./guarantees { Terms, is_unlocked, later }
 import ./money { Money, is_within_cap, raise_toward }
 
 // What a customer pays on each bill today, and when that last went up.
 pub data Account { billing: Billing, price: Money, last_rise_on: Date? = none }
+
+// How far a customer's migration to the chosen bundle has got.
+pub data Progress { has_moved: Bool = false }
 
 // A renewal at which something changes, and the last day to give notice of it.
 pub data Step { notice_on: Date, on: Date, from: Money, to: Money }
@@ -16,12 +19,15 @@ pub data Step { notice_on: Date, on: Date, from: Money, to: Money }
 // Why a price never reaches its target.
 pub type Hold = price_lock | cap_below_a_cent | calendar_ends
 
-// The first step is the move to the new plan, which may leave the price alone or lower it. Each
-// later step is a rise.
-pub data PricePath { steps: List<Step>, held_by: Hold? = none }
-  where not steps.is_empty(), "needs a step"
+// Unless the customer has moved already, the first step is the move to the new plan, which may
+// leave the price alone. Every other step changes the price.
+pub data PricePath {
+  steps: List<Step>,
+  held_by: Hold? = none,
+  steady_price: Money? = none,  // what they pay, if there's no step to show it
+}
 
-pub PricePath is Json
+pub PricePath is Json { skip steady_price }
 
 pub spec fn is_a_year_after(earlier: Date, day: Date) -> Bool {
   earlier.plus_months(12) is some(anniversary) and day >= anniversary
@@ -148,9 +154,15 @@ pub spec fn has_true_ending(
   }
 }
 
-// Moves at the first renewal after full notice, and then takes each rise as early and as far as
-// the terms allow. Returns none if the calendar ends before that first renewal.
-pub fn plan_path(account: Account, target: Money, terms: Terms, today: Date) -> PricePath? {
+// Moves at the first renewal after full notice, unless the customer has moved, and then takes each
+// change as early and as far as the terms allow. Returns none if the calendar ends before the move.
+pub fn plan_path(
+  account: Account,
+  target: Money,
+  terms: Terms,
+  today: Date,
+  progress: Progress = Progress {},
+) -> PricePath? {
   claim terminates
   claim never panics
 
@@ -171,73 +183,46 @@ pub fn plan_path(account: Account, target: Money, terms: Terms, today: Date) -> 
     every day: Date { not can_move_on(account.billing, terms, today, day) }
   }
 
-  billing = account.billing
-  var on = try billing.next_renewal(try today.plus_days(terms.notice_days))
-  var may_rise_from = first_day_to_rise(account, terms)
-  var price = account.price, steps = List<Step>()
-  spec var now = account
+  var now = account, steps = List<Step>()
+  var earliest = today.plus_days(terms.notice_days)
   loop {
-    decreases (9999 - on.year, 12 - on.month, 31 - on.day)
-    invariant is_renewal(billing, on) and time.days_between(today, on) >= terms.notice_days
-    invariant price == if steps.last() is some(last) { last.to } else { account.price }
-    invariant every step in steps {
-      is_fair_step(step, account, terms, today) and step.to <= target
-    }
-
-    invariant is_unbroken(steps, account.price)
-    invariant rises_once_a_year(steps)
-    invariant if may_rise_from is some(first) { is_free_to_rise(account, terms, first) }
-    invariant every step in steps {
-      if step.to > step.from { is_a_year_after(step.on, on) }
-    }
-
-    invariant steps.is_empty() or may_rise_from is some(first) and on >= first
-    invariant now == if steps.last() is some(last) { after_step(account, last) } else { account }
-    invariant every day: Date {
-      is_free_to_rise(now, terms, day) == (may_rise_from is some(first) and day >= first)
-    }
-
-    invariant is_prompt(steps, account, target, terms, today)
-    invariant if steps.last() is some(last) {
-      last.on < on and price < target and not breaks_a_cap(now, terms, 1) and every day: Date {
-        if can_rise_on(now, terms, day) { on <= day }
+    has_moved = progress.has_moved or not steps.is_empty()
+    if has_moved and now.price <= target {
+      if now.price == target { return path_of(steps, now, none) }
+      if terms.unlocked_on is none { return path_of(steps, now, :price_lock) }
+      if next_price(now.price, target, terms, now.billing) == now.price {
+        return path_of(steps, now, :cap_below_a_cent)
       }
-    } else {
-      every day: Date {
-        if can_move_on(billing, terms, today, day) { on <= day }
-      }
+
+      earliest = later(earliest, first_day_to_rise(now, terms))
     }
 
-    may_rise = may_rise_from is some(first) and on >= first
-    next = next_price(price, target, terms, billing)
-    to = if next > price and not may_rise { price } else { next }
-    notice_on = on.plus_days(-terms.notice_days) else panic("no notice is due before today")
-    step = Step { notice_on, on, from: price, to }
-    prove is_full_step(step, now, target, terms)
-    prove if steps.is_empty() {
-      is_first_step(step, account, target, terms, today)
-    } else {
-      is_next_step(step, now, target, terms)
-    }
-
+    on = renewal_from(now.billing, earliest)
+      else return if has_moved { path_of(steps, now, :calendar_ends) } else { none }
+    step = step_on(on, now, target, terms)
     steps.push(step)
-    spec now = after_step(now, step)
-    if to > price { may_rise_from = on.plus_months(12) }
-    price = to
-    prove now == after_step(account, step)
-    prove every day: Date {
-      is_free_to_rise(now, terms, day) == (may_rise_from is some(first) and day >= first)
-    }
-
-    if price == target { return PricePath { steps } }
-    if terms.unlocked_on is none { return PricePath { steps, held_by: :price_lock } }
-    if next_price(price, target, terms, billing) == price {
-      return PricePath { steps, held_by: :cap_below_a_cent }
-    }
-
-    on = renewal_from(billing, may_rise_from)
-      else return PricePath { steps, held_by: :calendar_ends }
+    now.apply(step)
+    earliest = on.plus_days(1)
   }
+}
+
+fn path_of(take steps: List<Step>, now: Account, held_by: Hold?) -> PricePath {
+  steady_price: Money? = if steps.is_empty() { now.price } else { none }
+  PricePath { steps, held_by, steady_price }
+}
+
+// Returns the step that ends as near to the target as the terms allow on this day.
+fn step_on(on: Date, account: Account, target: Money, terms: Terms) -> Step {
+  may_rise = first_day_to_rise(account, terms) is some(first) and on >= first
+  next = next_price(account.price, target, terms, account.billing)
+  to = if next > account.price and not may_rise { account.price } else { next }
+  notice_on = on.plus_days(-terms.notice_days) else panic("the day has full notice")
+  Step { notice_on, on, from: account.price, to }
+}
+
+fn Account.apply(edit self, step: Step) {
+  if step.to > step.from { @last_rise_on = step.on }
+  @price = step.to
 }
 
 // A price falls to its target at once, but rises only as far as the caps allow.

@@ -196,10 +196,11 @@ spec fn ignores_features_of_others(
   outcome: Outcome,
 ) -> Bool {
   match outcome {
-    :moves(move) => has_none_for_others(rules, customer, move.lost_features) and any needs: Needs {
-      has_none_for_others(rules, customer, needs.features)
-        and has_cheapest_bundle(rules.new_catalog, move, needs.features, period)
-    }
+    :moves(move) | :moved(move) => has_none_for_others(rules, customer, move.lost_features)
+      and any needs: Needs {
+        has_none_for_others(rules, customer, needs.features)
+          and has_cheapest_bundle(rules.new_catalog, move, needs.features, period)
+      }
     :stays(:no_equivalent(features)) => has_none_for_others(rules, customer, features)
     :stays(:not_sold_together(features)) => has_none_for_others(rules, customer, features)
     :stays(:calendar_ends) => true

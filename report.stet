@@ -3,7 +3,7 @@ pub module
 
 import unicode
 import ./migration { Decision, Move, Obstacle }
-import ./price_path { Hold, Step }
+import ./price_path { Hold, PricePath, Step }
 
 // About a whole screen, past which lining cells up no longer helps a reader.
 const widest_column = 100
@@ -12,13 +12,13 @@ const widest_column = 100
 pub data Notice { customer: Text, step: Step, is_move: Bool }
 
 spec fn steps_of(decision: Decision) -> [Step] {
-  if decision.outcome is :moves(move) { move.path.steps } else { [] }
+  if decision.outcome is :moves(move) | :moved(move) { move.path.steps } else { [] }
 }
 
 spec fn announces(notice: Notice, decision: Decision, at: Int) -> Bool {
   notice.customer == decision.customer
     and steps_of(decision).get(at) == notice.step
-    and notice.is_move == (at == 0)
+    and notice.is_move == (at == 0 and decision.outcome is :moves(_))
 }
 
 spec fn is_announced(decision: Decision, listed: [Notice]) -> Bool {
@@ -43,9 +43,10 @@ pub fn notices(decisions: [Decision]) -> List<Notice> {
 
   var found = List<Notice>()
   for decision in decisions {
-    :moves(move) = decision.outcome else continue
+    move = decision.outcome.move() else continue
     for at, step in move.path.steps {
-      found.push(Notice { customer: decision.customer, step, is_move: at == 0 })
+      is_move = at == 0 and decision.outcome is :moves(_)
+      found.push(Notice { customer: decision.customer, step, is_move })
     }
   }
 
@@ -58,10 +59,12 @@ pub fn as_text(decisions: [Decision]) -> Text {
   claim never panics
 
   var moves: List<List<Text>> = [["customer", "from", "to", "billed", "price path", "notes"]]
+  var moved = moves
   var stays: List<List<Text>> = [["customer", "plan", "reason"]]
   for decision in decisions {
     match decision.outcome {
       :moves(move) => moves.push(move_row(decision, move))
+      :moved(move) => moved.push(move_row(decision, move))
       :stays(obstacle) => stays.push([decision.customer, decision.old_plan, reason(obstacle)])
     }
   }
@@ -69,9 +72,11 @@ pub fn as_text(decisions: [Decision]) -> Text {
   var calendar: List<List<Text>> = [["notify by", "customer", "takes effect", "change"]]
   for notice in notices(decisions) { calendar.push(notice_row(notice)) }
 
-  [section("Moves", moves), section("Notices", calendar), section("Can't be moved", stays)].join(
-    "\n"
-  )
+  var sections: List<Text> = [section("Moves", moves)]
+  if moved.size > 1 { sections.push(section("Already moved", moved)) }
+  sections.push(section("Notices", calendar))
+  sections.push(section("Can't be moved", stays))
+  sections.join("\n")
 }
 
 // The first row has the headings.
@@ -107,7 +112,11 @@ fn lined_up(take rows: List<List<Text>>) -> Text {
 
 fn move_row(decision: Decision, move: Move) -> List<Text> {
   var notes = List<Text>()
-  if move.path.held_by is some(hold) { notes.push("held below {move.list_price} by {cause(hold)}") }
+  if move.path.held_by is some(hold) {
+    is_above = move.path.steady_price is some(price) and price > move.list_price
+    notes.push("held {if is_above { "above" } else { "below" }} {move.list_price} by {cause(hold)}")
+  }
+
   if not move.lost_features.is_empty() { notes.push("loses {move.lost_features.join(", ")}") }
 
   bundle = move.plan + move.add_ons.map(add_on => " + {add_on}").join("")
@@ -116,16 +125,18 @@ fn move_row(decision: Decision, move: Move) -> List<Text> {
     decision.old_plan,
     bundle,
     decision.period.name,
-    prices(move.path.steps),
+    prices(move.path),
     notes.join("; "),
   ]
 }
 
 // A table is as wide as its widest row, so a long path shows just its ends. The notices have the
 // rest.
-fn prices(steps: [Step]) -> Text {
-  var amounts: List<Text> = ["{steps[0].from}"]
-  for step in steps {
+fn prices(path: PricePath) -> Text {
+  // A path that was read from JSON has no steady price.
+  start = path.steps.first()?.from else path.steady_price else return "unchanged"
+  var amounts: List<Text> = ["{start}"]
+  for step in path.steps {
     if step.to != step.from { amounts.push("{step.to}") }
   }
 

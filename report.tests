@@ -1,5 +1,6 @@
 import json
 import ./fixtures { date, sample_rules }
+import ./history { Selection }
 import ./migration { Customer, Planner }
 
 const ann = Customer { id: "ann", plan: "classic", billing_anchor: date("2020-03-15") }
@@ -82,4 +83,10 @@ test "a move with no steps can't be read from JSON" {
   saved = `{"customer":"ann","old_plan":"classic","period":"monthly","outcome":{"moves":`
     + `{"plan":"basic","add_ons":[],"list_price":10,"lost_features":[],"path":{"steps":[]}}}}`
   expect report_of_saved(saved) fails json.Error { .. }
+}
+
+test "a path with no steps can be reported after a trip through JSON, which has no price" {
+  moved_to = Selection { plan: "basic", add_ons: ["efax"] }
+  saved = json.encode(decisions_for([Customer { ..ann, moved_to, price: 14 }])[0])
+  expect report_of_saved(saved).contains("basic + efax  monthly  unchanged\n")
 }
