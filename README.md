@@ -72,6 +72,7 @@ pub fn print_plan(rules: Rules, customer: Customer, today: Date) {
   planner = Planner.new(rules, today)  // Fails if the rules don't fit together.
   match planner.decide(customer).outcome {
     :moves(move) | :moved(move) => for step in move.path.steps {
+      if step.sent_on is not none { continue }
       Console.print("tell them by {step.notice_on}: the bill is {step.to} from {step.on}")
     }
     :stays(obstacle) => Console.print("can't be moved: {report.reason(obstacle)}")

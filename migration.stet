@@ -13,11 +13,11 @@ import ./guarantees {
   Event, Grant, Guarantee, Lock, Standing, Terms, are_promised, covers_day, for_valid_guarantees,
   honors, terms_for,
 }
-import ./history { Selection }
+import ./history { Selection, SentNotice }
 import ./money { Cap, Money, is_within_cap }
 import ./price_path {
-  Account, PricePath, Progress, can_move_on, has_full_notice, has_true_ending, is_a_year_after,
-  is_fair_step, is_prompt, is_unbroken, plan_path, rises_once_a_year,
+  Account, PricePath, Progress, Told, can_move_on, has_full_notice, has_true_ending,
+  is_a_year_after, is_fair_step, is_prompt, is_unbroken, plan_path, rises_once_a_year,
 }
 import ./rules {
   OldPlan, Rules, first_unknown, has_allowed_kinds, has_matching_names, is_allowed_kind,
@@ -34,6 +34,7 @@ pub data Customer {
   guarantees: List<Grant> = [],
   events: List<Event> = [],
   moved_to: Selection? = none,
+  notices: List<SentNotice> = [],
 }
 
 pub data Move {
@@ -74,6 +75,10 @@ pub type Mistake =
   | moved_without_price
   | unknown_new_plan(Text)
   | unknown_add_on(Text)
+  // These three give the day that the notice is for.
+  | notice_not_sent_yet(Date)
+  | notice_not_for_renewal(Date)
+  | repeated_notice(Date)
 
 pub data CustomerError { customer: Text, mistake: Mistake }
 
@@ -87,6 +92,9 @@ pub fn CustomerError.message(self) -> Text {
     :moved_without_price => "moved_to needs a price"
     :unknown_new_plan(id) => "the plan \"{id}\" isn't in the new catalog"
     :unknown_add_on(id) => "the add-on \"{id}\" isn't in the new catalog"
+    :notice_not_sent_yet(on) => "the notice for {on} was sent after today"
+    :notice_not_for_renewal(on) => "the notice for {on} isn't for one of their renewals"
+    :repeated_notice(on) => "two notices are for {on}"
   }
 
   "customer \"{@customer}\": {reason}"
@@ -247,13 +255,13 @@ pub fn Planner.decide(self, customer: Customer) -> Decision fails CustomerError 
     }
   }
 
-  @check_history(customer)
+  account = customer.account(old_plan)
+  @check_history(customer, account.billing)
   spec promised = terms
   terms.protected.retain(feature => @may_have(old_plan, used, feature))
   prove terms.protected
     == promised.protected.filter(name => protection_counts(@rules, customer, name))
   prove are_owed(terms, self, customer)
-  account = customer.account(old_plan)
   outcome = choose_outcome(@rules.new_catalog, customer, account, used, terms, @today)
   proof others_add_nothing(@rules, customer, old_plan, terms, outcome, @today)
 
@@ -271,11 +279,20 @@ pub fn Planner.decide(self, customer: Customer) -> Decision fails CustomerError 
   Decision { customer: customer.id, old_plan: customer.plan, period: old_plan.period, outcome }
 }
 
-fn Planner.check_history(self, customer: Customer) fails CustomerError {
+fn Planner.check_history(self, customer: Customer, billing: Billing) fails CustomerError {
   if customer.moved_to is some(bundle) {
     // The old plan's price says nothing of what they pay now.
     if customer.price is none { fail customer.error(:moved_without_price) }
     @check_bundle(customer, bundle)
+  }
+
+  var days = Set<Date>()
+  for notice in customer.pending_notices(@today) {
+    @check_bundle(customer, notice.bundle())
+    on = notice.on
+    if notice.sent_on > @today { fail customer.error(:notice_not_sent_yet(on)) }
+    if billing.next_renewal(on) != on { fail customer.error(:notice_not_for_renewal(on)) }
+    if not days.add(on) { fail customer.error(:repeated_notice(on)) }
   }
 }
 
@@ -314,8 +331,17 @@ pub fn Customer.account(self, old_plan: OldPlan) -> Account {
   }
 }
 
-fn Customer.progress(self, plan: Text, add_ons: [Text]) -> Progress {
-  Progress { has_moved: @moved_to is some(bundle) and bundle.is_bundle(plan, add_ons) }
+fn Customer.pending_notices(self, today: Date) -> List<SentNotice> {
+  @notices.filter(notice => notice.on >= today)
+}
+
+fn Customer.progress(self, plan: Text, add_ons: [Text], today: Date) -> Progress {
+  told = @pending_notices(today).map(notice => {
+    names_bundle = notice.bundle().is_bundle(plan, add_ons)
+    Told { sent_on: notice.sent_on, on: notice.on, to: notice.to, names_bundle }
+  })
+
+  Progress { has_moved: @moved_to is some(bundle) and bundle.is_bundle(plan, add_ons), told }
 }
 
 fn Customer.error(self, take mistake: Mistake) -> CustomerError {
@@ -382,7 +408,7 @@ fn choose_outcome(
   spec chosen = bundle
   plan = catalog.plans[bundle.plan].id
   add_ons = bundle.add_ons.sorted().map(pick => catalog.add_ons[pick].id)
-  progress = customer.progress(plan, add_ons)
+  progress = customer.progress(plan, add_ons, today)
   path = plan_path(account, bundle.price, terms, today, progress) else return :stays(:calendar_ends)
   move = Move { plan, add_ons, list_price: bundle.price, lost_features, path }
   prove every pick in chosen.add_ons { move.add_ons.has(catalog.add_ons[pick].id) }

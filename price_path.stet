@@ -10,11 +10,21 @@ import ./money { Money, is_within_cap, raise_toward }
 // What a customer pays on each bill today, and when that last went up.
 pub data Account { billing: Billing, price: Money, last_rise_on: Date? = none }
 
-// How far a customer's migration to the chosen bundle has got.
-pub data Progress { has_moved: Bool = false }
+// A pending notice, and whether it names the chosen bundle.
+pub data Told { sent_on: Date, on: Date, to: Money, names_bundle: Bool }
+
+// How far a customer's migration to the chosen bundle has got. The notices may be in any order, but
+// each is for a different renewal, today or later.
+pub data Progress { has_moved: Bool = false, told: List<Told> = [] }
 
 // A renewal at which something changes, and the last day to give notice of it.
-pub data Step { notice_on: Date, on: Date, from: Money, to: Money }
+pub data Step {
+  notice_on: Date,
+  on: Date,
+  from: Money,
+  to: Money,
+  sent_on: Date? = none,  // if a notice has announced it already
+}
 
 // Why a price never reaches its target.
 pub type Hold = price_lock | cap_below_a_cent | calendar_ends
@@ -154,8 +164,9 @@ pub spec fn has_true_ending(
   }
 }
 
-// Moves at the first renewal after full notice, unless the customer has moved, and then takes each
-// change as early and as far as the terms allow. Returns none if the calendar ends before the move.
+// Takes the steps that notices have announced. After the last notice's date, it moves the customer
+// if they haven't moved, and takes each change as early and as far as the terms allow. Returns none
+// if the calendar ends before the move.
 pub fn plan_path(
   account: Account,
   target: Money,
@@ -185,6 +196,19 @@ pub fn plan_path(
 
   var now = account, steps = List<Step>()
   var earliest = today.plus_days(terms.notice_days)
+  for told in progress.told.sorted_by(told => told.on.day_number()) {
+    earliest = later(earliest, told.on.plus_days(1))
+    if not told.names_bundle or time.days_between(told.sent_on, told.on) < terms.notice_days {
+      continue
+    }
+
+    step = Step { ..step_on(told.on, now, min(told.to, target), terms), sent_on: told.sent_on }
+    has_moved = progress.has_moved or not steps.is_empty()
+    if has_moved and step.to == step.from { continue }
+    steps.push(step)
+    now.apply(step)
+  }
+
   loop {
     has_moved = progress.has_moved or not steps.is_empty()
     if has_moved and now.price <= target {

@@ -18,12 +18,13 @@ spec fn steps_of(decision: Decision) -> [Step] {
 spec fn announces(notice: Notice, decision: Decision, at: Int) -> Bool {
   notice.customer == decision.customer
     and steps_of(decision).get(at) == notice.step
+    and notice.step.sent_on is none
     and notice.is_move == (at == 0 and decision.outcome is :moves(_))
 }
 
 spec fn is_announced(decision: Decision, listed: [Notice]) -> Bool {
-  every at in 0..steps_of(decision).size {
-    any notice in listed { announces(notice, decision, at) }
+  every at, step in steps_of(decision) {
+    step.sent_on is not none or any notice in listed { announces(notice, decision, at) }
   }
 }
 
@@ -33,18 +34,21 @@ spec fn is_for_a_step(notice: Notice, decisions: [Decision]) -> Bool {
   }
 }
 
-// Lists every customer's notices by their dates. On one date, customers keep their order.
+// Lists the notices that are still to be sent, by their dates. On one date, customers keep their
+// order.
 pub fn notices(decisions: [Decision]) -> List<Notice> {
   // A step that's missing here would reach its customer with no notice at all.
   claim every decision in decisions { is_announced(decision, result) }
   claim every notice in result { is_for_a_step(notice, decisions) }
-  claim result.size == decisions.sum(decision => steps_of(decision).size)
+  claim result.size
+    == decisions.sum(decision => steps_of(decision).count(step => step.sent_on is none))
   claim every at in 1..result.size { result[at - 1].step.notice_on <= result[at].step.notice_on }
 
   var found = List<Notice>()
   for decision in decisions {
     move = decision.outcome.move() else continue
     for at, step in move.path.steps {
+      if step.sent_on is not none { continue }
       is_move = at == 0 and decision.outcome is :moves(_)
       found.push(Notice { customer: decision.customer, step, is_move })
     }
