@@ -1,7 +1,7 @@
 // The library's entry point: decides whether each customer moves, to what, when and at what price.
 pub module
 
-part promises
+part corrections, promises
 
 import json { Json }
 import time { Date }
@@ -60,11 +60,16 @@ pub fn Outcome.move(self) -> read Move? {
   if self is :moves(move) | :moved(move) { move } else { none }
 }
 
-pub data Decision { customer: Text, old_plan: Text, period: Period, outcome: Outcome }
-  where if outcome is :moves(move) { not move.path.steps.is_empty() }, "a move needs a step"
+pub data Decision {
+  customer: Text,
+  old_plan: Text,
+  period: Period,
+  outcome: Outcome,
+  to_correct: List<Correction> = [],
+} where if outcome is :moves(move) { not move.path.steps.is_empty() }, "a move needs a step"
 
 pub Customer is Json
-pub Decision is Json
+pub Decision is Json { omits_defaults = true }
 
 pub type Mistake =
   | unknown_plan(Text)
@@ -276,7 +281,14 @@ pub fn Planner.decide(self, customer: Customer) -> Decision fails CustomerError 
     }
   }
 
-  Decision { customer: customer.id, old_plan: customer.plan, period: old_plan.period, outcome }
+  to_correct = corrections(customer, account.price, outcome, terms.notice_days, @today)
+  Decision {
+    customer: customer.id,
+    old_plan: customer.plan,
+    period: old_plan.period,
+    outcome,
+    to_correct,
+  }
 }
 
 fn Planner.check_history(self, customer: Customer, billing: Billing) fails CustomerError {

@@ -2,7 +2,7 @@
 pub module
 
 import unicode
-import ./migration { Decision, Move, Obstacle }
+import ./migration { Correction, Decision, Move, Obstacle, Why }
 import ./price_path { Hold, PricePath, Step }
 
 // About a whole screen, past which lining cells up no longer helps a reader.
@@ -80,7 +80,25 @@ pub fn as_text(decisions: [Decision]) -> Text {
   if moved.size > 1 { sections.push(section("Already moved", moved)) }
   sections.push(section("Notices", calendar))
   sections.push(section("Can't be moved", stays))
+  to_correct = correction_rows(decisions)
+  if to_correct.size > 1 { sections.push(section("Notices to correct", to_correct)) }
   sections.join("\n")
+}
+
+// The rows are by date, and on one date customers keep their order.
+fn correction_rows(decisions: [Decision]) -> List<List<Text>> {
+  var found = List<(Text, Correction)>()
+  for decision in decisions {
+    for correction in decision.to_correct { found.push((decision.customer, correction)) }
+  }
+
+  found.sort_by_int(((_, correction)) => correction.on.day_number())
+  var rows: List<List<Text>> = [["date", "customer", "reason"]]
+  for (customer, correction) in found {
+    rows.push(["{correction.on}", customer, in_words(correction.why)])
+  }
+
+  rows
 }
 
 // The first row has the headings.
@@ -159,6 +177,13 @@ table cause(hold: Hold) -> Str {
   :price_lock       => "a price lock"
   :cap_below_a_cent => "a cap of less than a cent"
   :calendar_ends    => "the end of the calendar"
+}
+
+table in_words(why: Why) -> Str {
+  :stays        => "they can't be moved"
+  :other_bundle => "it doesn't name the chosen bundle"
+  :too_late     => "it didn't give full notice"
+  :lower_price  => "they'll pay less"
 }
 
 // Says why a customer can't be moved.

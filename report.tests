@@ -1,6 +1,6 @@
 import json
 import ./fixtures { date, sample_rules }
-import ./history { Selection }
+import ./history { Selection, SentNotice }
 import ./migration { Customer, Planner }
 
 const ann = Customer { id: "ann", plan: "classic", billing_anchor: date("2020-03-15") }
@@ -89,4 +89,30 @@ test "a path with no steps can be reported after a trip through JSON, which has 
   moved_to = Selection { plan: "basic", add_ons: ["efax"] }
   saved = json.encode(decisions_for([Customer { ..ann, moved_to, price: 14 }])[0])
   expect report_of_saved(saved).contains("basic + efax  monthly  unchanged\n")
+}
+
+fn told_of_team(on: Str) -> SentNotice {
+  SentNotice { sent_on: date("2027-01-01"), on: date(on), to: 13, plan: "team" }
+}
+
+test "the notices to correct come last, in order of date and then of customer" {
+  zoe = Customer {
+    ..ann,
+    id: "zoe",
+    notices: [told_of_team("2027-04-15"), told_of_team("2027-03-15")],
+  }
+
+  decisions = decisions_for([zoe, Customer { ..ann, notices: [told_of_team("2027-03-15")] }])
+  expect decisions[0].to_correct.map(correction => "{correction.on}")
+    == ["2027-03-15", "2027-04-15"]
+  expect as_text(decisions).ends_with("""
+    Can't be moved: none
+
+    Notices to correct: 3
+    date        customer  reason
+    2027-03-15  zoe       it doesn't name the chosen bundle
+    2027-03-15  ann       it doesn't name the chosen bundle
+    2027-04-15  zoe       it doesn't name the chosen bundle
+
+    """)
 }

@@ -287,6 +287,8 @@ const a_month_later: List<Text> = [
   "2029-02-13 fay 2029-03-15 13.20 > 14.00",
 ]
 
+fn to_correct(reason: Str) -> List<Text> { ["Notices to correct: 1", "2027-02-15 fay {reason}"] }
+
 test "a notice that went out keeps its date, and isn't sent again" with scenarios {
   today = each("2027-01-20", "2027-02-15")
   with_example(() => {
@@ -306,16 +308,18 @@ test "a notice that went out keeps its date, and isn't sent again" with scenario
 
 test "a notice that's short of what's now owed announces nothing" with scenarios {
   with_example(() => {
-    expect tables([told_with("2027-01-16", "2027-01-17")]) == a_month_later
-    expect tables([told([notice]), holds("two-year-lock", "2027-01-18")]) == [
-      "Moves: 1",
-      "fay classic basic + efax monthly 9.99 > 11.48 > 13.20 > 14.00",
-      "Notices: 4",
-      "2027-02-14 fay 2027-05-15 new plan, still 9.99",
-      "2028-11-17 fay 2029-02-15 9.99 > 11.48",
-      "2029-11-17 fay 2030-02-15 11.48 > 13.20",
-      "2030-11-17 fay 2031-02-15 13.20 > 14.00",
-    ]
+    too_late = to_correct("it didn't give full notice")
+    expect tables([told_with("2027-01-16", "2027-01-17")]) == a_month_later + too_late
+    expect tables([told([notice]), holds("two-year-lock", "2027-01-18")])
+      == [
+        "Moves: 1",
+        "fay classic basic + efax monthly 9.99 > 11.48 > 13.20 > 14.00",
+        "Notices: 4",
+        "2027-02-14 fay 2027-05-15 new plan, still 9.99",
+        "2028-11-17 fay 2029-02-15 9.99 > 11.48",
+        "2029-11-17 fay 2030-02-15 11.48 > 13.20",
+        "2030-11-17 fay 2031-02-15 13.20 > 14.00",
+      ] + too_late
   })
 }
 
@@ -329,10 +333,12 @@ test "a step has the lower of the price that was told and the one that's allowed
       "2029-01-16 fay 2029-02-15 12.65 > 14.00",
     ]
 
-    expect tables([told_with("11.48", "12.00")]) == as_told
+    lower_price = to_correct("they'll pay less")
+    expect tables([told_with("11.48", "12.00")]) == as_told + lower_price
     locked: List<Str> = [told([notice]), holds("founder", "2027-01-18")]
     expect tables(locked)
       == ["Moves: 1", "fay classic basic + efax monthly 9.99 held below 14.00 by a price lock"]
+        + lower_price
     expect run_fay(locked, "2027-01-20", "--json").stdout
       .contains(`"on":"2027-02-15","from":9.99,"to":9.99,"sent_on":"2027-01-16"}],`)
   })
@@ -340,7 +346,8 @@ test "a step has the lower of the price that was told and the one that's allowed
 
 test "a notice for another bundle announces nothing" with scenarios {
   with_example(() => {
-    expect tables([told_with(`, "add_ons": ["efax"]`, "")]) == a_month_later
+    expect tables([told_with(`, "add_ons": ["efax"]`, "")])
+      == a_month_later + to_correct("it doesn't name the chosen bundle")
   })
 }
 
@@ -402,5 +409,34 @@ test "a mistake in a pending notice is refused, and a past notice is ignored" wi
     expect refusal([told([notice, notice])]) == "two notices are for 2027-02-15"
     past = notice.replace("2027-02-15", "2027-01-19").replace("basic", "gone")
     expect tables([told([notice, past, past])]) == as_told
+  })
+}
+
+test "the notice of a customer who stays is to be corrected" with scenarios {
+  fields: List<Str> = [
+    told([notice]),
+    `"uses": ["mail", "pager"]`,
+    holds("pager-promise", "2020-03-15"),
+  ]
+  with_example(() => {
+    expect tables(fields)
+      == ["Can't be moved: 1", "fay classic protected, with no current equivalent: pager"]
+        + to_correct("they can't be moved")
+    expect run_fay(fields, "2027-01-20", "--json").stdout
+      == `{"customer":"fay","old_plan":"classic","period":"monthly","outcome":`
+        + `{"stays":{"no_equivalent":["pager"]}},"to_correct":[{"on":"2027-02-15","why":"stays"}]}`
+        + "\n"
+  })
+}
+
+test "a notice that comes true needs no correcting, whatever else is wrong with it" with scenarios {
+  late = told_with("2027-01-16", "2027-01-17")
+  promise = holds("pager-promise", "2020-03-15")
+  uses = each(`"uses": ["fax"]`, `"uses": ["mail"]`, `"uses": ["pager"]`)
+  with_example(() => {
+    expect not tables([late, has_moved, `"price": 11.48`, uses, promise], "2027-02-15")
+      .has("Notices to correct: 1")
+    expect tables([late, has_moved, `"price": 11.49`, uses, promise], "2027-02-15")
+      .has("Notices to correct: 1")
   })
 }

@@ -1,0 +1,51 @@
+// Finds the pending notices that won't come true.
+part of migration
+
+// Why a notice won't come true. The first that applies is the one that's given.
+pub type Why =
+  | stays         // they can't be moved
+  | other_bundle  // it doesn't name the chosen bundle
+  | too_late      // it didn't give full notice
+  | lower_price   // they'll pay less
+
+pub data Correction { on: Date, why: Why }
+
+// Lists them by date.
+fn corrections(
+  customer: Customer,
+  price: Money,
+  outcome: Outcome,
+  notice_days: Int,
+  today: Date,
+) -> List<Correction> {
+  var found = List<Correction>()
+  for notice in customer.pending_notices(today) {
+    if not comes_true(notice, customer, price, outcome) {
+      found.push(Correction { on: notice.on, why: why_not(notice, outcome, notice_days) })
+    }
+  }
+
+  found.sort_by_int(correction => correction.on.day_number())
+  found
+}
+
+// Returns true if, on the notice's date, the customer will be on its bundle at its price.
+fn comes_true(notice: SentNotice, customer: Customer, price: Money, outcome: Outcome) -> Bool {
+  if outcome.move() is some(move) {
+    steps = move.path.steps
+    taken = steps.partition_point(step => step.on <= notice.on)
+    if taken > 0 {
+      return steps[taken - 1].to == notice.to and notice.bundle().is_bundle(move.plan, move.add_ons)
+    }
+  }
+
+  price == notice.to
+    and customer.moved_to is some(bundle)
+    and notice.bundle().is_bundle(bundle.plan, bundle.add_ons)
+}
+
+fn why_not(notice: SentNotice, outcome: Outcome, notice_days: Int) -> Why {
+  move = outcome.move() else return :stays
+  if not notice.bundle().is_bundle(move.plan, move.add_ons) { return :other_bundle }
+  if time.days_between(notice.sent_on, notice.on) < notice_days { :too_late } else { :lower_price }
+}
