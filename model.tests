@@ -5,9 +5,10 @@ import ./billing { Period }
 import ./catalog { AddOn, Catalog, Plan, Prices }
 import ./fixtures { date, days_after }
 import ./guarantees { Event, Grant, Guarantee, Policy }
-import ./migration { Customer, Move, Outcome, Planner }
+import ./history { Selection, SentNotice }
+import ./migration { Correction, Customer, Decision, Move, Planner, Why }
 import ./money { Cap, Money, Percent }
-import ./price_path { Hold }
+import ./price_path { Hold, Step }
 import ./rules { OldCatalog, OldPlan, Rules }
 
 const last_day = date("9999-12-31")
@@ -86,6 +87,20 @@ data World {
   uses: [Feature; 3]? = none,
   last_rise: When?,
 }
+
+// A bundle that a record names: the one that a first run chooses, or that with one thing changed.
+type Named = chosen | reordered | other_plan | other_add_ons
+
+data Letter {
+  renewal: Int where -1 <= it <= 14,  // counted from the first that's today or later
+  lead_weeks: Count?,                 // or else 30 days, and then give or take `slip`
+  slip: DayOffset,
+  dollars: Dollars?,  // or else what they pay, and then plus `dimes`
+  dimes: Count,
+  names: Named,
+}
+
+data History { moved_to: Named? = none, letters: [Letter?; 4] = [none; 4] }
 
 fn World.first_day(self) -> Date { date(@today.text) }
 
@@ -170,7 +185,7 @@ fn World.guarantee(self, promise: Promise) -> Guarantee {
   guarantee
 }
 
-fn World.real_outcome(self) -> Outcome {
+fn World.rules(self) -> Rules {
   old_plan = OldPlan {
     period: @period,
     price: Money.units(@old_cents(@plan_dollars)),
@@ -187,6 +202,14 @@ fn World.real_outcome(self) -> Outcome {
     new_catalog: @catalog(),
   }
 
+  for at, promise in @promises.filter_map(each => each) {
+    rules.guarantees["{at}"] = @guarantee(promise)
+  }
+
+  rules
+}
+
+fn World.first_record(self) -> Customer {
   var customer = Customer {
     id: "ann",
     plan: "old",
@@ -198,11 +221,63 @@ fn World.real_outcome(self) -> Outcome {
   }
 
   for at, promise in @promises.filter_map(each => each) {
-    rules.guarantees["{at}"] = @guarantee(promise)
     customer.guarantees.push(Grant { guarantee: "{at}", since: @day(promise.since) })
   }
 
-  Planner.new(rules, @first_day()).decide_all([customer])[0].outcome
+  customer
+}
+
+fn World.real_decision(self, customer: Customer, today: Date) -> Decision {
+  Planner.new(@rules(), today).decide_all([customer])[0]
+}
+
+fn World.selection(self, named: Named) -> Selection {
+  var bundle = Selection { plan: "0" }
+  if @real_decision(@first_record(), @first_day()).outcome is :moves(move) {
+    bundle = Selection { plan: move.plan, add_ons: move.add_ons }
+  }
+
+  match named {
+    :chosen => {}
+    :reordered => bundle.add_ons.reverse()
+    :other_plan => bundle.plan = if bundle.plan == "0" { "1" } else { "0" }
+    :other_add_ons => if bundle.add_ons.pop() is none { bundle.add_ons.push("0") }
+  }
+
+  bundle
+}
+
+fn World.record(self, history: History) -> Customer {
+  var customer = @first_record()
+  cents = @old_cents(@own_dollars else @plan_dollars)
+  if history.moved_to is some(named) {
+    customer.moved_to = @selection(named)
+    customer.price = Money.units(cents)
+  }
+
+  var first = 0
+  while @renewal(first) is some(day) and day < @first_day() { first += 1 }
+  for letter in history.letters.filter_map(each => each) {
+    on = @renewal(first + letter.renewal) else continue
+    if on >= @first_day() and customer.notices.any(notice => notice.on == on) { continue }
+
+    due = days_after(on, letter.slip - (letter.lead_weeks.map(weeks => weeks * 7) else 30))
+    base = letter.dollars.map(dollars => @old_cents(dollars)) else cents
+    bundle = @selection(letter.names)
+    customer.notices.push(SentNotice {
+      sent_on: if due < @first_day() { due } else { @first_day() },
+      on,
+      to: Money.units(base + letter.dimes * 10),
+      plan: bundle.plan,
+      add_ons: bundle.add_ons,
+    })
+  }
+
+  customer
+}
+
+fn World.renewal(self, count: Int) -> Date? {
+  if count < 0 { none } else { @day(@anchor).plus_months(count * months_in(@period)) }
 }
 
 fn names(features: [Feature]) -> List<Text> { features.map(feature => "{feature.name}") }
@@ -275,44 +350,83 @@ fn World.largest_rise(self, valid: [Promise], cents: Int) -> Int {
   min(cents * percent / 100, dimes * 10 * months_in(@period) / 12)
 }
 
-// The path as far as `end`, and the price that it has reached by then.
-data Walk { steps: List<Text> = [], cents: Int, end: Date = last_day }
+fn is_same(bundle: Selection?, plan: Text, add_ons: [Text]) -> Bool {
+  bundle is some(own) and own.plan == plan and own.add_ons.sorted() == add_ons.sorted()
+}
 
-// Visits every renewal, and changes the price whenever no promise forbids it.
-fn World.walk(self, valid: [Promise], target: Int) -> Walk {
-  notice = max(valid.map(promise => promise.notice_weeks * 7).max() else 0, 30)
-  var walk = Walk { cents: @old_cents(@own_dollars else @plan_dollars) }
+// The path as far as `end`, and the bundle and price that it has reached by then.
+data Walk {
+  steps: List<Step> = [],
+  bundle: Selection?,
+  cents: Int,
+  end: Date = last_day,
+  to_correct: List<Correction> = [],
+}
+
+// Visits every renewal, and makes a change whenever no promise or notice forbids it. With no chosen
+// bundle, it only looks at the notices.
+fn World.walk(self, customer: Customer, chosen: Selection?, target: Int) -> Walk {
+  valid = @valid_promises()
+  days = max(valid.map(promise => promise.notice_weeks * 7).max() else 0, 30)
+  var walk = Walk { bundle: customer.moved_to, cents: @old_cents(@own_dollars else @plan_dollars) }
   var last_rise = @last_rise.map(when => @day(when))
   for month in 0..horizon_months {
     day = @day(@anchor).plus_months(month) else return Walk { ..walk, end: last_day }
     walk.end = day
-    notice_on = days_after(day, -notice)
-    if month % months_in(@period) != 0 or notice_on < @first_day() { continue }
+    notice_on = days_after(day, -days)
+    if month % months_in(@period) != 0 or day < @first_day() { continue }
 
-    must_wait = @is_locked(valid, day) or last_rise is some(last) and not has_passed(12, last, day)
-    next = min(target, walk.cents + if must_wait { 0 } else { @largest_rise(valid, walk.cents) })
-    if next > walk.cents { last_rise = day }
-    if next != walk.cents or walk.steps.is_empty() {
-      walk.steps.push("{notice_on} {day} {walk.cents} {next}")
+    notice = customer.notices.first_where(each => each.on == day)
+    fault: Why? = if notice is some(sent) { fault_in(sent, chosen, notice_on) } else { none }
+    is_open = if customer.notices.any(each => each.on >= day) {
+      notice is not none and fault is none
+    } else {
+      notice_on >= @first_day()
     }
 
-    walk.cents = next
+    if is_open and chosen is some(bundle) {
+      must_wait =
+        @is_locked(valid, day) or last_rise is some(last) and not has_passed(12, last, day)
+      most = walk.cents + if must_wait { 0 } else { @largest_rise(valid, walk.cents) }
+      next = min(min(target, most), notice?.to.units else target)
+      if next > walk.cents { last_rise = day }
+      if next != walk.cents or not is_same(walk.bundle, bundle.plan, bundle.add_ons) {
+        (from, to) = (Money.units(walk.cents), Money.units(next))
+        walk.steps.push(Step { notice_on, on: day, from, to, sent_on: notice?.sent_on })
+      }
+
+      walk.bundle = bundle
+      walk.cents = next
+    }
+
+    if notice is some(sent) {
+      if walk.cents != sent.to.units or not is_same(walk.bundle, sent.plan, sent.add_ons) {
+        walk.to_correct.push(Correction { on: day, why: fault else :lower_price })
+      }
+    }
   }
 
   walk
 }
 
-fn World.expect_path(self, valid: [Promise], move: Move) {
-  walk = @walk(valid, move.list_price.units)
-  steps = move.path.steps.filter(step => step.on <= walk.end)
-  expect steps.map(step => "{step.notice_on} {step.on} {step.from.units} {step.to.units}")
-    == walk.steps
+fn fault_in(notice: SentNotice, chosen: Selection?, due: Date) -> Why? {
+  if chosen is none { return :stays }
+  if not is_same(chosen, notice.plan, notice.add_ons) { return :other_bundle }
+  if notice.sent_on > due { :too_late } else { none }
+}
 
+fn World.expect_path(self, valid: [Promise], move: Move, walk: Walk) {
+  steps = move.path.steps.filter(step => step.on <= walk.end)
+  expect steps == walk.steps
+  expect move.path.steady_price?.units
+    == if move.path.steps.is_empty() { some(walk.cents) } else { none }
+
+  is_below = walk.cents < move.list_price.units
   if walk.cents == move.list_price.units {
     expect move.path.held_by is none and move.path.steps == steps
-  } else if @is_locked(valid, last_day) {
+  } else if is_below and @is_locked(valid, last_day) {
     expect move.path.held_by == Hold.price_lock and move.path.steps == steps
-  } else if @largest_rise(valid, walk.cents) == 0 {
+  } else if is_below and @largest_rise(valid, walk.cents) == 0 {
     expect move.path.held_by == Hold.cap_below_a_cent and move.path.steps == steps
   } else if walk.end == last_day {
     expect move.path.held_by == Hold.calendar_ends
@@ -321,12 +435,18 @@ fn World.expect_path(self, valid: [Promise], move: Move) {
   }
 }
 
-fn expect_agreement(world: World) {
+fn expect_agreement(world: World, history: History = History {}) {
   valid = world.valid_promises()
   protected = valid
     .filter_map(promise => promise.protects)
     .filter(feature => world.protection_counts(feature))
-  outcome = world.real_outcome()
+  customer = world.record(history)
+  decision = world.real_decision(customer, world.first_day())
+  outcome = decision.outcome
+  if outcome is :stays(_) {
+    expect decision.to_correct == world.walk(customer, none, 0).to_correct
+  }
+
   stranded = protected.filter(feature => not keep(world.products(), feature))
   if not stranded.is_empty() {
     expect outcome is :stays(:no_equivalent(listed)) and is_each_once(listed, stranded)
@@ -341,15 +461,24 @@ fn expect_agreement(world: World) {
     return
   }
 
-  :moves(move) = outcome else panic("the model moves this customer")
-  expect choices.has(Choice {
-    cents: move.list_price.units,
-    plan: move.plan,
-    add_ons: move.add_ons,
-  })
+  // Add-ons can tie, so the model takes the bundle from a run with no history, if it's a best one.
+  chosen = world.selection(:chosen)
+  cents = choices[0].cents
+  expect choices.has(Choice { cents, plan: chosen.plan, add_ons: chosen.add_ons })
+  walk = world.walk(customer, chosen, cents)
+  has_moved = is_same(customer.moved_to, chosen.plan, chosen.add_ons)
+  if walk.steps.is_empty() and not has_moved {
+    expect outcome == :stays(:calendar_ends)
+    return
+  }
 
+  move = outcome.move() else panic("the model moves this customer")
+  expect (outcome is :moved(_)) == has_moved
+  expect move.plan == chosen.plan and move.add_ons == chosen.add_ons
+  expect move.list_price.units == cents
   expect is_each_once(move.lost_features, used.filter(feature => not needed.has(feature)))
-  world.expect_path(valid, move)
+  expect decision.to_correct == walk.to_correct
+  world.expect_path(valid, move, walk)
 }
 
 fn is_each_once(listed: [Text], features: [Feature]) -> Bool {
@@ -357,6 +486,10 @@ fn is_each_once(listed: [Text], features: [Feature]) -> Bool {
 }
 
 test "a decision agrees with the model" (world: World) { expect_agreement(world) }
+
+test "a migration that's under way agrees with the model" (world: World, history: History) {
+  expect_agreement(world, history)
+}
 
 // A generated world seldom has a rise that waits on exactly one of these days.
 test "a lock or a last rise that runs out around a renewal agrees with the model" {
@@ -402,4 +535,51 @@ test "a protection agrees with the model, wherever its feature is recorded" {
     uses: if each(true, false) { [:a, :a, each(Feature.a, feature)] } else { none },
     last_rise: none,
   })
+}
+
+// A customer who pays 7.92 a month for a bundle that's 9.00, with a cap of 0.83.
+fn simple_world(period: Period, lock: Term?) -> World {
+  product = Product { dollars: 9, features: [:a, :b], not_sold_by: none, first_plan_only: false }
+  long_ago = When { months: -14, days: 0 }
+  World {
+    today: :ordinary,
+    plans: [product; 3],
+    add_ons: [product; 4],
+    promises: [Promise { since: long_ago, lock, forfeited_by: :late }, none, none],
+    events: [(:paused, long_ago); 2],
+    period,
+    anchor: long_ago,
+    plan_dollars: 8,
+    plan_features: [:a, :b],
+    last_rise: none,
+  }
+}
+
+// The first is for today's renewal.
+fn two_letters() -> [Letter?; 4] {
+  first = Letter {
+    renewal: 0,
+    lead_weeks: none,
+    slip: each(0, 1),
+    dollars: each(some(7), none),
+    dimes: each(0, 30),
+    names: each(Named.chosen, Named.other_add_ons),
+  }
+
+  second = Letter { ..first, renewal: each(1, 12), slip: 0, names: :chosen, dimes: each(0, 5) }
+  [second, first, none, none]
+}
+
+test "two notices agree with the model, however they bear on each other" {
+  world = simple_world(:monthly, each(none, some(Term.for_life)))
+  moved_to = each(none, some(Named.chosen), some(Named.other_add_ons))
+  expect_agreement(world, History { moved_to, letters: two_letters() })
+}
+
+test "a notice for the calendar's last renewal agrees with the model" {
+  world = World { ..simple_world(:yearly, none), today: :last_years, plan_dollars: each(8, 12) }
+  names = each(Named.chosen, Named.other_plan)
+  letter = Letter { renewal: 2, lead_weeks: none, slip: 0, dollars: none, dimes: 0, names }
+  moved_to = each(none, some(Named.chosen))
+  expect_agreement(world, History { moved_to, letters: [letter, none, none, none] })
 }
