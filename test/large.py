@@ -1,5 +1,8 @@
 #!/usr/bin/env python3
-"""Plans 100,000 customers with the built program, and audits its output with Python's calendar."""
+"""Plans 100,000 customers with the built program, and audits its output with Python's calendar.
+
+Then it carries the plan out for some months, and checks that a second run gives what's left.
+"""
 import calendar
 import gc
 import json
@@ -14,7 +17,8 @@ from functools import cache
 from itertools import combinations
 
 TODAY = date(2027, 1, 6)
-COMMAND = ["./migrate", "rules.json", "customers.json", "--today", str(TODAY)]
+LATER = "2027-06-15"
+COMMAND = ["./migrate", "rules.json", "customers.json", "--today"]
 MONTHS = {"monthly": 1, "quarterly": 3, "yearly": 12}
 rng = random.Random(1)
 gc.disable()  # Nothing here makes a cycle, and looking for them takes a large part of the time.
@@ -95,8 +99,14 @@ def make_customer(n):
     return customer
 
 
-def run(*options):
-    return subprocess.run([*COMMAND, *options], check=True, stdout=subprocess.PIPE, text=True).stdout
+def run(today, *options):
+    command = [*COMMAND, str(today), *options]
+    return subprocess.run(command, check=True, stdout=subprocess.PIPE, text=True).stdout
+
+
+def save(name, value):
+    with open(name, "w") as file:
+        file.write(json.dumps(value))
 
 
 def cents(amount):
@@ -248,29 +258,68 @@ def audit(customer, outcome):
 
 
 def audit_tables(text, decisions):
-    outcomes = [(decision["customer"], decision["outcome"]) for decision in decisions]
-    moves = [(id, outcome["moves"]) for id, outcome in outcomes if "moves" in outcome]
-    stays = [id for id, outcome in outcomes if "stays" in outcome]
-    notices = []
-    for id, move in moves:
+    """Returns how many tables there are."""
+    bundles, notices, stays, to_correct = {"moves": [], "moved": []}, [], [], []
+    for decision in decisions:
+        id, [(kind, move)] = decision["customer"], decision["outcome"].items()
+        for correction in decision.get("to_correct", []):
+            to_correct.append([correction["on"], id, "they'll pay less"])
+        if kind == "stays":
+            stays.append(id)
+            continue
+        bundles[kind].append((id, " + ".join([move["plan"], *move["add_ons"]])))
         for at, step in enumerate(move["path"]["steps"]):
             start = "still" if step["from"] == step["to"] else f"{step['from']:.2f} >"
-            change = f"{'new plan, ' if at == 0 else ''}{start} {step['to']:.2f}"
-            notices.append([step["notice_on"], id, step["on"], change])
+            change = f"{'new plan, ' if (kind, at) == ('moves', 0) else ''}{start} {step['to']:.2f}"
+            if "sent_on" not in step:
+                notices.append([step["notice_on"], id, step["on"], change])
 
+    counts = {
+        "Moves": len(bundles["moves"]),
+        "Already moved": len(bundles["moved"]),
+        "Notices": len(notices),
+        "Can't be moved": len(stays),
+        "Notices to correct": len(to_correct),
+    }
     sections = [section.splitlines() for section in text.split("\n\n")]
-    assert [lines[0] for lines in sections] == [
-        f"Moves: {len(moves)}",
-        f"Notices: {len(notices)}",
-        f"Can't be moved: {len(stays)}",
-    ]
-    move_rows, notice_rows, stay_rows = (
-        [re.split("  +", row) for row in lines[2:]] for lines in sections
-    )
-    bundles = [(id, " + ".join([move["plan"], *move["add_ons"]])) for id, move in moves]
-    assert [(row[0], row[2]) for row in move_rows] == bundles
-    assert notice_rows == sorted(notices, key=lambda notice: notice[0])
-    assert [row[0] for row in stay_rows] == stays
+    assert [lines[0] for lines in sections] == [f"{title}: {n}" for title, n in counts.items() if n]
+    rows = {
+        lines[0].split(":")[0]: [re.split("  +", row) for row in lines[2:]] for lines in sections
+    }
+    assert [(row[0], row[2]) for row in rows["Moves"]] == bundles["moves"]
+    assert [(row[0], row[2]) for row in rows.get("Already moved", [])] == bundles["moved"]
+    assert rows["Notices"] == sorted(notices, key=lambda row: row[0])
+    assert [row[0] for row in rows["Can't be moved"]] == stays
+    assert rows.get("Notices to correct", []) == sorted(to_correct, key=lambda row: row[0])
+    return len(sections)
+
+
+def carry_out(customer, decision):
+    """Brings the record up to date on LATER, and makes the decision what that run should give."""
+    # An event that came between the runs would be a change.
+    customer["events"] = [event for event in customer["events"] if event["on"] <= str(TODAY)]
+    if "stays" in decision["outcome"]:
+        return
+
+    move = decision["outcome"]["moves"]
+    bundle = {"plan": move["plan"], "add_ons": move["add_ons"][::-1]}
+    for step in move["path"]["steps"]:
+        if step["notice_on"] > LATER:
+            break
+        # A notice that's a cent too high changes no step, but has to be corrected.
+        to = round(step["to"] + (0.01 if rng.random() < 0.05 else 0), 2)
+        if to != step["to"] and step["on"] >= LATER:
+            decision.setdefault("to_correct", []).append({"on": step["on"], "why": "lower_price"})
+        step["sent_on"] = step["notice_on"]
+        notice = {"sent_on": step["sent_on"], "on": step["on"], "to": to, **bundle}
+        customer.setdefault("notices", []).insert(0, notice)
+        if step["on"] <= LATER:
+            customer.update(moved_to=bundle, price=step["to"])
+            decision["outcome"] = {"moved": move}
+            if step["to"] > step["from"]:
+                customer["last_rise_on"] = step["on"]
+
+    move["path"]["steps"] = [step for step in move["path"]["steps"] if step["on"] > LATER]
 
 
 scratch = tempfile.TemporaryDirectory()
@@ -279,11 +328,10 @@ subprocess.run(build, check=True)
 os.chdir(scratch.name)
 
 customers = [make_customer(n) for n in range(100_000)]
-for name, value in [("rules.json", rules), ("customers.json", customers)]:
-    with open(name, "w") as file:
-        file.write(json.dumps(value))
+save("rules.json", rules)
+save("customers.json", customers)
 
-decisions = [json.loads(line) for line in run("--json").splitlines()]
+decisions = [json.loads(line) for line in run(TODAY, "--json").splitlines()]
 assert [decision["customer"] for decision in decisions] == [each["id"] for each in customers]
 kinds = Counter()
 for customer, decision in zip(customers, decisions):
@@ -295,9 +343,16 @@ for customer, decision in zip(customers, decisions):
 
 # The audit says little of a kind of outcome that the customers don't reach.
 assert len(kinds) == 5 and min(kinds.values()) >= 100, kinds
-audit_tables(run(), decisions)
+audit_tables(run(TODAY), decisions)
+
+for customer, decision in zip(customers, decisions):
+    carry_out(customer, decision)
+save("customers.json", customers)
+for line, decision in zip(run(LATER, "--json").splitlines(), decisions, strict=True):
+    assert json.loads(line) == decision, (line, decision)
+assert audit_tables(run(LATER), decisions) == 5
 
 # A report that's cut short must not look like a whole one.
 with open("/dev/full", "w") as full:
-    ended = subprocess.run(COMMAND, stdout=full, stderr=subprocess.PIPE, text=True)
+    ended = subprocess.run([*COMMAND, LATER], stdout=full, stderr=subprocess.PIPE, text=True)
 assert ended.returncode == 3 and "the output is incomplete" in ended.stderr
