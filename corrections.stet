@@ -18,8 +18,24 @@ fn corrections(
   notice_days: Int,
   today: Date,
 ) -> List<Correction> {
+  proved require if outcome is :moves(move) | :moved(move) { is_in_order(move.path.steps) }
+  claim lists_corrections(result, customer, price, outcome, notice_days, today)
+
   var found = List<Correction>()
-  for notice in customer.pending_notices(today) {
+  pending = customer.pending_notices(today)
+  for at, notice in pending {
+    invariant every done in pending[..at] {
+      will_come_true(done, customer, price, outcome) or any each in found { each.on == done.on }
+    }
+
+    invariant every each in found {
+      any done in pending {
+        done.on == each.on
+          and not will_come_true(done, customer, price, outcome)
+          and is_first_reason(each.why, done, outcome, notice_days)
+      }
+    }
+
     if not comes_true(notice, customer, price, outcome) {
       found.push(Correction { on: notice.on, why: why_not(notice, outcome, notice_days) })
     }
@@ -31,6 +47,9 @@ fn corrections(
 
 // Returns true if, on the notice's date, the customer will be on its bundle at its price.
 fn comes_true(notice: SentNotice, customer: Customer, price: Money, outcome: Outcome) -> Bool {
+  proved require if outcome is :moves(move) | :moved(move) { is_in_order(move.path.steps) }
+  claim result == will_come_true(notice, customer, price, outcome)
+
   if outcome.move() is some(move) {
     steps = move.path.steps
     taken = steps.partition_point(step => step.on <= notice.on)
@@ -45,6 +64,8 @@ fn comes_true(notice: SentNotice, customer: Customer, price: Money, outcome: Out
 }
 
 fn why_not(notice: SentNotice, outcome: Outcome, notice_days: Int) -> Why {
+  claim is_first_reason(result, notice, outcome, notice_days)
+
   move = outcome.move() else return :stays
   if not notice.bundle().is_bundle(move.plan, move.add_ons) { return :other_bundle }
   if time.days_between(notice.sent_on, notice.on) < notice_days { :too_late } else { :lower_price }

@@ -13,11 +13,12 @@ import ./guarantees {
   Event, Grant, Guarantee, Lock, Standing, Terms, are_promised, covers_day, for_valid_guarantees,
   honors, terms_for,
 }
-import ./history { Selection, SentNotice }
+import ./history { Selection, SentNotice, is_same_bundle }
 import ./money { Cap, Money, is_within_cap }
 import ./price_path {
-  Account, PricePath, Progress, Told, can_move_on, has_full_notice, has_true_ending,
-  is_a_year_after, is_fair_step, is_prompt, is_unbroken, plan_path, rises_once_a_year,
+  Account, Course, PricePath, Progress, Told, cannot_move, has_full_notice, has_sound_dates,
+  has_true_ending, is_a_year_after, is_fair_step, is_in_order, is_prompt, is_unbroken,
+  keeps_to_notices, plan_path, rises_once_a_year,
 }
 import ./rules {
   OldPlan, Rules, first_unknown, has_allowed_kinds, has_matching_names, is_allowed_kind,
@@ -143,7 +144,7 @@ pub fn Planner.new(take rules: Rules, today: Date) -> Planner fails rules.RulesE
 pub fn Planner.decide_all(self, customers: [Customer]) -> List<Decision> fails CustomerError {
   claim succeeds
     == (not has_repeated_id(customers)
-      and every customer in customers { has_known_names(@rules, customer) })
+      and every customer in customers { has_no_mistake(self, customer) })
 
   // So all that `decide` claims is true of each of these.
   claim if succeeds {
@@ -170,27 +171,27 @@ pub fn Planner.decide_all(self, customers: [Customer]) -> List<Decision> fails C
 
 pub fn Planner.decide(self, customer: Customer) -> Decision fails CustomerError {
   claim terminates
-  claim succeeds == has_known_names(@rules, customer)
+  claim succeeds == has_no_mistake(self, customer)
   claim if succeeds {
     result.customer == customer.id
       and result.old_plan == customer.plan
       and @rules.old_catalog.plans.get(customer.plan)?.period == result.period
   }
 
-  // No promise is broken (rules 1 to 4).
-  claim if succeeds and result.outcome is :moves(move) {
+  // No promise is broken (rules 1 to 4, and 10).
+  claim if succeeds and result.outcome is :moves(move) | :moved(move) {
     gives_notice(move, @rules.policy.notice_days, @today)
       and respects_cap(move, @rules.policy.cap, result.period)
   }
 
-  claim if succeeds and result.outcome is :moves(move) {
+  claim if succeeds and result.outcome is :moves(move) | :moved(move) {
     for_valid_guarantees(
       standing_of(self, customer),
       (guarantee, since) => keeps_guarantee(self, customer, move, result.period, guarantee, since),
     )
   }
 
-  claim if succeeds and result.outcome is :moves(move) {
+  claim if succeeds and result.outcome is :moves(move) | :moved(move) {
     @rules.old_catalog.plans.get(customer.plan) is some(plan)
       and result.period == plan.period
       and follows_account(move, recorded_account(customer, plan))
@@ -199,7 +200,7 @@ pub fn Planner.decide(self, customer: Customer) -> Decision fails CustomerError 
   }
 
   // The bundle is the cheapest that will do (rule 5).
-  claim if succeeds and result.outcome is :moves(move) {
+  claim if succeeds and result.outcome is :moves(move) | :moved(move) {
     @rules.old_catalog.plans.get(customer.plan) is some(plan)
       and under_owed_terms(self, customer, terms => {
         needs = needs_of(@rules.new_catalog, recorded_uses(customer, plan), terms)
@@ -208,19 +209,19 @@ pub fn Planner.decide(self, customer: Customer) -> Decision fails CustomerError 
   }
 
   // Nobody is held or kept back without a true reason, which a forfeited guarantee isn't (rule 6).
-  claim if succeeds and result.outcome is :moves(move) {
+  claim if succeeds and result.outcome is :moves(move) | :moved(move) {
     @rules.old_catalog.plans.get(customer.plan) is some(plan)
       and under_owed_terms(self, customer, terms => {
-        wastes_no_time(move, recorded_account(customer, plan), terms, @today)
+        wastes_no_time(move, customer, recorded_account(customer, plan), terms, @today)
       })
   }
 
   claim if succeeds and result.outcome is :stays(obstacle) {
     @rules.old_catalog.plans.get(customer.plan) is some(plan)
       and under_owed_terms(self, customer, terms => {
-        billing = recorded_account(customer, plan).billing
+        account = recorded_account(customer, plan)
         used = recorded_uses(customer, plan)
-        is_true_obstacle(obstacle, @rules.new_catalog, billing, used, terms, @today)
+        is_true_obstacle(obstacle, @rules.new_catalog, customer, account, used, terms, @today)
       })
   }
 
@@ -239,6 +240,22 @@ pub fn Planner.decide(self, customer: Customer) -> Decision fails CustomerError 
   // Nobody is charged for, or kept back by, a feature that they never had (rule 8).
   claim if succeeds {
     ignores_features_of_others(@rules, customer, result.period, result.outcome)
+  }
+
+  // Nothing changes but what the customer was told, up to the last date that they know of (rule 9).
+  claim if succeeds and result.outcome is :moves(move) | :moved(move) {
+    does_as_told(move, customer)
+      and (result.outcome is :moved(_)) == has_moved_to(customer, move.plan, move.add_ons)
+  }
+
+  claim if succeeds {
+    @rules.old_catalog.plans.get(customer.plan) is some(plan)
+      and under_owed_terms(self, customer, terms => {
+        price = recorded_account(customer, plan).price
+        lists_corrections(
+          result.to_correct, customer, price, result.outcome, terms.notice_days, @today,
+        )
+      })
   }
 
   old_plan = @rules.old_catalog.plans.get(customer.plan)
@@ -271,7 +288,7 @@ pub fn Planner.decide(self, customer: Customer) -> Decision fails CustomerError 
   proof others_add_nothing(@rules, customer, old_plan, terms, outcome, @today)
 
   // A move that's fair under the terms keeps any guarantee that those terms honor.
-  prove if outcome is :moves(move) {
+  prove if outcome is :moves(move) | :moved(move) {
     every guarantee: Guarantee {
       every since: Date {
         if honors(promised, guarantee, since) {
@@ -292,6 +309,8 @@ pub fn Planner.decide(self, customer: Customer) -> Decision fails CustomerError 
 }
 
 fn Planner.check_history(self, customer: Customer, billing: Billing) fails CustomerError {
+  claim succeeds == has_sound_history(@rules.new_catalog, customer, billing, @today)
+
   if customer.moved_to is some(bundle) {
     // The old plan's price says nothing of what they pay now.
     if customer.price is none { fail customer.error(:moved_without_price) }
@@ -299,7 +318,14 @@ fn Planner.check_history(self, customer: Customer, billing: Billing) fails Custo
   }
 
   var days = Set<Date>()
-  for notice in customer.pending_notices(@today) {
+  pending = customer.pending_notices(@today)
+  for at, notice in pending {
+    invariant every day: Date {
+      days.has(day) == any done in 0..at { pending[done].on == day }
+    }
+
+    invariant pending[..at].all_distinct(done => done.on)
+
     @check_bundle(customer, notice.bundle())
     on = notice.on
     if notice.sent_on > @today { fail customer.error(:notice_not_sent_yet(on)) }
@@ -309,6 +335,8 @@ fn Planner.check_history(self, customer: Customer, billing: Billing) fails Custo
 }
 
 fn Planner.check_bundle(self, customer: Customer, bundle: Selection) fails CustomerError {
+  claim succeeds == is_in_catalog(@rules.new_catalog, bundle.plan, bundle.add_ons)
+
   catalog = @rules.new_catalog
   if not catalog.plans.any(plan => plan.id == bundle.plan) {
     fail customer.error(:unknown_new_plan(bundle.plan))
@@ -344,10 +372,15 @@ pub fn Customer.account(self, old_plan: OldPlan) -> Account {
 }
 
 fn Customer.pending_notices(self, today: Date) -> List<SentNotice> {
+  claim result == pending_of(self, today)
+
   @notices.filter(notice => notice.on >= today)
 }
 
 fn Customer.progress(self, plan: Text, add_ons: [Text], today: Date) -> Progress {
+  claim result.has_moved == has_moved_to(self, plan, add_ons)
+  claim result.told == pending_of(self, today).map(notice => as_told(notice, plan, add_ons))
+
   told = @pending_notices(today).map(notice => {
     names_bundle = notice.bundle().is_bundle(plan, add_ons)
     Told { sent_on: notice.sent_on, on: notice.on, to: notice.to, names_bundle }
@@ -368,26 +401,39 @@ fn choose_outcome(
   terms: Terms,
   today: Date,
 ) -> Outcome {
+  proved require has_sound_history(catalog, customer, account.billing, today)
+  claim if result is :moves(move) { not move.path.steps.is_empty() }
+  claim if result is :moves(move) | :moved(move) {
+    does_as_told(move, customer)
+      and (result is :moved(_)) == has_moved_to(customer, move.plan, move.add_ons)
+  }
+
   claim (result is :stays(:no_equivalent(_)))
     == any feature in terms.protected { not is_still_offered(catalog, feature) }
-  claim if result is :moves(move) {
+  claim if result is :moves(move) | :moved(move) {
     follows_account(move, account)
       and every step in move.path.steps { is_fair_step(step, account, terms, today) }
   }
 
-  claim if result is :moves(move) { keeps_or_reports(catalog, move, used) }
-  claim if result is :moves(move) {
+  claim if result is :moves(move) | :moved(move) { keeps_or_reports(catalog, move, used) }
+  claim if result is :moves(move) | :moved(move) {
     every feature in terms.protected { includes(catalog, move, feature) }
   }
 
-  claim if result is :moves(move) {
+  claim if result is :moves(move) | :moved(move) {
     has_cheapest_bundle(catalog, move, needs_of(catalog, used, terms), account.billing.period)
   }
 
-  claim if result is :moves(move) { lists_discontinued(catalog, move.lost_features, used) }
-  claim if result is :moves(move) { wastes_no_time(move, account, terms, today) }
+  claim if result is :moves(move) | :moved(move) {
+    lists_discontinued(catalog, move.lost_features, used)
+  }
+
+  claim if result is :moves(move) | :moved(move) {
+    wastes_no_time(move, customer, account, terms, today)
+  }
+
   claim if result is :stays(obstacle) {
-    is_true_obstacle(obstacle, catalog, account.billing, used, terms, today)
+    is_true_obstacle(obstacle, catalog, customer, account, used, terms, today)
   }
 
   stranded = terms.protected.filter(feature => not catalog.has_equivalent(feature))
@@ -421,14 +467,34 @@ fn choose_outcome(
   plan = catalog.plans[bundle.plan].id
   add_ons = bundle.add_ons.sorted().map(pick => catalog.add_ons[pick].id)
   progress = customer.progress(plan, add_ons, today)
-  path = plan_path(account, bundle.price, terms, today, progress) else return :stays(:calendar_ends)
+  spec offer = Offer { plan, add_ons, price: chosen.price }
+  prove add_ons == chosen.add_ons.sorted().map(pick => add_on_id(catalog, pick))
+  proof permutation_map(chosen.add_ons.sorted(), chosen.add_ons, pick => add_on_id(catalog, pick))
+  prove is_cheapest(catalog, chosen, needs, account.billing.period)
+  prove is_cheapest_offer(catalog, offer, needs, account.billing.period)
+  path = plan_path(account, bundle.price, terms, today, progress) else {
+    prove cannot_move(course_to(offer, customer, account, terms, today))
+    return :stays(:calendar_ends)
+  }
+
   move = Move { plan, add_ons, list_price: bundle.price, lost_features, path }
   prove every pick in chosen.add_ons { move.add_ons.has(catalog.add_ons[pick].id) }
   prove every feature in needed { includes(catalog, move, feature) }
-  prove move.add_ons == chosen.add_ons.sorted().map(pick => add_on_id(catalog, pick))
-  proof permutation_map(chosen.add_ons.sorted(), chosen.add_ons, pick => add_on_id(catalog, pick))
-  prove is_cheapest(catalog, chosen, needs, account.billing.period)
+  proof told_steps_are_as_told(move, customer, today)
   if progress.has_moved { :moved(move) } else { :moves(move) }
+}
+
+// Rule 9 holds of the whole record, since each step is later than the notices that are past.
+proof fn told_steps_are_as_told(move: Move, customer: Customer, today: Date) {
+  spec told = pending_of(customer, today).map(notice => as_told(notice, move.plan, move.add_ons))
+
+  require every step in move.path.steps { step.on >= today and keeps_to_notices(step, told) }
+
+  claim does_as_told(move, customer)
+
+  prove every notice in customer.notices {
+    notice.on < today or told.has(as_told(notice, move.plan, move.add_ons))
+  }
 }
 
 // Rule 8 follows from rules 4 and 5: an outcome rests only on what's used and on protections that
@@ -453,7 +519,8 @@ proof fn others_add_nothing(
     :stays(obstacle) => is_true_obstacle(
       obstacle,
       catalog,
-      recorded_account(customer, plan).billing,
+      customer,
+      recorded_account(customer, plan),
       used,
       terms,
       today,

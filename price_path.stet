@@ -48,8 +48,11 @@ pub proof fn a_year_is_at_least_365_days(earlier: Date, day: Date) {
   claim if is_a_year_after(earlier, day) { time.days_between(earlier, day) >= 365 }
 }
 
+// Full notice is counted from when it was sent, or else from a day that's still to come.
 pub spec fn has_full_notice(step: Step, notice_days: Int, today: Date) -> Bool {
-  step.notice_on >= today and time.days_between(step.notice_on, step.on) >= notice_days
+  time.days_between(step.notice_on, step.on) >= notice_days
+    and step.on >= today
+    and if step.sent_on is some(sent) { sent <= step.notice_on } else { step.notice_on >= today }
 }
 
 pub spec fn is_free_to_rise(account: Account, terms: Terms, day: Date) -> Bool {
@@ -79,17 +82,88 @@ pub spec fn is_unbroken(steps: [Step], price: Money) -> Bool {
 pub spec fn rises_once_a_year(steps: [Step]) -> Bool {
   every at, later in steps {
     every before in 0..at {
-      if steps[before].to > steps[before].from { is_a_year_after(steps[before].on, later.on) }
+      if steps[before].to > steps[before].from and later.to > later.from {
+        is_a_year_after(steps[before].on, later.on)
+      }
     }
   }
 }
 
-pub spec fn can_move_on(billing: Billing, terms: Terms, today: Date, day: Date) -> Bool {
-  is_renewal(billing, day) and time.days_between(today, day) >= terms.notice_days
+pub spec fn is_in_order(steps: [Step]) -> Bool {
+  every at, later in steps {
+    every before in 0..at { steps[before].on < later.on }
+  }
 }
 
-spec fn can_rise_on(account: Account, terms: Terms, day: Date) -> Bool {
-  is_renewal(account.billing, day) and is_free_to_rise(account, terms, day)
+// All that decides a path.
+pub spec data Course {
+  account: Account,
+  target: Money,
+  terms: Terms,
+  today: Date,
+  has_moved: Bool,
+  told: [Told],
+}
+
+pub spec fn has_sound_dates(told: [Told], billing: Billing, today: Date) -> Bool {
+  told.all_distinct(each => each.on)
+    and every each in told { each.on >= today and is_renewal(billing, each.on) }
+}
+
+// Where a customer stands after some steps.
+spec data Position { account: Account, has_moved: Bool, last_step_on: Date? }
+
+spec fn position_after(course: Course, steps: [Step]) -> Position {
+  claim result.account.billing == course.account.billing
+
+  last = steps.last() else return Position {
+    account: course.account,
+    has_moved: course.has_moved,
+    last_step_on: none,
+  }
+
+  before = position_after(course, steps[..steps.size - 1])
+  Position { account: after_step(before.account, last), has_moved: true, last_step_on: last.on }
+}
+
+spec fn is_ahead(position: Position, day: Date) -> Bool {
+  if position.last_step_on is some(last) { last < day }
+}
+
+// Says that a step may fall on the notice's date.
+pub spec fn is_binding(told: Told, terms: Terms) -> Bool {
+  told.names_bundle and time.days_between(told.sent_on, told.on) >= terms.notice_days
+}
+
+// Says that a step may fall on this day with a new notice.
+spec fn is_open(course: Course, day: Date) -> Bool {
+  is_renewal(course.account.billing, day)
+    and time.days_between(course.today, day) >= course.terms.notice_days
+    and every told in course.told { told.on < day }
+}
+
+spec fn ceiling_of(told: Told, target: Money) -> Money {
+  if told.to < target { told.to } else { target }
+}
+
+// Says that a step toward the ceiling on this day would change the bundle or the price.
+spec fn would_change(position: Position, ceiling: Money, terms: Terms, day: Date) -> Bool {
+  account = position.account
+  not position.has_moved
+    or account.price > ceiling
+    or (account.price < ceiling
+      and is_free_to_rise(account, terms, day)
+      and not breaks_a_cap(account, terms, 1))
+}
+
+spec fn is_due(course: Course, position: Position, day: Date) -> Bool {
+  is_ahead(position, day)
+    and ((is_open(course, day) and would_change(position, course.target, course.terms, day))
+      or any told in course.told {
+        told.on == day
+          and is_binding(told, course.terms)
+          and would_change(position, ceiling_of(told, course.target), course.terms, day)
+      })
 }
 
 spec fn breaks_a_cap(account: Account, terms: Terms, rise_cents: Int) -> Bool {
@@ -110,58 +184,104 @@ spec fn is_full_step(step: Step, account: Account, target: Money, terms: Terms) 
   is_at_limit =
     not is_free_to_rise(account, terms, step.on) or breaks_a_cap(account, terms, rise + 1)
   (step.to == target or (rise >= 0 and step.to < target and is_at_limit))
+    and (if rise > 0 { is_allowed_rise(step, account, terms) })
     and time.days_between(step.notice_on, step.on) == terms.notice_days
 }
 
-spec fn is_first_step(
-  step: Step,
-  account: Account,
-  target: Money,
-  terms: Terms,
-  today: Date,
-) -> Bool {
-  is_full_step(step, account, target, terms) and every day: Date {
-    if can_move_on(account.billing, terms, today, day) { step.on <= day }
-  }
-}
-
-spec fn is_next_step(step: Step, account: Account, target: Money, terms: Terms) -> Bool {
-  step.to > step.from and is_full_step(step, account, target, terms) and every day: Date {
-    if can_rise_on(account, terms, day) { step.on <= day }
-  }
-}
-
-// Says that the steps are in order, and that each comes as early and goes as far as it may.
-pub spec fn is_prompt(
-  steps: [Step],
-  account: Account,
-  target: Money,
-  terms: Terms,
-  today: Date,
-) -> Bool {
-  (if steps.first() is some(first) { is_first_step(first, account, target, terms, today) })
-    and every at in 1..steps.size {
-      steps[at - 1].on < steps[at].on
-        and is_next_step(steps[at], after_step(account, steps[at - 1]), target, terms)
+// Says that the step is on the first day on which one is due, and goes as far as it may.
+spec fn is_next_step(step: Step, course: Course, position: Position) -> Bool {
+  step.from == position.account.price
+    and is_ahead(position, step.on)
+    and (step.to != step.from or not position.has_moved)
+    and (every day: Date {
+      if is_due(course, position, day) { step.on <= day }
+    })
+    and if step.sent_on is some(sent) {
+      any told in course.told {
+        told.on == step.on
+          and told.sent_on == sent
+          and is_binding(told, course.terms)
+          and is_full_step(step, position.account, ceiling_of(told, course.target), course.terms)
+      }
+    } else {
+      is_open(course, step.on) and is_full_step(step, position.account, course.target, course.terms)
     }
 }
 
-// Says that the path ends at the target, or else that it can never rise again, for the reason that
-// it gives.
-pub spec fn has_true_ending(
-  path: PricePath,
-  account: Account,
-  target: Money,
-  terms: Terms,
-) -> Bool {
-  last = path.steps.last() else return false
-  hold = path.held_by else return last.to == target
-  held = after_step(account, last)
-  last.to < target and match hold {
-    :price_lock => terms.unlocked_on is none
-    :cap_below_a_cent => breaks_a_cap(held, terms, 1)
-    :calendar_ends => every day: Date { not can_rise_on(held, terms, day) }
+// Says that each step comes as early and goes as far as it may.
+pub spec fn is_prompt(steps: [Step], course: Course) -> Bool {
+  last = steps.last() else return true
+  before = steps[..steps.size - 1]
+  is_prompt(before, course) and is_next_step(last, course, position_after(course, before))
+}
+
+// Says that no step is due after the last, and that the path ends at the target, or else stops for
+// the reason that it gives.
+pub spec fn has_true_ending(path: PricePath, course: Course) -> Bool {
+  end = position_after(course, path.steps)
+  price = end.account.price
+  end.has_moved
+    and (every day: Date { not is_due(course, end, day) })
+    and (if path.steps.is_empty() { path.steady_price == price } else { path.steady_price is none })
+    and match path.held_by {
+      none => price == course.target
+      some(:price_lock) => price < course.target and course.terms.unlocked_on is none
+      some(:cap_below_a_cent) =>
+        price < course.target and breaks_a_cap(end.account, course.terms, 1)
+      some(:calendar_ends) => price > course.target
+        or price < course.target
+          and course.terms.unlocked_on is not none
+          and not breaks_a_cap(end.account, course.terms, 1)
+    }
+}
+
+// Says that the customer hasn't moved, and that no day is left on which they could.
+pub spec fn cannot_move(course: Course) -> Bool {
+  not course.has_moved
+    and (every told in course.told { not is_binding(told, course.terms) })
+    and every day: Date { not is_open(course, day) }
+}
+
+// Rule 9: a step is either one that a notice told of, or later than all of them.
+pub spec fn keeps_to_notices(step: Step, told: [Told]) -> Bool {
+  if step.sent_on is some(sent) {
+    any each in told {
+      each.on == step.on and each.sent_on == sent and each.names_bundle and step.to <= each.to
+    }
+  } else {
+    every each in told { each.on < step.on }
   }
+}
+
+pub spec fn does_no_harm(steps: [Step], course: Course) -> Bool {
+  (every step in steps {
+    is_fair_step(step, course.account, course.terms, course.today)
+      and step.to <= course.target
+      and keeps_to_notices(step, course.told)
+  })
+    and is_unbroken(steps, course.account.price)
+    and is_in_order(steps)
+    and rises_once_a_year(steps)
+}
+
+proof fn prompt_steps_do_no_harm(steps: [Step], course: Course) {
+  spec end = position_after(course, steps)
+
+  require has_sound_dates(course.told, course.account.billing, course.today)
+  require is_prompt(steps, course)
+
+  claim does_no_harm(steps, course)
+  claim every day: Date {
+    if is_free_to_rise(end.account, course.terms, day) {
+      is_free_to_rise(course.account, course.terms, day) and every step in steps {
+        if step.to > step.from { is_a_year_after(step.on, day) }
+      }
+    }
+  }
+
+  last = steps.last() else return
+  before = steps[..steps.size - 1]
+  prompt_steps_do_no_harm(before, course)
 }
 
 // Takes the steps that notices have announced. After the last notice's date, it moves the customer
@@ -174,30 +294,38 @@ pub fn plan_path(
   today: Date,
   progress: Progress = Progress {},
 ) -> PricePath? {
+  spec course = Course {
+    account,
+    target,
+    terms,
+    today,
+    has_moved: progress.has_moved,
+    told: progress.told,
+  }
+
+  proved require has_sound_dates(progress.told, account.billing, today)
   claim terminates
   claim never panics
-
+  claim if result is some(path) { does_no_harm(path.steps, course) }
   claim if result is some(path) {
-    (every step in path.steps {
-      is_fair_step(step, account, terms, today) and step.to <= target
-    })
-      and is_unbroken(path.steps, account.price)
-      and rises_once_a_year(path.steps)
+    is_prompt(path.steps, course) and has_true_ending(path, course)
   }
 
-  claim if result is some(path) {
-    is_prompt(path.steps, account, target, terms, today)
-      and has_true_ending(path, account, target, terms)
-  }
-
-  claim if result is none {
-    every day: Date { not can_move_on(account.billing, terms, today, day) }
-  }
+  claim if result is none { cannot_move(course) }
 
   var now = account, steps = List<Step>()
-  var earliest = today.plus_days(terms.notice_days)
-  for told in progress.told.sorted_by(told => told.on.day_number()) {
-    earliest = later(earliest, told.on.plus_days(1))
+  by_date = in_date_order(progress.told)
+  for at, told in by_date {
+    invariant is_prompt(steps, course) and position_after(course, steps).account == now
+    invariant every next in by_date[at..] { is_ahead(position_after(course, steps), next.on) }
+    invariant if steps.last() is some(last) {
+      any done in by_date[..at] { done.on == last.on }
+    }
+
+    invariant every done in by_date[..at] {
+      not is_due(course, position_after(course, steps), done.on)
+    }
+
     if not told.names_bundle or time.days_between(told.sent_on, told.on) < terms.notice_days {
       continue
     }
@@ -205,11 +333,27 @@ pub fn plan_path(
     step = Step { ..step_on(told.on, now, min(told.to, target), terms), sent_on: told.sent_on }
     has_moved = progress.has_moved or not steps.is_empty()
     if has_moved and step.to == step.from { continue }
+    prove is_next_step(step, course, position_after(course, steps))
     steps.push(step)
     now.apply(step)
   }
 
+  var earliest = first_open_day(progress.told, terms, today)
   loop {
+    decreases if earliest is some(day) { 3_000_000 - day.day_number() } else { 0 }
+    invariant is_prompt(steps, course) and position_after(course, steps).account == now
+    invariant every told in progress.told {
+      not is_due(course, position_after(course, steps), told.on)
+    }
+
+    invariant every day: Date {
+      (earliest is some(first) and day >= first)
+        == (time.days_between(today, day) >= terms.notice_days
+          and (every told in progress.told { told.on < day })
+          and is_ahead(position_after(course, steps), day))
+    }
+
+    proof prompt_steps_do_no_harm(steps, course)
     has_moved = progress.has_moved or not steps.is_empty()
     if has_moved and now.price <= target {
       if now.price == target { return path_of(steps, now, none) }
@@ -224,10 +368,47 @@ pub fn plan_path(
     on = renewal_from(now.billing, earliest)
       else return if has_moved { path_of(steps, now, :calendar_ends) } else { none }
     step = step_on(on, now, target, terms)
+    prove is_next_step(step, course, position_after(course, steps))
     steps.push(step)
     now.apply(step)
     earliest = on.plus_days(1)
   }
+}
+
+fn in_date_order(told: [Told]) -> List<Told> {
+  claim is_permutation(result, told)
+  claim if told.all_distinct(each => each.on) {
+    every at, later in result {
+      every before in 0..at { result[before].on < later.on }
+    }
+  }
+
+  var sorted = copy told
+  sorted.sort_by_int(each => each.on.day_number())
+  proof permutation_distinct(sorted, told, each => each.on)
+  sorted
+}
+
+// Returns the first day that has full notice from today, and is after each notice's date.
+fn first_open_day(told: [Told], terms: Terms, today: Date) -> Date? {
+  claim every day: Date {
+    (result is some(first) and day >= first)
+      == (time.days_between(today, day) >= terms.notice_days
+        and every each in told { each.on < day })
+  }
+
+  var earliest = today.plus_days(terms.notice_days)
+  for at, each in told {
+    invariant every day: Date {
+      (earliest is some(first) and day >= first)
+        == (time.days_between(today, day) >= terms.notice_days
+          and every done in told[..at] { done.on < day })
+    }
+
+    earliest = later(earliest, each.on.plus_days(1))
+  }
+
+  earliest
 }
 
 fn path_of(take steps: List<Step>, now: Account, held_by: Hold?) -> PricePath {
@@ -237,6 +418,11 @@ fn path_of(take steps: List<Step>, now: Account, held_by: Hold?) -> PricePath {
 
 // Returns the step that ends as near to the target as the terms allow on this day.
 fn step_on(on: Date, account: Account, target: Money, terms: Terms) -> Step {
+  claim result.on == on and result.from == account.price and result.sent_on is none
+  claim is_full_step(result, account, target, terms)
+  claim (result.to != result.from)
+    == would_change(Position { account, has_moved: true, last_step_on: none }, target, terms, on)
+
   may_rise = first_day_to_rise(account, terms) is some(first) and on >= first
   next = next_price(account.price, target, terms, account.billing)
   to = if next > account.price and not may_rise { account.price } else { next }

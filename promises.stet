@@ -13,6 +13,44 @@ spec fn recorded_uses(customer: Customer, plan: OldPlan) -> [Text] {
   customer.uses else plan.features
 }
 
+spec fn pending_of(customer: Customer, today: Date) -> [SentNotice] {
+  customer.notices.filter(notice => notice.on >= today)
+}
+
+spec fn has_moved_to(customer: Customer, plan: Text, add_ons: [Text]) -> Bool {
+  customer.moved_to is some(own) and is_same_bundle(own.plan, own.add_ons, plan, add_ons)
+}
+
+spec fn as_told(notice: SentNotice, plan: Text, add_ons: [Text]) -> Told {
+  names_bundle = is_same_bundle(notice.plan, notice.add_ons, plan, add_ons)
+  Told { sent_on: notice.sent_on, on: notice.on, to: notice.to, names_bundle }
+}
+
+// All that decides the customer's path to this bundle.
+spec fn course_to(
+  offer: Offer,
+  customer: Customer,
+  account: Account,
+  terms: Terms,
+  today: Date,
+) -> Course {
+  Course {
+    account,
+    target: offer.price,
+    terms,
+    today,
+    has_moved: has_moved_to(customer, offer.plan, offer.add_ons),
+    told: pending_of(customer, today).map(notice => as_told(notice, offer.plan, offer.add_ons)),
+  }
+}
+
+// A bundle by its ids, and its list price.
+spec data Offer { plan: Text, add_ons: [Text], price: Money }
+
+spec fn offer_of(move: Move) -> Offer {
+  Offer { plan: move.plan, add_ons: move.add_ons, price: move.list_price }
+}
+
 spec fn standing_of(planner: Planner, customer: Customer) -> Standing {
   Standing {
     policy: planner.rules.policy,
@@ -82,6 +120,7 @@ spec fn keeps_guarantee(
 // the list price, and leaves a year between rises, counting one from before the migration.
 spec fn follows_account(move: Move, account: Account) -> Bool {
   is_unbroken(move.path.steps, account.price)
+    and is_in_order(move.path.steps)
     and rises_once_a_year(move.path.steps)
     and every step in move.path.steps {
       is_renewal(account.billing, step.on)
@@ -90,6 +129,22 @@ spec fn follows_account(move: Move, account: Account) -> Bool {
           is_a_year_after(last, step.on)
         }
     }
+}
+
+// Rule 9. It also says that a step's `sent_on` is a real notice's, which rule 10 counts from.
+spec fn does_as_told(move: Move, customer: Customer) -> Bool {
+  every step in move.path.steps {
+    if step.sent_on is some(sent) {
+      any notice in customer.notices {
+        notice.sent_on == sent
+          and notice.on == step.on
+          and is_same_bundle(notice.plan, notice.add_ons, move.plan, move.add_ons)
+          and step.to <= notice.to
+      }
+    } else {
+      every notice in customer.notices { notice.on < step.on }
+    }
+  }
 }
 
 spec fn keeps_or_reports(catalog: Catalog, move: Move, used: [Text]) -> Bool {
@@ -121,10 +176,10 @@ spec fn needs_of(catalog: Catalog, used: [Text], terms: Terms) -> [Text] {
   terms.protected + used.filter(feature => is_still_offered(catalog, feature))
 }
 
-spec fn names_bundle(catalog: Catalog, move: Move, bundle: Bundle) -> Bool {
-  catalog.plans.get(bundle.plan)?.id == move.plan
-    and is_permutation(move.add_ons, bundle.add_ons.map(pick => add_on_id(catalog, pick)))
-    and move.list_price == bundle.price
+spec fn names_bundle(catalog: Catalog, offer: Offer, bundle: Bundle) -> Bool {
+  catalog.plans.get(bundle.plan)?.id == offer.plan
+    and is_permutation(offer.add_ons, bundle.add_ons.map(pick => add_on_id(catalog, pick)))
+    and offer.price == bundle.price
 }
 
 spec fn add_on_id(catalog: Catalog, pick: Size) -> Text { catalog.add_ons.get(pick)?.id else "" }
@@ -132,36 +187,51 @@ spec fn add_on_id(catalog: Catalog, pick: Size) -> Text { catalog.add_ons.get(pi
 // Rule 5: the plan and add-ons that the move names are sold together by this period, its list price
 // is their price, and no other bundle meets the needs for less.
 spec fn has_cheapest_bundle(catalog: Catalog, move: Move, needs: [Text], period: Period) -> Bool {
+  is_cheapest_offer(catalog, offer_of(move), needs, period)
+}
+
+spec fn is_cheapest_offer(catalog: Catalog, offer: Offer, needs: [Text], period: Period) -> Bool {
   any bundle: Bundle {
-    names_bundle(catalog, move, bundle)
+    names_bundle(catalog, offer, bundle)
       and is_genuine(catalog, bundle, needs, period)
       and is_cheapest(catalog, bundle, needs, period)
   }
 }
 
-// Says that the price heads for the list price as fast as the terms allow, and stops short of it
-// only for a true reason.
-spec fn wastes_no_time(move: Move, account: Account, terms: Terms, today: Date) -> Bool {
-  is_prompt(move.path.steps, account, move.list_price, terms, today)
-    and has_true_ending(move.path, account, move.list_price, terms)
+// Says that the price heads for the list price as fast as the terms and the notices allow, and
+// stops short of it only for a true reason.
+spec fn wastes_no_time(
+  move: Move,
+  customer: Customer,
+  account: Account,
+  terms: Terms,
+  today: Date,
+) -> Bool {
+  course = course_to(offer_of(move), customer, account, terms, today)
+  is_prompt(move.path.steps, course) and has_true_ending(move.path, course)
 }
 
 // Says that the customer really can't be moved, for the reason that's given.
 spec fn is_true_obstacle(
   obstacle: Obstacle,
   catalog: Catalog,
-  billing: Billing,
+  customer: Customer,
+  account: Account,
   used: [Text],
   terms: Terms,
   today: Date,
 ) -> Bool {
   needs = needs_of(catalog, used, terms)
+  period = account.billing.period
   match obstacle {
     :no_equivalent(features) =>
       not features.is_empty() and lists_discontinued(catalog, features, terms.protected)
     :not_sold_together(features) =>
-      have_same_items(features, needs) and is_cheapest(catalog, none, needs, billing.period)
-    :calendar_ends => every day: Date { not can_move_on(billing, terms, today, day) }
+      have_same_items(features, needs) and is_cheapest(catalog, none, needs, period)
+    :calendar_ends => any offer: Offer {
+      is_cheapest_offer(catalog, offer, needs, period)
+        and cannot_move(course_to(offer, customer, account, terms, today))
+    }
   }
 }
 
@@ -218,6 +288,100 @@ spec fn has_known_names(rules: Rules, customer: Customer) -> Bool {
     and (every feature in recorded_uses(customer, plan) { is_known_feature(rules, feature) })
     and (every grant in customer.guarantees { rules.guarantees.has(grant.guarantee) })
     and every event in customer.events { is_allowed_kind(rules, event.kind) }
+}
+
+spec fn is_in_catalog(catalog: Catalog, plan: Text, add_ons: [Text]) -> Bool {
+  (any each in catalog.plans { each.id == plan }) and every id in add_ons {
+    any each in catalog.add_ons { each.id == id }
+  }
+}
+
+// Says that `moved_to` and the pending notices have none of the mistakes that README.md lists.
+spec fn has_sound_history(
+  catalog: Catalog,
+  customer: Customer,
+  billing: Billing,
+  today: Date,
+) -> Bool {
+  pending = pending_of(customer, today)
+  (if customer.moved_to is some(own) {
+    customer.price is not none and is_in_catalog(catalog, own.plan, own.add_ons)
+  })
+    and pending.all_distinct(notice => notice.on)
+    and every notice in pending {
+      is_in_catalog(catalog, notice.plan, notice.add_ons)
+        and notice.sent_on <= today
+        and is_renewal(billing, notice.on)
+    }
+}
+
+spec fn has_no_mistake(planner: Planner, customer: Customer) -> Bool {
+  has_known_names(planner.rules, customer)
+    and planner.rules.old_catalog.plans.get(customer.plan) is some(plan)
+    and has_sound_history(
+      planner.rules.new_catalog,
+      customer,
+      recorded_account(customer, plan).billing,
+      planner.today,
+    )
+}
+
+// Says that on the notice's date, the customer will be on its bundle at its price.
+spec fn will_come_true(
+  notice: SentNotice,
+  customer: Customer,
+  price: Money,
+  outcome: Outcome,
+) -> Bool {
+  if outcome is :moves(move) | :moved(move)
+      and any step in move.path.steps { step.on <= notice.on } {
+    steps = move.path.steps
+    is_same_bundle(notice.plan, notice.add_ons, move.plan, move.add_ons) and any at, step in steps {
+      step.on <= notice.on
+        and step.to == notice.to
+        and (at + 1 == steps.size or steps[at + 1].on > notice.on)
+    }
+  } else {
+    price == notice.to and has_moved_to(customer, notice.plan, notice.add_ons)
+  }
+}
+
+spec fn is_first_reason(why: Why, notice: SentNotice, outcome: Outcome, notice_days: Int) -> Bool {
+  if outcome is :moves(move) | :moved(move) {
+    is_chosen = is_same_bundle(notice.plan, notice.add_ons, move.plan, move.add_ons)
+    is_in_time = time.days_between(notice.sent_on, notice.on) >= notice_days
+    match why {
+      :stays => false
+      :other_bundle => not is_chosen
+      :too_late => is_chosen and not is_in_time
+      :lower_price => is_chosen and is_in_time
+    }
+  } else {
+    why is :stays
+  }
+}
+
+// Says that the list has each pending notice that won't come true, by date, and nothing else.
+spec fn lists_corrections(
+  listed: [Correction],
+  customer: Customer,
+  price: Money,
+  outcome: Outcome,
+  notice_days: Int,
+  today: Date,
+) -> Bool {
+  pending = pending_of(customer, today)
+  (every notice in pending {
+    will_come_true(notice, customer, price, outcome) or any each in listed { each.on == notice.on }
+  })
+    and (every each in listed {
+      any notice in pending {
+        notice.on == each.on
+          and not will_come_true(notice, customer, price, outcome)
+          and is_first_reason(each.why, notice, outcome, notice_days)
+      }
+    })
+    and every at in 1..listed.size { listed[at - 1].on <= listed[at].on }
 }
 
 spec fn has_repeated_id(customers: [Customer]) -> Bool {
