@@ -1,6 +1,8 @@
 // Steps a price toward its target over successive renewals.
 pub module
 
+part later_runs
+
 import json { Json }
 import time { Date }
 import ./billing { Billing, is_renewal }
