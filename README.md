@@ -3,8 +3,8 @@
 A library that moves customers from retired plans to current ones, with a small command that drives
 it. For each customer it picks the cheapest plan and add-ons that keep their features, and steps the
 price toward that over their renewals, honoring locks, notice periods and yearly caps. It gives the
-notice dates, the price paths and the customers who can't be moved. NOTES.md has the rules, and the
-choices that the spec left open.
+notice dates, the price paths and the customers who can't be moved. It can be run again as the
+migration goes on. NOTES.md has the rules, and the choices that the spec left open.
 
 ## The command
 
@@ -21,6 +21,61 @@ That prints [example/report.txt](example/report.txt), which begins:
 `--today` is the first day on which a notice can go out. Add `--json` for a line of JSON for each
 customer. It exits with 1 if a file is unreadable or has a mistake, with 2 for a wrong option, and
 with 3 if the output couldn't all be written.
+
+### A second run
+The program remembers nothing, so keep each customer's record up to date between runs:
+
+| When | Record |
+|-|-|
+| A notice goes out | Add it to `notices`: the day it was sent, the renewal, the price and the bundle. A notice of a price alone names the bundle too |
+| A notice is withdrawn | Delete it. One whose date has passed is ignored, and can be left or deleted |
+| They move | `moved_to` and `price`. Leave `plan` as the old plan, which still gives their period and features |
+| Their price changes | `price`, and `last_rise_on` if it rose |
+
+By April, bob and eli have moved, and ann has been told of her move. So has cho, but at 95.00, which is
+over the cap. [example/later-customers.json](example/later-customers.json) records that:
+
+    tmp/migrate example/rules.json example/later-customers.json --today 2027-04-01
+
+    Moves: 2
+    customer  from          to            billed   price path                    notes
+    ann       classic       basic + efax  monthly  9.99 > 11.48 > 13.20 > 14.00
+    cho       annual-promo  basic         yearly   79.00 > 90.85 > 100.00        loses pager
+
+    Already moved: 2
+    customer  from      to            billed   price path  notes
+    bob       classic   basic + efax  monthly  7.50        held below 14.00 by a price lock
+    eli       pro-2019  team + sso    monthly  30.00
+
+    Notices: 4
+    notify by   customer  takes effect  change
+    2027-08-02  ann       2027-10-31    9.99 > 11.48
+    2028-06-01  cho       2028-07-01    90.85 > 100.00
+    2028-08-02  ann       2028-10-31    11.48 > 13.20
+    2029-08-02  ann       2029-10-31    13.20 > 14.00
+
+    Can't be moved: 1
+    customer  plan          reason
+    dee       annual-promo  protected, with no current equivalent: pager
+
+    Notices to correct: 1
+    date        customer  reason
+    2027-07-01  cho       they'll pay less
+
+A notice is pending if its `on` is today or later. Up to and including the last pending date, a step
+falls only on the date of a notice that names the chosen bundle, and was sent with the full notice that
+the customer is now owed. Its price is the lower of `to` and what the other rules give. After that
+date the path goes on with full notice from today. A step that was announced has `sent_on` in JSON,
+and is left out of Notices.
+
+A customer whose `moved_to` is the chosen bundle is under "Already moved", and has `moved` in place of
+`moves` in JSON. They have only changes of price, and perhaps no steps. One on another bundle is moved
+again.
+
+A pending notice needs correcting if, on its date, the customer won't be on its bundle at its price.
+In JSON, their line has `to_correct`, a list of `{"on": DATE, "why": REASON}`. The reason is the first
+that applies of `stays`, `other_bundle`, `too_late` and `lower_price`. The two tables, and these
+fields, appear only when they have something in them.
 
 ### Input
 Start from the files in example/. A field marked `?` may be left out. A price is for one bill, with at
@@ -41,6 +96,12 @@ most two decimal places, and a period is `monthly`, `quarterly` or `yearly`.
 | `price?`, `uses?` | What they pay and the features that they use, if not the old plan's price and all its features |
 | `last_rise_on?` | When their price last rose |
 | `guarantees?`, `events?` | Lists of `{"guarantee": ID, "since": DATE}` and of `{"kind": KIND, "on": DATE}` |
+| `moved_to?` | The `plan` and `add_ons?` that they've moved to. It needs `price` |
+| `notices?` | A list, in any order, each with `sent_on`, `on`, `to`, `plan` and `add_ons?` |
+
+It's a mistake if `moved_to` or a pending notice names a plan or an add-on that the new catalog lacks,
+or if a pending notice was sent after today, isn't for one of the customer's renewals, or has the same
+date as another.
 
 ### Protected features
 A protection keeps what its holder has. A feature that a valid guarantee protects counts for a
@@ -80,9 +141,10 @@ pub fn print_plan(rules: Rules, customer: Customer, today: Date) {
 }
 ```
 
-`Planner.decide_all` takes a list of customers, and `report.notices` sorts all their notices by date.
+`Planner.decide_all` takes a list of customers, and `report.notices` sorts the notices that are still
+to be sent by date. A decision's `to_correct` lists the ones that went out and won't come true.
 
-The 100,000 customers in test/large.py, with 8 plans and 46 add-ons, take 2 to 3 seconds and under
+The 100,000 customers in test/large.py, with 8 plans and 46 add-ons, take about 2 seconds and
 200 MB. The search for the cheapest bundle is exact, so its time and memory can grow exponentially
 where many multi-feature add-ons overlap. For one customer who uses 100 features, 50 packs of ten took
 0.1 s, and 100 packs of three or five took about 5 s. Price can't tell free add-ons apart, so they're
@@ -91,7 +153,8 @@ the worst case: with 25 packs of ten, and every add-on free, the search hadn't f
 ## What's proved
 These hold of every decision from `Planner.decide`, and `Planner.decide_all` gives just those
 decisions, one for each customer and in order. The claims are stated from the caller's own records,
-and don't call the lookups that the code uses. Most of their terms are in promises.stet.
+and don't call the lookups that the code uses. Most of their terms are in promises.stet. They cover
+customers who have moved, and those with notices.
 
 **Guarantees**
 - A guarantee is forfeited just when an event that it names came after its grant, and by today.
@@ -111,20 +174,32 @@ and don't call the lookups that the code uses. Most of their terms are in promis
 **The price path**
 - No price rises on a day that a lock covers.
 - Each step is on one of the customer's renewals. Its notice date is the last day that gives full
-  notice, and isn't before today.
+  notice. Either that isn't before today, or a notice in their record was sent by then.
 - Each rise is within every cap, exactly, and at least twelve months after the one before. The path
   starts from the customer's price, and no step sets a price above the list price.
-- The move is at the first renewal after full notice. Each rise is at the first renewal that allows
-  one, and one cent more would break a cap or pass the list price.
+- The move, and each change of price, is at the first renewal that the terms and the notices allow.
+  One cent more would break a lock, a cap or the twelve months, or pass the list price or the price
+  that was told. Only the move may leave the price alone.
 - A path ends at the list price, or else the reason that it gives for stopping is true.
-- `report.notices` lists each step of each path, and nothing else, in order of notice date.
+- `report.notices` lists each step that has no `sent_on`, and nothing else, in order of notice date.
+
+**A migration that's under way**
+- Up to the date of a customer's last notice, each step is on the date of a notice that names the
+  chosen bundle, at no more than its price, and has its `sent_on`. No other step has one.
+- A customer is reported as already moved just when `moved_to` is the chosen bundle.
+- `to_correct` has just the pending notices that won't come true, by date, each with the first reason
+  that applies.
+- If notices go out on their dates and the steps that were taken are recorded, a later path with the
+  same list price and terms has exactly the steps that remained (later_runs.stet). That a later run
+  gives such a path, to the same bundle, is only tested.
 
 **Staying, and refusals**
 - A customer whose protected feature has no equivalent stays. Anyone else stays only if no bundle will
-  do, or no renewal is left after full notice. The reason and the features that it lists are true.
+  do, or no renewal is left on which they could move. The reason and the features that it lists are true.
 - A customer is refused just when their plan, a feature that they use or a guarantee is unknown, or
-  the rules have `event_kinds` and it lacks the kind of one of their events. A list is refused just
-  when it has such a customer, or an id twice.
+  the rules have `event_kinds` and it lacks the kind of one of their events, or `moved_to` or a pending
+  notice has one of the mistakes under "Input". A list is refused just when it has such a customer,
+  or an id twice.
 - A `Planner` never has two current plans, or two add-ons, with one id, and its rules name only
   plans and features that the catalogs have. If they have `event_kinds`, no guarantee names another
   kind.
@@ -141,12 +216,13 @@ and don't call the lookups that the code uses. Most of their terms are in promis
 - The command: its options and exit codes, reading and writing JSON, and the tables.
 - That `Planner.new` accepts good rules, and refuses prices too large to add up. Also which mistake
   an error names.
-- That a decision lists each feature once and its add-ons in the catalog's order, and that notices on
-  one date keep the customers' order.
+- That a decision lists each feature and each notice to correct once, and its add-ons in the catalog's
+  order, and that notices on one date keep the customers' order.
 
 Two more checks are written apart from both the code and its claims. model.tests compares whole
-decisions with a slow model, on generated customers, catalogs and guarantees of every kind.
+decisions with a slow model, on generated customers, catalogs, guarantees and notices of every kind.
+It also carries out each plan, and runs it again on the days around its first notices and steps.
 test/large.py audits the built program's JSON and tables for 100,000 customers with guarantees and
-events, including that each list price is the lowest.
+events, including that each list price is the lowest, and then a second run five months later.
 
 test/library.sh adds the library to a new project, and runs the sample above there.

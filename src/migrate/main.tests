@@ -4,6 +4,8 @@ import server/scenarios { CommandResult, run_command, write_file }
 const example_rules: Str = embed "../../example/rules.json"
 const example_customers: Str = embed "../../example/customers.json"
 const example_report: Str = embed "../../example/report.txt"
+const later_customers: Str = embed "../../example/later-customers.json"
+const later_report: Str = embed "../../example/later-report.txt"
 const arguments = "rules.json customers.json --today 2027-01-06"
 
 fn with_example(scene: fn()) {
@@ -27,6 +29,14 @@ fn complaint(file: Str, from: Str, to: Str) -> Text {
 test "the example prints its report" with scenarios {
   with_example(() => {
     expect run_command(arguments) == CommandResult { stdout: example_report }
+  })
+}
+
+test "the example's second run prints its report" with scenarios {
+  with_example(() => {
+    write_file("customers.json", later_customers)
+    expect run_command("rules.json customers.json --today 2027-04-01")
+      == CommandResult { stdout: later_report }
   })
 }
 
