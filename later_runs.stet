@@ -111,7 +111,6 @@ proof fn agrees_so_far(rest: [Step], later: Course, first: Course, done: Done) {
   nothing_comes_sooner(later, first, done, at, position, last.on)
   next_step_stays_next(later, first, done, at, position)
   next_step_is_unique(last, as_sent(done.steps[at], at < done.sent), later, position)
-  prove done.steps[..at + 1][..at] == done.steps[..at]
 }
 
 proof fn next_step_stays_next(
@@ -145,7 +144,6 @@ proof fn next_step_stays_next(
   prove is_open(first, step.on) and is_full_step(step, position.account, first.target, later.terms)
   if at < done.sent {
     told = notice_of(step)
-    prove later.told.has(told) and is_binding(told, later.terms)
     prove is_full_step(
       as_sent(step, true),
       position.account,
@@ -180,7 +178,6 @@ proof fn nothing_comes_sooner(
     prove false
   }
 
-  prove done.steps[..done.steps.size] == done.steps
   prove is_due(first, position_after(first, done.steps[..at]), day)
     or any other, step in done.steps { other >= at and step.on == day }
 }
@@ -189,10 +186,7 @@ proof fn each_step_is_next(steps: [Step], course: Course, at: Int) {
   require is_prompt(steps, course), 0 <= at < steps.size
   claim is_next_step(steps[at], course, position_after(course, steps[..at]))
 
-  if at < steps.size - 1 {
-    each_step_is_next(steps[..steps.size - 1], course, at)
-    prove steps[..steps.size - 1][..at] == steps[..at]
-  }
+  if at < steps.size - 1 { each_step_is_next(steps[..steps.size - 1], course, at) }
 }
 
 proof fn next_step_is_due(step: Step, course: Course, position: Position) {

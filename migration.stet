@@ -459,7 +459,6 @@ fn choose_outcome(
   }
 
   spec needs = needs_of(catalog, used, terms)
-  prove every feature in needs { needed.has(feature) }
   prove every feature in needed { needs.has(feature) }
   bundle = catalog.cheapest_bundle(needed, account.billing.period)
     else return :stays(:not_sold_together(needed))
@@ -472,10 +471,7 @@ fn choose_outcome(
   proof permutation_map(chosen.add_ons.sorted(), chosen.add_ons, pick => add_on_id(catalog, pick))
   prove is_cheapest(catalog, chosen, needs, account.billing.period)
   prove is_cheapest_offer(catalog, offer, needs, account.billing.period)
-  path = plan_path(account, bundle.price, terms, today, progress) else {
-    prove cannot_move(course_to(offer, customer, account, terms, today))
-    return :stays(:calendar_ends)
-  }
+  path = plan_path(account, bundle.price, terms, today, progress) else return :stays(:calendar_ends)
 
   move = Move { plan, add_ons, list_price: bundle.price, lost_features, path }
   prove every pick in chosen.add_ons { move.add_ons.has(catalog.add_ons[pick].id) }
@@ -491,10 +487,6 @@ proof fn told_steps_are_as_told(move: Move, customer: Customer, today: Date) {
   require every step in move.path.steps { step.on >= today and keeps_to_notices(step, told) }
 
   claim does_as_told(move, customer)
-
-  prove every notice in customer.notices {
-    notice.on < today or told.has(as_told(notice, move.plan, move.add_ons))
-  }
 }
 
 // Rule 8 follows from rules 4 and 5: an outcome rests only on what's used and on protections that

@@ -387,7 +387,6 @@ fn in_date_order(told: [Told]) -> List<Told> {
 
   var sorted = copy told
   sorted.sort_by_int(each => each.on.day_number())
-  proof permutation_distinct(sorted, told, each => each.on)
   sorted
 }
 
