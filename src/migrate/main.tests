@@ -398,9 +398,15 @@ test "two notices may be pending, in any order" with scenarios {
 }
 
 test "a notice that has taken effect changes nothing more" with scenarios {
-  today = each("2027-03-01", "2027-02-15")
-  fields: List<Str> =
-    each([has_moved, `"price": 11.48`], [has_moved, `"price": 11.48`, `"uses": ["mail"]`])
+  (today, fields): (Str, List<Str>) = each(
+    ("2027-02-15", [has_moved, `"price": 11.48`]),
+    ("2027-02-15", [has_moved, `"price": 11.48`, `"uses": ["mail"]`]),
+    ("2027-03-01", [has_moved, `"price": 11.48`]),
+    ("2027-03-01", [has_moved, `"price": 11.48`, `"uses": ["mail"]`]),
+    ("2027-03-01", [has_moved, `"price": 11.48`, holds("founder", "2027-02-20")]),
+    ("2027-03-01", [has_moved, `"price": 14.00`]),
+    ("2027-03-01", [has_moved, `"price": 15.00`]),
+  )
 
   field = told([notice])
   with_example(() => {
