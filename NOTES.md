@@ -1,7 +1,10 @@
 # Notes
 
 ## Open questions about the spec
-None.
+- What if the last open day for a notice is already past? That can happen only in a run on a closed
+  day. On Saturday 2027-01-16, a renewal on 2027-02-15 would need its notice on Friday the 15th, and
+  Monday is too late. Rule 2 comes first, so the step waits for the first renewal whose notice can
+  still go out on an open day. For a yearly customer, that's a year later. Is that what you want?
 
 ## Rules that must always hold
 1. My price never rises while I hold a valid price lock.
@@ -21,6 +24,8 @@ None.
     when it was sent.
 11. If each notice goes out on its date, my record is kept up to date, and nothing else changes, a
     later run gives exactly the steps that remained.
+12. No notice is ever due on a day when we're closed, and none that's still to be sent is due before
+    today.
 
 ## Other rules
 - The bundle search is exact and never gives up, so one very hard customer holds up the whole run.
@@ -44,7 +49,13 @@ None.
 - A move that no notice has announced is at the first renewal after full notice and the last pending
   date, even if the price stays or falls. A lower price applies at once. Each later rise has its own
   notice, which may run during a lock.
-- A notice date is the last day to send it: 30 days' notice of January 31 is due on January 1.
+- A notice date is the last open day to send it: 30 days' notice of January 31 is due on January 1,
+  or if that's closed, on the last open day before it, however far back.
+- A step may take effect on a closed day. A notice that went out counts from `sent_on`, even if that
+  day was closed, or is after the step's notice date.
+- A `closed` that leaves no day open is refused, whether by its weekdays alone or with its dates.
+- The calendar begins with the year 0. If an announced step has no open day early enough for its
+  notice date, it shows the calendar's first open day.
 - A renewal on the 29th to 31st falls on the last day of a shorter month, and then returns to its day.
 - A lock of 24 months from January 31, 2026 allows a rise on January 31, 2028. One of 6 months from
   August 31 allows it on the last day of February.
