@@ -11,6 +11,12 @@ pub data Closed { weekdays: List<Weekday> = [], dates: List<Date> = [] }
 
 pub Closed is Json
 
+pub fn Closed.leaves_a_day_open(self) -> Bool {
+  // This saves searching the whole calendar.
+  if Weekday.all.all(weekday => @weekdays.has(weekday)) { return false }
+  OpenDays.new(self).first_from(Date { year: 0, month: 1, day: 1 }) is not none
+}
+
 // Finds the nearest open day. It keeps the answer for each listed date, so a search takes at most a
 // week's steps, however long the closure is.
 pub type OpenDays {

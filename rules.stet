@@ -6,6 +6,7 @@ import ./billing { Period }
 import ./catalog { Catalog, has_distinct_ids }
 import ./guarantees { Guarantee, Policy }
 import ./money { Amount, Money }
+import ./open_days { Closed }
 
 pub data OldPlan { period: Period, price: Money, features: List<Text> }
 
@@ -16,6 +17,7 @@ pub data OldCatalog {
 
 pub data Rules {
   policy: Policy,
+  closed: Closed = Closed {},
   event_kinds: List<Text>? = none,  // the only kinds of event that may be named, or none for any
   old_catalog: OldCatalog,
   new_catalog: Catalog,
@@ -34,6 +36,7 @@ pub type RulesError =
   | equivalent_not_sold(Text)
   | unknown_event_kind(guarantee: Text, kind: Text)
   | prices_too_large
+  | always_closed
 
 pub fn RulesError.message(self) -> Text {
   match self {
@@ -45,6 +48,7 @@ pub fn RulesError.message(self) -> Text {
     :unknown_event_kind(guarantee, kind) =>
       "guarantee \"{guarantee}\": the kind of event \"{kind}\" isn't in event_kinds"
     :prices_too_large => "a plan and all of the add-ons would cost too much to count in cents"
+    :always_closed => "closed leaves no day on which to send a notice"
   }
 }
 
@@ -119,6 +123,7 @@ pub fn Rules.validate(self) fails RulesError {
   check_ids(@new_catalog)
   @check_names()
   @check_event_kinds()
+  if not @closed.leaves_a_day_open() { fail RulesError.always_closed }
   check_totals(@new_catalog)
 }
 

@@ -1,4 +1,5 @@
 import ./fixtures { sample_rules }
+import ./open_days { Weekday }
 
 fn validate_after(change: fn(edit Rules)) {
   var rules = sample_rules()
@@ -60,4 +61,13 @@ test "prices that would overflow are refused" {
   expect validate_after(
     rules => rules.new_catalog.add_ons[0].prices.monthly = largest
   ) fails RulesError.prices_too_large
+}
+
+test "any six weekdays may be closed, even twice each, but not all seven" {
+  spared = each(Weekday.all)
+  six = Weekday.all.filter(weekday => weekday != spared)
+  expect validate_after(rules => rules.closed.weekdays = six + six) succeeds
+  expect validate_after(
+    rules => rules.closed.weekdays = six + [spared]
+  ) fails RulesError.always_closed
 }

@@ -456,3 +456,34 @@ test "a notice that comes true needs no correcting, whatever else is wrong with 
       .has("Notices to correct: 1")
   })
 }
+
+// ---- Days on which we're closed
+
+fn closed_field(closed: Str) -> Text { "\"closed\": {closed}, \"policy\"" }
+
+fn close(closed: Str) {
+  write_file("rules.json", example_rules.replace(`"policy"`, closed_field(closed)))
+}
+
+test "with no closed days, the example's report and JSON are unchanged" with scenarios {
+  closed = each(`{}`, `{"weekdays": [], "dates": []}`)
+  with_example(() => {
+    as_json = run_command("{arguments} --json")
+    close(closed)
+    expect run_command(arguments) == CommandResult { stdout: example_report }
+    expect run_command("{arguments} --json") == as_json
+  })
+}
+
+fn complaint_of(closed: Str) -> Text { complaint("rules.json", `"policy"`, closed_field(closed)) }
+
+test "a mistake in closed is refused by name" with scenarios {
+  with_example(() => {
+    expect complaint_of(`{"weekdays": ["Saturday"]}`).contains("closed.weekdays[0]")
+    expect complaint_of(`{"weekdays": ["sunday", "sat"]}`).contains("closed.weekdays[1]")
+    expect complaint_of(`{"dates": ["2027-02-30"]}`).contains("closed.dates[0]")
+    week = `"monday", "tuesday", "wednesday", "thursday", "friday", "saturday", "sunday"`
+    expect complaint_of("\{\"weekdays\": [{week}]}")
+      == "closed leaves no day on which to send a notice"
+  })
+}
