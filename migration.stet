@@ -15,6 +15,7 @@ import ./guarantees {
 }
 import ./history { Selection, SentNotice, is_same_bundle }
 import ./money { Cap, Money, is_within_cap }
+import ./open_days { OpenDays }
 import ./price_path {
   Account, Course, PricePath, Progress, Told, cannot_move, has_full_notice, has_sound_dates,
   has_true_ending, is_a_year_after, is_fair_step, is_in_order, is_prompt, is_unbroken,
@@ -106,13 +107,14 @@ pub fn CustomerError.message(self) -> Text {
   "customer \"{@customer}\": {reason}"
 }
 
-// Rules that have been validated, and the first day on which a notice can go out.
+// Rules that have been validated, and the first day on which a notice can go out, if it's open.
 pub type Planner {
   pub readonly rules: Rules,
   pub readonly today: Date,
   known_features: Set<Text>,
   plan_only_features: Set<Text>,
   event_kinds: Set<Text>?,
+  open_days: OpenDays,
 }
   // So the ids in a move mean one plan and one set of add-ons.
   claim has_distinct_ids(@rules.new_catalog)
@@ -137,7 +139,8 @@ pub fn Planner.new(take rules: Rules, today: Date) -> Planner fails rules.RulesE
   known_features = rules.known_features()
   plan_only_features = rules.old_catalog.plan_only_features()
   event_kinds = rules.event_kinds.map(kinds => Set.of(kinds))
-  Planner { rules, today, known_features, plan_only_features, event_kinds }
+  open_days = OpenDays.new(rules.closed)
+  Planner { rules, today, known_features, plan_only_features, event_kinds, open_days }
 }
 
 // Returns a decision for each customer, in the same order.
@@ -284,7 +287,7 @@ pub fn Planner.decide(self, customer: Customer) -> Decision fails CustomerError 
   prove terms.protected
     == promised.protected.filter(name => protection_counts(@rules, customer, name))
   prove are_owed(terms, self, customer)
-  outcome = choose_outcome(@rules.new_catalog, customer, account, used, terms, @today)
+  outcome = choose_outcome(@rules.new_catalog, customer, account, used, terms, @today, @open_days)
   proof others_add_nothing(@rules, customer, old_plan, terms, outcome, @today)
 
   // A move that's fair under the terms keeps any guarantee that those terms honor.
@@ -400,6 +403,7 @@ fn choose_outcome(
   used: [Text],
   terms: Terms,
   today: Date,
+  open_days: OpenDays,
 ) -> Outcome {
   proved require has_sound_history(catalog, customer, account.billing, today)
   claim if result is :moves(move) { not move.path.steps.is_empty() }
@@ -471,7 +475,8 @@ fn choose_outcome(
   proof permutation_map(chosen.add_ons.sorted(), chosen.add_ons, pick => add_on_id(catalog, pick))
   prove is_cheapest(catalog, chosen, needs, account.billing.period)
   prove is_cheapest_offer(catalog, offer, needs, account.billing.period)
-  path = plan_path(account, bundle.price, terms, today, progress) else return :stays(:calendar_ends)
+  path = plan_path(account, bundle.price, terms, today, progress, open_days)
+    else return :stays(:calendar_ends)
 
   move = Move { plan, add_ons, list_price: bundle.price, lost_features, path }
   prove every pick in chosen.add_ons { move.add_ons.has(catalog.add_ons[pick].id) }

@@ -8,6 +8,7 @@ import time { Date }
 import ./billing { Billing, is_renewal }
 import ./guarantees { Terms, is_unlocked, later }
 import ./money { Money, is_within_cap, raise_toward }
+import ./open_days { Closed, OpenDays }
 
 // What a customer pays on each bill today, and when that last went up.
 pub data Account { billing: Billing, price: Money, last_rise_on: Date? = none }
@@ -19,7 +20,7 @@ pub data Told { sent_on: Date, on: Date, to: Money, names_bundle: Bool }
 // each is for a different renewal, today or later.
 pub data Progress { has_moved: Bool = false, told: List<Told> = [] }
 
-// A renewal at which something changes, and the last day to give notice of it.
+// A renewal at which something changes, and the last open day to give notice of it.
 pub data Step {
   notice_on: Date,
   on: Date,
@@ -295,6 +296,7 @@ pub fn plan_path(
   terms: Terms,
   today: Date,
   progress: Progress = Progress {},
+  open_days: OpenDays = OpenDays.new(Closed {}),
 ) -> PricePath? {
   spec course = Course {
     account,
@@ -332,7 +334,8 @@ pub fn plan_path(
       continue
     }
 
-    step = Step { ..step_on(told.on, now, min(told.to, target), terms), sent_on: told.sent_on }
+    ceiling = min(told.to, target)
+    step = Step { ..step_on(told.on, now, ceiling, terms, open_days), sent_on: told.sent_on }
     has_moved = progress.has_moved or not steps.is_empty()
     if has_moved and step.to == step.from { continue }
     prove is_next_step(step, course, position_after(course, steps))
@@ -340,7 +343,7 @@ pub fn plan_path(
     now.apply(step)
   }
 
-  var earliest = first_open_day(progress.told, terms, today)
+  var earliest = first_day_for_new_step(progress.told, terms, today, open_days)
   loop {
     decreases if earliest is some(day) { 3_000_000 - day.day_number() } else { 0 }
     invariant is_prompt(steps, course) and position_after(course, steps).account == now
@@ -369,7 +372,7 @@ pub fn plan_path(
 
     on = renewal_from(now.billing, earliest)
       else return if has_moved { path_of(steps, now, :calendar_ends) } else { none }
-    step = step_on(on, now, target, terms)
+    step = step_on(on, now, target, terms, open_days)
     prove is_next_step(step, course, position_after(course, steps))
     steps.push(step)
     now.apply(step)
@@ -390,15 +393,17 @@ fn in_date_order(told: [Told]) -> List<Told> {
   sorted
 }
 
-// Returns the first day that has full notice from today, and is after each notice's date.
-fn first_open_day(told: [Told], terms: Terms, today: Date) -> Date? {
+// Returns the first day that's after each notice's date, and has full notice from an open day that
+// isn't past. For any earlier one, a new notice would be due before today.
+fn first_day_for_new_step(told: [Told], terms: Terms, today: Date, open_days: OpenDays) -> Date? {
   claim every day: Date {
     (result is some(first) and day >= first)
       == (time.days_between(today, day) >= terms.notice_days
         and every each in told { each.on < day })
   }
 
-  var earliest = today.plus_days(terms.notice_days)
+  first_to_send = try open_days.first_from(today)
+  var earliest = first_to_send.plus_days(terms.notice_days)
   for at, each in told {
     invariant every day: Date {
       (earliest is some(first) and day >= first)
@@ -418,7 +423,7 @@ fn path_of(take steps: List<Step>, now: Account, held_by: Hold?) -> PricePath {
 }
 
 // Returns the step that ends as near to the target as the terms allow on this day.
-fn step_on(on: Date, account: Account, target: Money, terms: Terms) -> Step {
+fn step_on(on: Date, account: Account, target: Money, terms: Terms, open_days: OpenDays) -> Step {
   claim result.on == on and result.from == account.price and result.sent_on is none
   claim is_full_step(result, account, target, terms)
   claim (result.to != result.from)
@@ -427,8 +432,14 @@ fn step_on(on: Date, account: Account, target: Money, terms: Terms) -> Step {
   may_rise = first_day_to_rise(account, terms) is some(first) and on >= first
   next = next_price(account.price, target, terms, account.billing)
   to = if next > account.price and not may_rise { account.price } else { next }
-  notice_on = on.plus_days(-terms.notice_days) else panic("the day has full notice")
-  Step { notice_on, on, from: account.price, to }
+  Step { notice_on: notice_date(on, terms.notice_days, open_days), on, from: account.price, to }
+}
+
+fn notice_date(on: Date, notice_days: Int, open_days: OpenDays) -> Date {
+  latest = on.plus_days(-notice_days) else panic("the day has full notice")
+
+  // Only a notice that went out before the calendar's first open day can have none to go back to.
+  open_days.last_by(latest) else open_days.first_from(latest) else panic("some day is open")
 }
 
 fn Account.apply(edit self, step: Step) {

@@ -63,6 +63,24 @@ test "a path stops at the end of the calendar" {
   expect plan_path(paying(20), 21, Terms { ..usual, notice_days: Int.max_value() }, today) is none
 }
 
+test "nobody moves with a new notice if no open day is left" {
+  open_days = OpenDays.new(Closed { dates: [date("9999-12-30"), date("9999-12-31")] })
+  account = paying(20, "2020-01-31")
+  terms = Terms { ..usual, notice_days: 0 }
+  expect plan_path(account, 21, terms, date("9999-12-30"), open_days: open_days) is none
+  path = plan_path(account, 21, terms, date("9999-12-29"), open_days: open_days)
+  expect path?.steps
+    == [Step { notice_on: date("9999-12-29"), on: date("9999-12-31"), from: 20, to: 21 }]
+}
+
+test "a notice that went out before the calendar's first open day still counts" {
+  (sent_on, on) = (date("0000-01-01"), date("0000-01-31"))
+  progress = Progress { told: [Told { sent_on, on, to: 5, names_bundle: true }] }
+  open_days = OpenDays.new(Closed { weekdays: [:saturday, :sunday] })
+  expect plan_path(paying(20, "0000-01-31"), 5, usual, sent_on, progress, open_days)?.steps
+    == [Step { notice_on: date("0000-01-03"), on, from: 20, to: 5, sent_on }]
+}
+
 type Offset = Int where 0 <= it <= 800
 type Cents = Int where 0 <= it <= 3000
 type Share = Int where 0 <= it <= 60
