@@ -8,10 +8,12 @@ import ./guarantees { Event, Grant, Guarantee, Policy }
 import ./history { Selection, SentNotice }
 import ./migration { Correction, Customer, Decision, Move, Planner, Why }
 import ./money { Cap, Money, Percent }
+import ./open_days { Closed, Weekday }
 import ./price_path { Hold, Step }
 import ./rules { OldCatalog, OldPlan, Rules }
 
 const last_day = date("9999-12-31")
+const a_monday = date("2027-01-04")
 const horizon_months = 400
 
 // The old catalog's features, and the new one's.
@@ -72,8 +74,12 @@ data Promise {
   forfeited_by: Kind,
 }
 
+// Each closure is its first day, and how many more follow it.
+data Office { weekdays: [Weekday?; 6] = [none; 6], closures: [(When, Count)?; 3] = [none; 3] }
+
 data World {
   today: Today,
+  office: Office = Office {},
   plans: [Product; 3],
   add_ons: [Product; 4],
   promises: [Promise?; 3],
@@ -185,6 +191,14 @@ fn World.guarantee(self, promise: Promise) -> Guarantee {
   guarantee
 }
 
+fn World.closed(self) -> Closed {
+  dates = @office.closures
+    .filter_map(each => each)
+    .flat_map(((when, more)) => { @day(when).through(days_after(@day(when), more)) })
+
+  Closed { weekdays: @office.weekdays.filter_map(each => each), dates }
+}
+
 fn World.rules(self) -> Rules {
   old_plan = OldPlan {
     period: @period,
@@ -195,6 +209,7 @@ fn World.rules(self) -> Rules {
   other_plan = OldPlan { ..old_plan, features: names(@features_in(:other_plan)) }
   var rules = Rules {
     policy: Policy { notice_days: 30, cap: Cap { percent: 20, amount: 10 } },
+    closed: @closed(),
     old_catalog: OldCatalog {
       plans: Map.of_pairs([("other", other_plan), ("old", old_plan)]),
       extras: names(@features_in(:extra)),
@@ -350,6 +365,14 @@ fn World.largest_rise(self, valid: [Promise], cents: Int) -> Int {
   min(cents * percent / 100, dimes * 10 * months_in(@period) / 12)
 }
 
+fn last_open_by(latest: Date, closed: Closed) -> Date {
+  var day = latest
+  while closed.dates.has(day) or closed.weekdays.has(weekday_of(day)) { day = days_after(day, -1) }
+  day
+}
+
+fn weekday_of(day: Date) -> Weekday { Weekday.all[time.days_between(a_monday, day).floor_mod(7)] }
+
 fn is_same(bundle: Selection?, plan: Text, add_ons: [Text]) -> Bool {
   bundle is some(own) and own.plan == plan and own.add_ons.sorted() == add_ons.sorted()
 }
@@ -368,16 +391,18 @@ data Walk {
 fn World.walk(self, customer: Customer, chosen: Selection?, target: Int) -> Walk {
   valid = @valid_promises()
   days = max(valid.map(promise => promise.notice_weeks * 7).max() else 0, 30)
+  closed = @closed()
   var walk = Walk { bundle: customer.moved_to, cents: @old_cents(@own_dollars else @plan_dollars) }
   var last_rise = @last_rise.map(when => @day(when))
   for month in 0..horizon_months {
     day = @day(@anchor).plus_months(month) else return Walk { ..walk, end: last_day }
     walk.end = day
-    notice_on = days_after(day, -days)
     if month % months_in(@period) != 0 or day < @first_day() { continue }
 
+    latest = days_after(day, -days)
+    notice_on = last_open_by(latest, closed)
     notice = customer.notices.first_where(each => each.on == day)
-    fault: Why? = if notice is some(sent) { fault_in(sent, chosen, notice_on) } else { none }
+    fault: Why? = if notice is some(sent) { fault_in(sent, chosen, latest) } else { none }
     is_open = if customer.notices.any(each => each.on >= day) {
       notice is not none and fault is none
     } else {
@@ -485,9 +510,13 @@ fn is_each_once(listed: [Text], features: [Feature]) -> Bool {
   listed.sorted() == names(Feature.all.filter(feature => features.has(feature)))
 }
 
-test "a decision agrees with the model" (world: World) { expect_agreement(world) }
+test "a decision agrees with the model" (world: World) {
+  expect_agreement(World { ..world, office: Office {} })
+  expect_agreement(world)
+}
 
 test "a migration that's under way agrees with the model" (world: World, history: History) {
+  expect_agreement(World { ..world, office: Office {} }, history)
   expect_agreement(world, history)
 }
 
@@ -584,6 +613,29 @@ test "a notice for the calendar's last renewal agrees with the model" {
   expect_agreement(world, History { moved_to, letters: [letter, none, none, none] })
 }
 
+// Today is a Wednesday, and the first notice is due within three days of it, unless that's closed.
+fn world_with_closed_days() -> World {
+  weekdays: [Weekday?; 6] = each(
+    [:saturday, :sunday, none, none, none, none],
+    [:wednesday, :thursday, none, none, none, none],
+    [:monday, :tuesday, :wednesday, :thursday, :friday, :sunday],
+  )
+
+  closure = each(none, some((When { months: 0, days: 1 }, 30)))
+  World {
+    ..simple_world(each(Period.monthly, Period.yearly), none),
+    office: Office { weekdays, closures: [closure, none, none] },
+    anchor: When { months: -11, days: each(-3..=2) },
+  }
+}
+
+test "closed days around today agree with the model" {
+  slip = each(-1..=1)
+  letter = Letter { renewal: 0, lead_weeks: none, slip, dollars: none, dimes: 0, names: :chosen }
+  letters = [each(none, some(letter)), none, none, none]
+  expect_agreement(world_with_closed_days(), History { letters })
+}
+
 // ---- Rule 11
 
 // Returns the record as it is on a later day, and the steps that are left. On that day itself, a
@@ -649,12 +701,18 @@ fn expect_later_runs_to_agree(world: World, history: History) {
 }
 
 test "a later run gives exactly the steps that remained" (world: World, history: History) {
-  expect_later_runs_to_agree(world, History {})
-  expect_later_runs_to_agree(world, history)
+  for office in [Office {}, world.office] {
+    expect_later_runs_to_agree(World { ..world, office }, History {})
+    expect_later_runs_to_agree(World { ..world, office }, history)
+  }
 }
 
 test "a later run gives the steps that remained after two notices" {
   world = simple_world(each(Period.monthly, Period.yearly), none)
   moved_to = each(none, some(Named.chosen))
   expect_later_runs_to_agree(world, History { moved_to, letters: two_letters() })
+}
+
+test "a later run gives the steps that remained, even on a closed day" {
+  expect_later_runs_to_agree(world_with_closed_days(), History {})
 }
