@@ -1,4 +1,4 @@
-import ./fixtures { sample_rules }
+import ./fixtures { date, days_after, sample_rules }
 import ./open_days { Weekday }
 
 fn validate_after(change: fn(edit Rules)) {
@@ -70,4 +70,16 @@ test "any six weekdays may be closed, even twice each, but not all seven" {
   expect validate_after(
     rules => rules.closed.weekdays = six + [spared]
   ) fails RulesError.always_closed
+}
+
+test "the dates can't close the last weekday all through the calendar" {
+  first = date("0000-01-03")
+  mondays = List.filled_by(521_775, week => days_after(first, 7 * week))
+  weekdays = Weekday.all.filter(weekday => weekday is not :monday)
+  expect validate_after(rules => rules.closed = Closed {
+    weekdays,
+    dates: mondays,
+  }) fails RulesError.always_closed
+
+  expect validate_after(rules => rules.closed = Closed { weekdays, dates: [first] }) succeeds
 }

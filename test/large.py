@@ -2,6 +2,7 @@
 """Plans 100,000 customers with the built program, and audits its output with Python's calendar.
 
 Then it carries the plan out for some months, and checks that a second run gives what's left.
+With --closed, the rules have days on which we're closed.
 """
 import calendar
 import gc
@@ -10,6 +11,7 @@ import os
 import random
 import re
 import subprocess
+import sys
 import tempfile
 from collections import Counter
 from datetime import date, timedelta
@@ -20,6 +22,7 @@ TODAY = date(2027, 1, 6)
 LATER = "2027-06-15"
 COMMAND = ["./migrate", "rules.json", "customers.json", "--today"]
 MONTHS = {"monthly": 1, "quarterly": 3, "yearly": 12}
+WEEKDAYS = ["monday", "tuesday", "wednesday", "thursday", "friday", "saturday", "sunday"]
 rng = random.Random(1)
 gc.disable()  # Nothing here makes a cycle, and looking for them takes a large part of the time.
 
@@ -70,6 +73,11 @@ rules = {
     "new_catalog": {"plans": plans, "add_ons": add_ons, "equivalents": equivalents},
     "guarantees": guarantees,
 }
+if "--closed" in sys.argv:
+    # We're closed on the days of both runs, and for twenty years in which many notices fall due.
+    holidays = [str(TODAY), LATER] + [day_within(TODAY, 700) for _ in range(60)]
+    closure = [str(date(2029, 1, 1) + timedelta(n)) for n in range(7305)]
+    rules["closed"] = {"weekdays": ["saturday", "sunday"], "dates": closure[::-1] + holidays}
 
 
 def make_customer(n):
@@ -208,6 +216,19 @@ def renewal_from(anchor, months, earliest):
     return plus_months(anchor, count * months)
 
 
+@cache
+def notice_dates():
+    """Returns the last open day on or before each day, or None if that's before today."""
+    closed = rules.get("closed", {})
+    names = {*closed.get("weekdays", []), *closed.get("dates", [])}
+    found, last_open = {}, None
+    for day in (TODAY + timedelta(n) for n in range(100_000)):
+        if names.isdisjoint([WEEKDAYS[day.weekday()], str(day)]):
+            last_open = day
+        found[day] = last_open
+    return found
+
+
 def audit_path(path, customer, held, target):
     old_plan = old_plans[customer["plan"]]
     anchor, months = date.fromisoformat(customer["billing_anchor"]), MONTHS[old_plan["period"]]
@@ -220,7 +241,9 @@ def audit_path(path, customer, held, target):
     price, earliest = cents(customer.get("price", old_plan["price"])), TODAY + notice
     for step in path["steps"]:
         on = renewal_from(anchor, months, earliest)
-        assert (step["notice_on"], step["on"]) == (str(on - notice), str(on))
+        while not (notice_on := notice_dates()[on - notice]):
+            on = renewal_from(anchor, months, on + timedelta(1))
+        assert (step["notice_on"], step["on"]) == (str(notice_on), str(on))
         most = min([price * 12 // 100] + amounts) if on >= may_rise else 0
         to = min(price + most, target)
         assert (cents(step["from"]), cents(step["to"])) == (price, to)
