@@ -35,6 +35,7 @@ spec fn has_same_notices(later: Course, first: Course, done: Done) -> Bool {
 
 spec fn has_same_terms(later: Course, first: Course) -> Bool {
   later.target == first.target
+    and later.closed == first.closed
     and later.terms.notice_days == first.terms.notice_days
     and later.terms.caps == first.terms.caps
     and every day: Date {
@@ -141,7 +142,8 @@ proof fn next_step_stays_next(
   }
 
   if step.sent_on is not none { return }
-  prove is_open(first, step.on) and is_full_step(step, position.account, first.target, later.terms)
+  prove can_announce(first, step.on)
+    and is_full_step(step, position.account, first.target, later.terms)
   if at < done.sent {
     told = notice_of(step)
     prove is_full_step(
@@ -152,7 +154,7 @@ proof fn next_step_stays_next(
     )
   } else {
     prove every told in later.told { told.on < step.on }
-    prove is_open(later, step.on)
+    prove can_announce(later, step.on)
   }
 }
 

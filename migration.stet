@@ -15,7 +15,7 @@ import ./guarantees {
 }
 import ./history { Selection, SentNotice, is_same_bundle }
 import ./money { Cap, Money, is_within_cap }
-import ./open_days { OpenDays }
+import ./open_days { Closed, OpenDays, is_ever_open, is_open }
 import ./price_path {
   Account, Course, PricePath, Progress, Told, cannot_move, has_full_notice, has_sound_dates,
   has_true_ending, is_a_year_after, is_fair_step, is_in_order, is_prompt, is_unbroken,
@@ -122,6 +122,7 @@ pub type Planner {
   claim has_matching_names(@rules)
   // Nobody is planned from a guarantee with a kind of event that isn't listed (rule 7).
   claim has_allowed_kinds(@rules)
+  claim is_ever_open(@rules.closed) and @open_days.closed == @rules.closed
   claim every feature: Text {
     @known_features.has(feature) == is_known_feature(@rules, feature)
   }
@@ -202,6 +203,11 @@ pub fn Planner.decide(self, customer: Customer) -> Decision fails CustomerError 
       and lists_discontinued(@rules.new_catalog, move.lost_features, recorded_uses(customer, plan))
   }
 
+  // No notice is due on a day when we're closed (rule 12).
+  claim if succeeds and result.outcome is :moves(move) | :moved(move) {
+    is_due_on_open_days(move, @rules.closed)
+  }
+
   // The bundle is the cheapest that will do (rule 5).
   claim if succeeds and result.outcome is :moves(move) | :moved(move) {
     @rules.old_catalog.plans.get(customer.plan) is some(plan)
@@ -215,7 +221,8 @@ pub fn Planner.decide(self, customer: Customer) -> Decision fails CustomerError 
   claim if succeeds and result.outcome is :moves(move) | :moved(move) {
     @rules.old_catalog.plans.get(customer.plan) is some(plan)
       and under_owed_terms(self, customer, terms => {
-        wastes_no_time(move, customer, recorded_account(customer, plan), terms, @today)
+        account = recorded_account(customer, plan)
+        wastes_no_time(move, customer, account, terms, @today, @rules.closed)
       })
   }
 
@@ -224,7 +231,9 @@ pub fn Planner.decide(self, customer: Customer) -> Decision fails CustomerError 
       and under_owed_terms(self, customer, terms => {
         account = recorded_account(customer, plan)
         used = recorded_uses(customer, plan)
-        is_true_obstacle(obstacle, @rules.new_catalog, customer, account, used, terms, @today)
+        is_true_obstacle(
+          obstacle, @rules.new_catalog, customer, account, used, terms, @today, @rules.closed,
+        )
       })
   }
 
@@ -406,6 +415,7 @@ fn choose_outcome(
   open_days: OpenDays,
 ) -> Outcome {
   proved require has_sound_history(catalog, customer, account.billing, today)
+  proved require is_ever_open(open_days.closed)
   claim if result is :moves(move) { not move.path.steps.is_empty() }
   claim if result is :moves(move) | :moved(move) {
     does_as_told(move, customer)
@@ -433,11 +443,12 @@ fn choose_outcome(
   }
 
   claim if result is :moves(move) | :moved(move) {
-    wastes_no_time(move, customer, account, terms, today)
+    wastes_no_time(move, customer, account, terms, today, open_days.closed)
+      and is_due_on_open_days(move, open_days.closed)
   }
 
   claim if result is :stays(obstacle) {
-    is_true_obstacle(obstacle, catalog, customer, account, used, terms, today)
+    is_true_obstacle(obstacle, catalog, customer, account, used, terms, today, open_days.closed)
   }
 
   stranded = terms.protected.filter(feature => not catalog.has_equivalent(feature))
@@ -521,6 +532,7 @@ proof fn others_add_nothing(
       used,
       terms,
       today,
+      rules.closed,
     )
   }
 

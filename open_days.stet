@@ -11,7 +11,41 @@ pub data Closed { weekdays: List<Weekday> = [], dates: List<Date> = [] }
 
 pub Closed is Json
 
+spec fn falls_on(day: Date, weekday: Weekday) -> Bool {
+  day.weekday() == match weekday {
+    :monday => 1
+    :tuesday => 2
+    :wednesday => 3
+    :thursday => 4
+    :friday => 5
+    :saturday => 6
+    :sunday => 7
+  }
+}
+
+pub spec fn is_open(closed: Closed, day: Date) -> Bool {
+  not closed.dates.has(day) and every weekday in closed.weekdays { not falls_on(day, weekday) }
+}
+
+pub spec fn is_ever_open(closed: Closed) -> Bool {
+  any day: Date { is_open(closed, day) }
+}
+
+spec fn is_last_open_by(found: Date?, closed: Closed, latest: Date) -> Bool {
+  (if found is some(last) { last <= latest and is_open(closed, last) }) and every day: Date {
+    if day <= latest and is_open(closed, day) { found is some(last) and day <= last }
+  }
+}
+
+spec fn is_first_open_from(found: Date?, closed: Closed, earliest: Date) -> Bool {
+  (if found is some(first) { first >= earliest and is_open(closed, first) }) and every day: Date {
+    if day >= earliest and is_open(closed, day) { found is some(first) and day >= first }
+  }
+}
+
 pub fn Closed.leaves_a_day_open(self) -> Bool {
+  claim result == is_ever_open(self)
+
   // This saves searching the whole calendar.
   if Weekday.all.all(weekday => @weekdays.has(weekday)) { return false }
   OpenDays.new(self).first_from(Date { year: 0, month: 1, day: 1 }) is not none
@@ -26,8 +60,15 @@ pub type OpenDays {
   open_before: Map<Date, Date?> = Map(),
   open_after: Map<Date, Date?> = Map(),
 }
+  claim every day: Date {
+    is_open(@closed, day) == not (@weekdays.has(day.weekday()) or @dates.has(day))
+  }
+  claim every day, known in @open_before { is_last_open_by(known, @closed, day) }
+  claim every day, known in @open_after { is_first_open_from(known, @closed, day) }
 
 pub fn OpenDays.new(closed: Closed) -> OpenDays {
+  claim result.closed == closed
+
   weekdays = Set.of(closed.weekdays.map(weekday => Int(weekday) + 1))
   var days = OpenDays { closed, weekdays, dates: Set.of(closed.dates) }
 
@@ -40,8 +81,15 @@ pub fn OpenDays.new(closed: Closed) -> OpenDays {
 
 // Returns the last open day on or before `latest`, if the calendar has one.
 pub fn OpenDays.last_by(self, latest: Date) -> Date? {
+  claim is_last_open_by(result, @closed, latest)
+
   var day = latest
   while @is_closed(day) {
+    decreases day.day_number() + 1_000_000
+    invariant day <= latest and every passed: Date {
+      if day < passed <= latest { not is_open(@closed, passed) }
+    }
+
     if @open_before.get(day) is some(known) { return known }
     day = try day.plus_days(-1)
   }
@@ -51,8 +99,15 @@ pub fn OpenDays.last_by(self, latest: Date) -> Date? {
 
 // Returns the first open day on or after `earliest`, if the calendar has one.
 pub fn OpenDays.first_from(self, earliest: Date) -> Date? {
+  claim is_first_open_from(result, @closed, earliest)
+
   var day = earliest
   while @is_closed(day) {
+    decreases 3_000_000 - day.day_number()
+    invariant day >= earliest and every passed: Date {
+      if earliest <= passed < day { not is_open(@closed, passed) }
+    }
+
     if @open_after.get(day) is some(known) { return known }
     day = try day.plus_days(1)
   }

@@ -6,9 +6,9 @@ part later_runs
 import json { Json }
 import time { Date }
 import ./billing { Billing, is_renewal }
-import ./guarantees { Terms, is_unlocked, later }
+import ./guarantees { Days, Terms, is_unlocked, later }
 import ./money { Money, is_within_cap, raise_toward }
-import ./open_days { Closed, OpenDays }
+import ./open_days { Closed, OpenDays, is_ever_open, is_open }
 
 // What a customer pays on each bill today, and when that last went up.
 pub data Account { billing: Billing, price: Money, last_rise_on: Date? = none }
@@ -53,9 +53,37 @@ pub proof fn a_year_is_at_least_365_days(earlier: Date, day: Date) {
 
 // Full notice is counted from when it was sent, or else from a day that's still to come.
 pub spec fn has_full_notice(step: Step, notice_days: Int, today: Date) -> Bool {
-  time.days_between(step.notice_on, step.on) >= notice_days
+  time.days_between(step.sent_on else step.notice_on, step.on) >= notice_days
     and step.on >= today
-    and if step.sent_on is some(sent) { sent <= step.notice_on } else { step.notice_on >= today }
+    and if step.sent_on is none { step.notice_on >= today }
+}
+
+// Says that `due` is the last open day that gives full notice of `on`. If the calendar has no open
+// day so early, it's the first one.
+pub spec fn is_notice_date(due: Date, on: Date, notice_days: Int, closed: Closed) -> Bool {
+  is_open(closed, due)
+    and (every day: Date {
+      if is_open(closed, day) and time.days_between(day, on) >= notice_days { day <= due }
+    })
+    and (time.days_between(due, on) >= notice_days or every day: Date {
+      if is_open(closed, day) { day >= due }
+    })
+}
+
+// Says that a new notice can go out on an open day that isn't past, and give full notice of `on`.
+pub spec fn leaves_time(on: Date, notice_days: Int, today: Date, closed: Closed) -> Bool {
+  any day: Date {
+    day >= today and is_open(closed, day) and time.days_between(day, on) >= notice_days
+  }
+}
+
+// Those two are all that `closed` bears on. With no closed days, each is a plain count of days.
+pub proof fn no_closed_days_shift_nothing(due: Date, on: Date, notice_days: Days, today: Date) {
+  claim leaves_time(on, notice_days, today, Closed {})
+    == (time.days_between(today, on) >= notice_days)
+  claim if on.plus_days(-notice_days) is some(latest) {
+    is_notice_date(due, on, notice_days, Closed {}) == (due == latest)
+  }
 }
 
 pub spec fn is_free_to_rise(account: Account, terms: Terms, day: Date) -> Bool {
@@ -104,6 +132,7 @@ pub spec data Course {
   target: Money,
   terms: Terms,
   today: Date,
+  closed: Closed,
   has_moved: Bool,
   told: [Told],
 }
@@ -139,9 +168,9 @@ pub spec fn is_binding(told: Told, terms: Terms) -> Bool {
 }
 
 // Says that a step may fall on this day with a new notice.
-spec fn is_open(course: Course, day: Date) -> Bool {
+spec fn can_announce(course: Course, day: Date) -> Bool {
   is_renewal(course.account.billing, day)
-    and time.days_between(course.today, day) >= course.terms.notice_days
+    and leaves_time(day, course.terms.notice_days, course.today, course.closed)
     and every told in course.told { told.on < day }
 }
 
@@ -161,7 +190,7 @@ spec fn would_change(position: Position, ceiling: Money, terms: Terms, day: Date
 
 spec fn is_due(course: Course, position: Position, day: Date) -> Bool {
   is_ahead(position, day)
-    and ((is_open(course, day) and would_change(position, course.target, course.terms, day))
+    and ((can_announce(course, day) and would_change(position, course.target, course.terms, day))
       or any told in course.told {
         told.on == day
           and is_binding(told, course.terms)
@@ -180,21 +209,20 @@ spec fn after_step(account: Account, step: Step) -> Account {
   Account { ..account, price: step.to, last_rise_on }
 }
 
-// Says that the step ends as near to the target as the terms allow on its day, and that its notice
-// date is the last one that gives full notice.
+// Says that the step ends as near to the target as the terms allow on its day.
 spec fn is_full_step(step: Step, account: Account, target: Money, terms: Terms) -> Bool {
   rise = step.to.units - account.price.units
   is_at_limit =
     not is_free_to_rise(account, terms, step.on) or breaks_a_cap(account, terms, rise + 1)
   (step.to == target or (rise >= 0 and step.to < target and is_at_limit))
     and (if rise > 0 { is_allowed_rise(step, account, terms) })
-    and time.days_between(step.notice_on, step.on) == terms.notice_days
 }
 
 // Says that the step is on the first day on which one is due, and goes as far as it may.
 spec fn is_next_step(step: Step, course: Course, position: Position) -> Bool {
   step.from == position.account.price
     and is_ahead(position, step.on)
+    and is_notice_date(step.notice_on, step.on, course.terms.notice_days, course.closed)
     and (step.to != step.from or not position.has_moved)
     and (every day: Date {
       if is_due(course, position, day) { step.on <= day }
@@ -207,7 +235,8 @@ spec fn is_next_step(step: Step, course: Course, position: Position) -> Bool {
           and is_full_step(step, position.account, ceiling_of(told, course.target), course.terms)
       }
     } else {
-      is_open(course, step.on) and is_full_step(step, position.account, course.target, course.terms)
+      can_announce(course, step.on)
+        and is_full_step(step, position.account, course.target, course.terms)
     }
 }
 
@@ -242,7 +271,7 @@ pub spec fn has_true_ending(path: PricePath, course: Course) -> Bool {
 pub spec fn cannot_move(course: Course) -> Bool {
   not course.has_moved
     and (every told in course.told { not is_binding(told, course.terms) })
-    and every day: Date { not is_open(course, day) }
+    and every day: Date { not can_announce(course, day) }
 }
 
 // Rule 9: a step is either one that a notice told of, or later than all of them.
@@ -261,6 +290,7 @@ pub spec fn does_no_harm(steps: [Step], course: Course) -> Bool {
     is_fair_step(step, course.account, course.terms, course.today)
       and step.to <= course.target
       and keeps_to_notices(step, course.told)
+      and is_open(course.closed, step.notice_on)
   })
     and is_unbroken(steps, course.account.price)
     and is_in_order(steps)
@@ -303,11 +333,13 @@ pub fn plan_path(
     target,
     terms,
     today,
+    closed: open_days.closed,
     has_moved: progress.has_moved,
     told: progress.told,
   }
 
   proved require has_sound_dates(progress.told, account.billing, today)
+  proved require is_ever_open(open_days.closed)
   claim terminates
   claim never panics
   claim if result is some(path) { does_no_harm(path.steps, course) }
@@ -344,6 +376,7 @@ pub fn plan_path(
   }
 
   var earliest = first_day_for_new_step(progress.told, terms, today, open_days)
+  spec start = earliest
   loop {
     decreases if earliest is some(day) { 3_000_000 - day.day_number() } else { 0 }
     invariant is_prompt(steps, course) and position_after(course, steps).account == now
@@ -353,8 +386,7 @@ pub fn plan_path(
 
     invariant every day: Date {
       (earliest is some(first) and day >= first)
-        == (time.days_between(today, day) >= terms.notice_days
-          and (every told in progress.told { told.on < day })
+        == ((start is some(first) and day >= first)
           and is_ahead(position_after(course, steps), day))
     }
 
@@ -398,7 +430,7 @@ fn in_date_order(told: [Told]) -> List<Told> {
 fn first_day_for_new_step(told: [Told], terms: Terms, today: Date, open_days: OpenDays) -> Date? {
   claim every day: Date {
     (result is some(first) and day >= first)
-      == (time.days_between(today, day) >= terms.notice_days
+      == (leaves_time(day, terms.notice_days, today, open_days.closed)
         and every each in told { each.on < day })
   }
 
@@ -407,7 +439,7 @@ fn first_day_for_new_step(told: [Told], terms: Terms, today: Date, open_days: Op
   for at, each in told {
     invariant every day: Date {
       (earliest is some(first) and day >= first)
-        == (time.days_between(today, day) >= terms.notice_days
+        == (time.days_between(first_to_send, day) >= terms.notice_days
           and every done in told[..at] { done.on < day })
     }
 
@@ -424,8 +456,11 @@ fn path_of(take steps: List<Step>, now: Account, held_by: Hold?) -> PricePath {
 
 // Returns the step that ends as near to the target as the terms allow on this day.
 fn step_on(on: Date, account: Account, target: Money, terms: Terms, open_days: OpenDays) -> Step {
+  proved require is_ever_open(open_days.closed)
+  proved require on.plus_days(-terms.notice_days) is not none
   claim result.on == on and result.from == account.price and result.sent_on is none
   claim is_full_step(result, account, target, terms)
+  claim is_notice_date(result.notice_on, on, terms.notice_days, open_days.closed)
   claim (result.to != result.from)
     == would_change(Position { account, has_moved: true, last_step_on: none }, target, terms, on)
 
@@ -435,7 +470,12 @@ fn step_on(on: Date, account: Account, target: Money, terms: Terms, open_days: O
   Step { notice_on: notice_date(on, terms.notice_days, open_days), on, from: account.price, to }
 }
 
-fn notice_date(on: Date, notice_days: Int, open_days: OpenDays) -> Date {
+fn notice_date(on: Date, notice_days: Days, open_days: OpenDays) -> Date {
+  proved require is_ever_open(open_days.closed)
+  proved require on.plus_days(-notice_days) is not none
+  claim never panics
+  claim is_notice_date(result, on, notice_days, open_days.closed)
+
   latest = on.plus_days(-notice_days) else panic("the day has full notice")
 
   // Only a notice that went out before the calendar's first open day can have none to go back to.

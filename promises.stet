@@ -33,12 +33,14 @@ spec fn course_to(
   account: Account,
   terms: Terms,
   today: Date,
+  closed: Closed,
 ) -> Course {
   Course {
     account,
     target: offer.price,
     terms,
     today,
+    closed,
     has_moved: has_moved_to(customer, offer.plan, offer.add_ons),
     told: pending_of(customer, today).map(notice => as_told(notice, offer.plan, offer.add_ons)),
   }
@@ -78,6 +80,11 @@ spec fn respects_lock(move: Move, lock: Lock, since: Date) -> Bool {
 
 spec fn gives_notice(move: Move, days: Int, today: Date) -> Bool {
   every step in move.path.steps { has_full_notice(step, days, today) }
+}
+
+// Rule 12. `gives_notice` says that none that's still to be sent is due before today.
+spec fn is_due_on_open_days(move: Move, closed: Closed) -> Bool {
+  every step in move.path.steps { is_open(closed, step.notice_on) }
 }
 
 spec fn respects_cap(move: Move, cap: Cap, period: Period) -> Bool {
@@ -206,8 +213,9 @@ spec fn wastes_no_time(
   account: Account,
   terms: Terms,
   today: Date,
+  closed: Closed,
 ) -> Bool {
-  course = course_to(offer_of(move), customer, account, terms, today)
+  course = course_to(offer_of(move), customer, account, terms, today, closed)
   is_prompt(move.path.steps, course) and has_true_ending(move.path, course)
 }
 
@@ -220,6 +228,7 @@ spec fn is_true_obstacle(
   used: [Text],
   terms: Terms,
   today: Date,
+  closed: Closed,
 ) -> Bool {
   needs = needs_of(catalog, used, terms)
   period = account.billing.period
@@ -230,7 +239,7 @@ spec fn is_true_obstacle(
       have_same_items(features, needs) and is_cheapest(catalog, none, needs, period)
     :calendar_ends => any offer: Offer {
       is_cheapest_offer(catalog, offer, needs, period)
-        and cannot_move(course_to(offer, customer, account, terms, today))
+        and cannot_move(course_to(offer, customer, account, terms, today, closed))
     }
   }
 }

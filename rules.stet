@@ -6,7 +6,7 @@ import ./billing { Period }
 import ./catalog { Catalog, has_distinct_ids }
 import ./guarantees { Guarantee, Policy }
 import ./money { Amount, Money }
-import ./open_days { Closed }
+import ./open_days { Closed, is_ever_open }
 
 pub data OldPlan { period: Period, price: Money, features: List<Text> }
 
@@ -116,8 +116,10 @@ pub fn OldCatalog.plan_only_features(self) -> Set<Text> {
 }
 
 pub fn Rules.validate(self) fails RulesError {
-  spec fits =
-    has_distinct_ids(@new_catalog) and has_matching_names(self) and has_allowed_kinds(self)
+  spec fits = has_distinct_ids(@new_catalog)
+    and has_matching_names(self)
+    and has_allowed_kinds(self)
+    and is_ever_open(@closed)
   claim if fits { succeeds or fails RulesError.prices_too_large } else { fails }
 
   check_ids(@new_catalog)
