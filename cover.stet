@@ -205,6 +205,8 @@ fn Market.least_cents(self, needs: [Size]) -> Int? {
     spec before = unshared
     charge(@providers[need], share, edit unshared)
     for offer in @providers[need] { waiting[offer] -= 1 }
+
+    // This is why the shares add up to no more than any cover's price.
     proof a_cover_pays_the_share(self, needs, need, share, before, unshared)
     least += share
   }

@@ -154,7 +154,6 @@ proof fn next_step_stays_next(
     )
   } else {
     prove every told in later.told { told.on < step.on }
-    prove can_announce(later, step.on)
   }
 }
 

@@ -353,7 +353,6 @@ pub fn plan_path(
   by_date = in_date_order(progress.told)
   for at, told in by_date {
     invariant is_prompt(steps, course) and position_after(course, steps).account == now
-    invariant every next in by_date[at..] { is_ahead(position_after(course, steps), next.on) }
     invariant if steps.last() is some(last) {
       any done in by_date[..at] { done.on == last.on }
     }

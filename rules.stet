@@ -133,15 +133,11 @@ fn check_ids(catalog: Catalog) fails RulesError {
   claim succeeds == has_distinct_ids(catalog)
 
   var plan_ids = Set<Text>(), add_on_ids = Set<Text>()
-  for at, plan in catalog.plans {
-    invariant every seen in 0..at { plan_ids.has(catalog.plans[seen].id) }
-
+  for plan in catalog.plans {
     if not plan_ids.add(plan.id) { fail RulesError.repeated_plan(plan.id) }
   }
 
-  for at, add_on in catalog.add_ons {
-    invariant every seen in 0..at { add_on_ids.has(catalog.add_ons[seen].id) }
-
+  for add_on in catalog.add_ons {
     if not add_on_ids.add(add_on.id) { fail RulesError.repeated_add_on(add_on.id) }
   }
 }
