@@ -12,7 +12,7 @@ import time { Date }
 data Options {
   rules: cli.File,      // the policy, both catalogs and the guarantees, as JSON
   customers: cli.File,  // the list of customers, as JSON
-  today: Date,          // the first day on which a notice can go out, if it's open
+  today: Date,          // the first day on which a notice can go out
   json: Bool,           // print a line of JSON for each customer, in place of the tables
 }
 
