@@ -22,6 +22,19 @@ That prints [example/report.txt](example/report.txt), which begins:
 customer. It exits with 1 if a file is unreadable or has a mistake, with 2 for a wrong option, and
 with 3 if the output couldn't all be written.
 
+### Closed days
+To get only notice dates on which staff are at work, add `closed` to the rules, beside `policy`:
+
+    "closed": {"weekdays": ["saturday", "sunday"], "dates": ["2027-12-24"]}
+
+A day is closed if either list names it. Their order doesn't matter, and a repeat is harmless. A notice
+date that falls on a closed day becomes the last open day before it, so in the example, ann's first
+notice would be due on Friday 2027-01-29. That goes for announced steps too. A step may still take
+effect on a closed day, and a notice that has gone out counts from its `sent_on`, closed or not.
+
+**If `--today` is itself closed, a step can move to a later renewal.** A new notice can't go out until
+the next open day, so a renewal that wouldn't have full notice from that day is passed over.
+
 ### A second run
 The program remembers nothing, so keep each customer's record up to date between runs:
 
@@ -84,6 +97,7 @@ most two decimal places, and a period is `monthly`, `quarterly` or `yearly`.
 | In the rules | Fields |
 |-|-|
 | `policy` | `notice_days` and `cap`, which everyone gets. A cap has a `percent`, an `amount` per year, or both |
+| `closed?` | `weekdays?`, from `monday` to `sunday` in lower case, and `dates?`. An unknown weekday, a date that doesn't exist and leaving no day open are mistakes |
 | `event_kinds?` | The kinds of event, which must match exactly. Any other kind is a mistake. If it's left out, any kind is accepted, and a misspelled one forfeits nothing |
 | `old_catalog` | `plans` by id, each with `period`, `price` and `features`; `extras?`, the features that were sold or given apart from a plan |
 | `new_catalog` | `plans` and `add_ons?`, each with `id`, `prices` by period and `features`. An add-on's `plans?` limits what it's sold with. `equivalents?` lists, for an old feature, the current ones that can each replace it |
@@ -173,13 +187,16 @@ customers who have moved, and those with notices.
 
 **The price path**
 - No price rises on a day that a lock covers.
-- Each step is on one of the customer's renewals. Its notice date is the last day that gives full
-  notice. Either that isn't before today, or a notice in their record was sent by then.
+- Each step is on one of the customer's renewals, with full notice. That's counted from a notice in
+  their record, or else from its notice date, which then isn't before today.
+- No notice date is a closed day. It's the last open day that gives full notice, or for an announced
+  step with no open day so early, the calendar's first. With no closed days, it's a plain count of days.
 - Each rise is within every cap, exactly, and at least twelve months after the one before. The path
   starts from the customer's price, and no step sets a price above the list price.
-- The move, and each change of price, is at the first renewal that the terms and the notices allow.
-  One cent more would break a lock, a cap or the twelve months, or pass the list price or the price
-  that was told. Only the move may leave the price alone.
+- The move, and each change of price, is at the first renewal that the terms and the notices allow,
+  given that a new notice has to go out on an open day. One cent more would break a lock, a cap or the
+  twelve months, or pass the list price or the price that was told. Only the move may leave the price
+  alone.
 - A path ends at the list price, or else the reason that it gives for stopping is true.
 - `report.notices` lists each step that has no `sent_on`, and nothing else, in order of notice date.
 
@@ -190,8 +207,8 @@ customers who have moved, and those with notices.
 - `to_correct` has just the pending notices that won't come true, by date, each with the first reason
   that applies.
 - If notices go out on their dates and the steps that were taken are recorded, a later path with the
-  same list price and terms has exactly the steps that remained (later_runs.stet). That a later run
-  gives such a path, to the same bundle, is only tested.
+  same list price, terms and closed days has exactly the steps that remained (later_runs.stet). That a
+  later run gives such a path, to the same bundle, is only tested.
 
 **Staying, and refusals**
 - A customer whose protected feature has no equivalent stays. Anyone else stays only if no bundle will
@@ -202,7 +219,7 @@ customers who have moved, and those with notices.
   or an id twice.
 - A `Planner` never has two current plans, or two add-ons, with one id, and its rules name only
   plans and features that the catalogs have. If they have `event_kinds`, no guarantee names another
-  kind.
+  kind. Some day is open.
 
 ### Where the proofs stop
 - They begin at `Rules` and `Customer` values, and end at `Decision` and `Notice` values.
@@ -220,9 +237,10 @@ customers who have moved, and those with notices.
   order, and that notices on one date keep the customers' order.
 
 Two more checks are written apart from both the code and its claims. model.tests compares whole
-decisions with a slow model, on generated customers, catalogs, guarantees and notices of every kind.
+decisions with a slow model, on generated customers, catalogs, guarantees, notices and closed days.
 It also carries out each plan, and runs it again on the days around its first notices and steps.
 test/large.py audits the built program's JSON and tables for 100,000 customers with guarantees and
 events, including that each list price is the lowest, and then a second run five months later.
+test/large_closed.sh does the same with weekends, holidays and a closure of twenty years.
 
 test/library.sh adds the library to a new project, and runs the sample above there.
