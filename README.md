@@ -165,15 +165,15 @@ where many multi-feature add-ons overlap. For one customer who uses 100 features
 the worst case: with 25 packs of ten, and every add-on free, the search hadn't finished after 10 s.
 
 ## What's proved
-These hold of every decision from `Planner.decide`, and `Planner.decide_all` gives just those
-decisions, one for each customer and in order. The claims are stated from the caller's own records,
-and don't call the lookups that the code uses. Most of their terms are in promises.stet. They cover
-customers who have moved, and those with notices.
+These hold of every decision from `Planner.decide`, including those for customers who have moved or
+have notices. `Planner.decide_all` gives just those decisions, one for each customer and in order.
+The claims are stated from the caller's own records, mostly in promises.stet, and don't call the
+lookups that the code uses.
 
 **Guarantees**
 - A guarantee is forfeited just when an event that it names came after its grant, and by today.
-- The policy and every other guarantee are honored. A forfeited one has no effect on the lock, the
-  notice, the cap or the protected features.
+- The policy is honored, and so is each guarantee that isn't forfeited. A forfeited one has no effect
+  on the lock, the notice, the cap or the protected features.
 - A protection counts just as "Protected features" says. Below, "protected" means one that counts.
 - A feature that only other old plans had, and that isn't in the customer's `uses` or the `extras`,
   never adds to their list price, and is never named as lost or as a reason for staying.
@@ -189,14 +189,15 @@ customers who have moved, and those with notices.
 - No price rises on a day that a lock covers.
 - Each step is on one of the customer's renewals, with full notice. That's counted from a notice in
   their record, or else from its notice date, which then isn't before today.
-- No notice date is a closed day. It's the last open day that gives full notice, or for an announced
-  step with no open day so early, the calendar's first. With no closed days, it's a plain count of days.
+- No notice date is a closed day. Each is the last open day that gives full notice, so with no closed
+  days it's a plain count of days. If an announced step has no open day that early, it shows the
+  calendar's first open day.
 - Each rise is within every cap, exactly, and at least twelve months after the one before. The path
   starts from the customer's price, and no step sets a price above the list price.
-- The move, and each change of price, is at the first renewal that the terms and the notices allow,
-  given that a new notice has to go out on an open day. One cent more would break a lock, a cap or the
-  twelve months, or pass the list price or the price that was told. Only the move may leave the price
-  alone.
+- The move, and each change of price, is at the first renewal that the policy, the guarantees and the
+  notices allow, given that a new notice has to go out on an open day.
+- Each step goes as far as it may. One cent more would break a lock, a cap or the twelve months, or
+  pass the list price or the price that was told. Only the move may leave the price alone.
 - A path ends at the list price, or else the reason that it gives for stopping is true.
 - `report.notices` lists each step that has no `sent_on`, and nothing else, in order of notice date.
 
@@ -206,23 +207,30 @@ customers who have moved, and those with notices.
 - A customer is reported as already moved just when `moved_to` is the chosen bundle.
 - `to_correct` has just the pending notices that won't come true, by date, each with the first reason
   that applies.
-- If notices go out on their dates and the steps that were taken are recorded, a later path with the
-  same list price, terms and closed days has exactly the steps that remained (later_runs.stet). That a
-  later run gives such a path, to the same bundle, is only tested.
+- If notices go out on their dates and the record is kept up to date, a later run gives exactly the
+  steps that remained. That's proved of the price path alone (later_runs.stet), given the same bundle,
+  list price, lock, caps, notice period and closed days. That a later run has those again, when
+  nothing has changed, is only tested.
 
 **Staying, and refusals**
 - A customer whose protected feature has no equivalent stays. Anyone else stays only if no bundle will
   do, or no renewal is left on which they could move. The reason and the features that it lists are true.
-- A customer is refused just when their plan, a feature that they use or a guarantee is unknown, or
-  the rules have `event_kinds` and it lacks the kind of one of their events, or `moved_to` or a pending
-  notice has one of the mistakes under "Input". A list is refused just when it has such a customer,
-  or an id twice.
+- A customer is refused just when one of these is true:
+  - Their plan, a feature that they use or a guarantee is unknown.
+  - The rules have `event_kinds`, and it lacks the kind of one of their events.
+  - `moved_to` or a pending notice has one of the mistakes under "Input".
+- A list of customers is refused just when it has such a customer, or an id twice.
 - A `Planner` never has two current plans, or two add-ons, with one id, and its rules name only
   plans and features that the catalogs have. If they have `event_kinds`, no guarantee names another
   kind. Some day is open.
 
 ### Where the proofs stop
 - They begin at `Rules` and `Customer` values, and end at `Decision` and `Notice` values.
+- They take each record as complete. An earlier rise counts toward the twelve months only if it's in
+  `last_rise_on`, even where a past notice shows it. Without that, the price can rise again in weeks.
+- They don't say which add-ons win when two sets have the same plan, price and number of add-ons.
+  Today that can change with the order of `uses`. A later run may then flag a good notice and put off
+  the move, or move a customer a second time (bug 1 in REVIEWS.md).
 - They cover calls that return. `Planner.decide` is proved to end, but the bundle search has no limit
   on its time or memory. Working out a price path and laying out the tables are proved not to panic.
   Elsewhere, indexes and arithmetic are checked at run time, where the compiler can't prove them.
