@@ -95,3 +95,96 @@ the example's rules, except where they say otherwise.
    ten and every add-on free, took 33 s and 3.7 GB. With prices on those add-ons, it took 0.02 s.
 6. **A path has no horizon.** A cap written as `0.15`, meaning 15%, is taken as 0.15%. Then 10,000
    `classic` customers get 3.7 million notices, over more than three centuries, in a report of 185 MB.
+
+## 2027-01-07, of 820373f
+One new bug, of time and memory. No new wrong price or date was found. The code is as it was at the
+review above, so its two bugs are still open, and the numbers here go on from its own.
+
+### What was tried
+- 900 customers, run daily for three and a half years with the plan carried out, while list prices,
+  guarantees, events and `uses` changed and notices were withdrawn. None of the 3,241 steps that were
+  taken broke a lock, a cap, the twelve months or its notice.
+- Reordering customers, old plans, guarantees, events and notices, and repeating grants and events.
+  No answer changed.
+- Catalogs made of separate products, whose cheapest bundle is easy to work out, with the features in
+  three orders.
+- 100,000 old plans, 100,000 guarantees, 3,000 add-ons and 90,000 notices. Each took under a second.
+- Other spellings of prices and dates, Latin-1 and UTF-16, a file twice over or inside another, the two
+  files swapped, and ids that look like the report's own lines. Each was read rightly or refused.
+- Acting on "Notices to correct", slips in a record, and the library with plain `json.decode`.
+
+### Bug 3: features in alphabetical order turn 0.02 s into three minutes
+This writes a catalog of separate products. Each has a viewer and three options, sold singly or as a
+pack of the viewer and one option. No pack has more than two features or spans two products, and
+nothing is free. Each customer uses every feature but one, and no two are alike.
+
+```python
+import json, sys
+products, customers = int(sys.argv[1]), int(sys.argv[2])
+def sold(id, price, features): return {"id": id, "prices": {"monthly": price}, "features": features}
+features, add_ons = [], []
+for n in range(products):
+    view, options = f"view-{n}", [f"{name}-{n}" for name in ["api", "export", "import"]]
+    features += [view] + options
+    add_ons.append(sold(view, 5, [view]))
+    for price, option in enumerate(options, 2):
+        add_ons += [sold(option, price, [option]), sold(f"{option}-pack", price + 4, [view, option])]
+json.dump({"policy": {"notice_days": 30, "cap": {"percent": 15}},
+           "old_catalog": {"plans": {"all": {"period": "monthly", "price": 300, "features": features}}},
+           "new_catalog": {"plans": [sold("basic", 10, [])], "add_ons": add_ons}}, open("rules.json", "w"))
+for name, order in [("grouped", features), ("sorted", sorted(features))]:
+    json.dump([{"id": str(n), "plan": "all", "billing_anchor": "2020-01-15",
+                "uses": [each for each in order if each != features[n]]}
+               for n in range(customers)], open(f"{name}.json", "w"))
+```
+
+Give it `18 72`, and run `migrate rules.json grouped.json --today 2027-01-06 --json`. Then do the same
+with sorted.json, which differs only in the order of each `uses`.
+
+**Right answer:** well under a second for both. An export could well sort its features, and nothing
+gives their order a meaning. The owner has accepted a slow search for a very hard customer, but these
+aren't hard: each product can be priced by itself, and the program is quick in the other order.
+README.md says to expect about 5 s for 100 features in packs of three or five, and calls free add-ons
+the worst case.
+
+**What it did:** grouped.json took 0.02 s, and sorted.json took 3 min 15 s for the same list prices.
+One customer who uses every feature takes under 0.01 s when they're grouped. Sorted, each further
+product doubles the time and the memory, so take care above 21:
+
+| Products | Features | Time | Memory |
+|-|-|-|-|
+| 18 | 72 | 4 s | 1.0 GB |
+| 20 | 80 | 16 s | 4.3 GB |
+| 21 | 84 | 37 s | 8.9 GB |
+
+It also happens with random prices. Unlike bug 2, it doesn't need customers who are alike.
+
+### For the owner to decide
+An owner could have wanted each of these, so they aren't counted as bugs, but each could hurt. They use
+the example's rules and the day 2027-01-06, except where they say otherwise.
+
+7. **Correcting a notice can cost a year.** In example/later-customers.json, cho was told 95.00 for
+   2027-07-01, and will pay 90.85. Staff send the correction on 2027-06-10, and record it as README.md
+   says. Beside the first notice, it stops the whole run: "two notices are for 2027-07-01". In place of
+   the first, it "didn't give full notice", and the move slips to 2028-07-01. How should a correction
+   be recorded?
+8. **A feature that keeps its name always counts as kept, whatever `equivalents` says.** Add
+   `"mail": []` to say that nothing replaces the old mail. A `classic` customer whose guarantee protects
+   `mail` is still moved to basic + efax, with no note. Naming a dearer replacement there is passed over
+   too. Neither README.md nor NOTES.md says so. Should an entry overrule the name?
+9. **The library doesn't warn against plain `json.decode`.** README.md says just "decode them from
+   JSON". Read that way, bob with `guarantee` in place of `guarantees` loses his lock for life, and rises
+   from 7.50 to 14.00. The command uses `json.decode_strict`, which refuses it.
+10. **A protected feature can go without a word.** A `classic` customer with no `uses` holds a guarantee
+    that protects `sso`, which a promotion gave them, but nobody listed it in `extras`. They're moved to
+    basic + efax, and the report doesn't mention `sso`. That's the owner's rule. Should a protection that
+    doesn't count be shown?
+11. **A customer who has upgraded is moved back down.** A `classic` customer with no `uses` has
+    `moved_to` team + efax + sso, at 34.00. They're moved to basic + efax, and `api` and `sso` aren't
+    reported as lost.
+12. **A slip in a notice's price lasts for years, and isn't flagged.** A `classic` customer is recorded as
+    told 1.48, for 11.48. They fall from 9.99 to 1.48, and reach 14.00 in 2043, with nothing to correct.
+    Told 0, they stay free for good. Should a notice below both their price and the list price be shown?
+13. **An impossible date in a record is accepted.** A `last_rise_on` of 2062-02-15 holds off every rise
+    until 2063. A notice sent on 2027-01-10 for 2026-02-15, meaning 2027, is ignored as past, so a run on
+    2027-02-01 puts that yearly customer's move off to 2028-02-15. Should these be refused?
