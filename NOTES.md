@@ -1,10 +1,7 @@
 # Notes
 
 ## Open questions about the spec
-- What if the last open day for a notice is already past? That can happen only in a run on a closed
-  day. On Saturday 2027-01-16, a renewal on 2027-02-15 would need its notice on Friday the 15th, and
-  Monday is too late. Rule 2 comes first, so the step waits for the first renewal whose notice can
-  still go out on an open day. For a yearly customer, that's a year later. Is that what you want?
+None.
 
 ## Rules that must always hold
 1. My price never rises while I hold a valid price lock.
@@ -51,6 +48,9 @@
   notice, which may run during a lock.
 - A notice date is the last open day to send it: 30 days' notice of January 31 is due on January 1,
   or if that's closed, on the last open day before it, however far back.
+- A step waits for the first renewal whose notice can still go out on an open day, even for a year, and
+  even if the price would fall. With weekends closed, a run on Saturday 2027-01-16 passes over a renewal
+  on 2027-02-15, whose notice was due on Friday the 15th.
 - A step may take effect on a closed day. A notice that went out counts from `sent_on`, even if that
   day was closed, or is after the step's notice date.
 - A `closed` that leaves no day open is refused, whether by its weekdays alone or with its dates.

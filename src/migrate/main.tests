@@ -584,3 +584,16 @@ test "a run on a closed day keeps a step whose notice can go out when we open" w
     expect notice_rows("bob", "2027-01-09") == ["2027-01-11 bob 2027-02-10 new plan, still 7.50"]
   })
 }
+
+test "a step waits for an open day even for a year, and even if the price would fall"
+    with scenarios {
+  ida = `[{"id": "ida", "plan": "annual-promo", "billing_anchor": "2020-02-15", "price": 150}]`
+  with_example(() => {
+    close(weekends)
+    write_file("customers.json", ida)
+    expect notice_rows("ida", "2027-01-15")
+      == ["2027-01-15 ida 2027-02-15 new plan, 150.00 > 100.00"]
+    expect notice_rows("ida", "2027-01-16")
+      == ["2028-01-14 ida 2028-02-15 new plan, 150.00 > 100.00"]
+  })
+}
