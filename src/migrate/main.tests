@@ -597,3 +597,76 @@ test "a step waits for an open day even for a year, and even if the price would 
       == ["2028-01-14 ida 2028-02-15 new plan, 150.00 > 100.00"]
   })
 }
+
+// ---- A rise that may not have been recorded
+
+const on_efax = `"moved_to": {"plan": "basic", "add_ons": ["efax"]}`
+
+fn to_check(day: Str) -> List<Text> { ["Records to check: 1", "fay {day}"] }
+
+test "a past notice of a rise that last_rise_on lacks is warned of, and the path stays"
+    with scenarios {
+  fields: List<Str> = [on_efax, `"price": 11.48`, told([notice])]
+  with_example(() => {
+    unwarned = run_fay(fields[..2], "2027-02-16").stdout
+    warning = """
+
+      Records to check: 1
+      customer  may have risen on
+      fay       2027-02-15
+
+      """
+    expect run_fay(fields, "2027-02-16") == CommandResult { stdout: unwarned + warning }
+    expect run_fay(fields, "2027-02-16", "--json").stdout
+      == `{"customer":"fay","old_plan":"classic","period":"monthly","outcome":`
+        + `{"moved":{"plan":"basic","add_ons":["efax"],"list_price":14.00,"lost_features":[],`
+        + `"path":{"steps":[`
+        + `{"notice_on":"2027-03-16","on":"2027-04-15","from":11.48,"to":13.20},`
+        + `{"notice_on":"2028-03-16","on":"2028-04-15","from":13.20,"to":14.00}]}}},`
+        + `"may_have_risen_on":"2027-02-15"}`
+        + "\n"
+  })
+}
+
+test "the warning lasts while the next rise is within twelve months" with scenarios {
+  fields: List<Str> = [on_efax, `"price": 11.48`, told([notice])]
+  with_example(() => {
+    soon = tables(fields, "2027-12-16")
+    expect soon.has("2027-12-16 fay 2028-01-15 11.48 > 13.20")
+    expect soon.ends_with(to_check("2027-02-15"))
+    later = tables(fields, "2027-12-17")
+    expect later.has("2028-01-16 fay 2028-02-15 11.48 > 13.20")
+    expect not later.has("Records to check: 1")
+  })
+}
+
+test "a rise that's on record isn't warned of" with scenarios {
+  today = each("2027-02-16", "2027-12-16", "2027-12-17")
+  with_example(() => {
+    expect tables([has_moved, `"price": 11.48`, told([notice])], today)
+      == tables([has_moved, `"price": 11.48`], today)
+  })
+}
+
+test "a second rise that isn't on record is warned of, whichever notice is listed first"
+    with scenarios {
+  second = notice.replace("2027", "2028").replace("11.48", "13.20")
+  both = if each(true, false) { told([notice, second]) } else { told([second, notice]) }
+  with_example(() => {
+    expect tables([has_moved, `"price": 13.20`, both], "2028-02-16")
+      == [
+        "Already moved: 1",
+        "fay classic basic + efax monthly 13.20 > 14.00",
+        "Notices: 1",
+        "2028-03-16 fay 2028-04-15 13.20 > 14.00",
+      ] + to_check("2028-02-15")
+  })
+}
+
+test "a first notice that's not above the old plan's price isn't warned of" with scenarios {
+  price = each("9.99", "8.62")
+  fields: List<Text> = [on_efax, "\"price\": {price}", told_with("11.48", price)]
+  with_example(() => {
+    expect not tables(fields.map(field => field[..]), "2027-02-16").has("Records to check: 1")
+  })
+}
