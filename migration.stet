@@ -68,6 +68,7 @@ pub data Decision {
   period: Period,
   outcome: Outcome,
   to_correct: List<Correction> = [],
+  may_have_risen_on: Date? = none,  // a rise that `last_rise_on` may lack, if the next is too near
 } where if outcome is :moves(move) { not move.path.steps.is_empty() }, "a move needs a step"
 
 pub Customer is Json
@@ -268,6 +269,12 @@ pub fn Planner.decide(self, customer: Customer) -> Decision fails CustomerError 
           result.to_correct, customer, price, result.outcome, terms.notice_days, @today,
         )
       })
+  }
+
+  // A rise that only a past notice shows is never followed too soon without a warning.
+  claim if succeeds {
+    @rules.old_catalog.plans.get(customer.plan) is some(plan)
+      and is_right_warning(result.may_have_risen_on, customer, plan, result.outcome, @today)
   }
 
   old_plan = @rules.old_catalog.plans.get(customer.plan)

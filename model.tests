@@ -7,7 +7,7 @@ import ./fixtures { date, days_after }
 import ./guarantees { Event, Grant, Guarantee, Policy }
 import ./history { Selection, SentNotice }
 import ./migration { Correction, Customer, Decision, Move, Planner, Why }
-import ./money { Cap, Money, Percent }
+import ./money { Amount, Cap, Money, Percent }
 import ./open_days { Closed, Weekday }
 import ./price_path { Hold, Step }
 import ./rules { OldCatalog, OldPlan, Rules }
@@ -106,7 +106,14 @@ data Letter {
   names: Named,
 }
 
-data History { moved_to: Named? = none, letters: [Letter?; 4] = [none; 4] }
+// A notice for a day that's gone, at about the price that the customer pays now.
+data OldLetter { months_ago: Int where 0 <= it <= 13, extra_cents: Int where -1 <= it <= 1 }
+
+data History {
+  moved_to: Named? = none,
+  letters: [Letter?; 4] = [none; 4],
+  old_letters: [OldLetter?; 3] = [none; 3],
+}
 
 fn World.first_day(self) -> Date { date(@today.text) }
 
@@ -288,6 +295,12 @@ fn World.record(self, history: History) -> Customer {
     })
   }
 
+  for letter in history.old_letters.filter_map(each => each) {
+    on = @day(When { months: -letter.months_ago, days: -1 })
+    to = Money.of(Money.units(cents) + Amount.units(letter.extra_cents)) else continue
+    customer.notices.push(SentNotice { sent_on: days_after(on, -30), on, to, plan: "0" })
+  }
+
   customer
 }
 
@@ -440,6 +453,19 @@ fn fault_in(notice: SentNotice, chosen: Selection?, due: Date) -> Why? {
   if notice.sent_on > due { :too_late } else { none }
 }
 
+fn World.warnings(self, customer: Customer, steps: [Step]) -> List<Date> {
+  past = customer.notices.filter(notice => notice.on < @first_day())
+  suspects = past.filter(notice => {
+    earlier = past.filter(other => other.on < notice.on).map(other => other.to.units)
+    notice.to.units == @old_cents(@own_dollars else @plan_dollars)
+      and notice.to.units > (earlier.max() else @old_cents(@plan_dollars))
+      and not (customer.last_rise_on is some(last) and last >= notice.on)
+      and steps.any(step => step.to > step.from and not has_passed(12, notice.on, step.on))
+  })
+
+  Set.of(suspects.map(notice => notice.on)).keys()
+}
+
 fn World.expect_path(self, valid: [Promise], move: Move, walk: Walk) {
   steps = move.path.steps.filter(step => step.on <= walk.end)
   expect steps == walk.steps
@@ -470,6 +496,7 @@ fn expect_agreement(world: World, history: History = History {}) {
   outcome = decision.outcome
   if outcome is :stays(_) {
     expect decision.to_correct == world.walk(customer, none, 0).to_correct
+    expect decision.may_have_risen_on is none
   }
 
   stranded = protected.filter(feature => not keep(world.products(), feature))
@@ -503,6 +530,7 @@ fn expect_agreement(world: World, history: History = History {}) {
   expect move.list_price.units == cents
   expect is_each_once(move.lost_features, used.filter(feature => not needed.has(feature)))
   expect decision.to_correct == walk.to_correct
+  expect [decision.may_have_risen_on].filter_map(day => day) == world.warnings(customer, walk.steps)
   world.expect_path(valid, move, walk)
 }
 
@@ -613,6 +641,17 @@ test "a notice for the calendar's last renewal agrees with the model" {
   expect_agreement(world, History { moved_to, letters: [letter, none, none, none] })
 }
 
+// The old plan is 6.93 or 7.92, and the customer pays 7.92. The first rise is a month from today.
+test "a warning agrees with the model, whatever the earlier notice and the last rise" {
+  months_ago = each(0, 10, 11)
+  last_rise = each(none, some(When { months: -months_ago, days: each(-2, -1) }))
+  base = simple_world(:monthly, none)
+  world = World { ..base, plan_dollars: each(7, 8), own_dollars: 8, last_rise }
+  other = OldLetter { months_ago: months_ago + each(0, 2), extra_cents: each(-1..=1) }
+  old_letters = [OldLetter { months_ago, extra_cents: 0 }, other, none]
+  expect_agreement(world, History { old_letters })
+}
+
 // Today is a Wednesday, and the first notice is due within three days of it, unless that's closed.
 fn world_with_closed_days() -> World {
   weekdays: [Weekday?; 6] = each(
@@ -715,4 +754,41 @@ test "a later run gives the steps that remained after two notices" {
 
 test "a later run gives the steps that remained, even on a closed day" {
   expect_later_runs_to_agree(world_with_closed_days(), History {})
+}
+
+// ---- A record that lacks its last rise
+
+// This doesn't use the rule for a warning, since it knows when the price really rose. The customer
+// starts at the old plan's price, and all of their notices are kept, so the record can show it.
+fn expect_forgotten_rises_to_be_warned_of(world: World) {
+  var customer = Customer { ..world.first_record(), price: none }
+  customer.events.retain(event => event.on <= world.first_day())
+  first = world.real_decision(customer, world.first_day())
+  move = first.outcome.move() else return
+  var rise_before = customer.last_rise_on
+  for rise in move.path.steps.filter(step => step.to > step.from).first_items(3) {
+    for today in [1, 40, 320, 370].filter_map(count => rise.on.plus_days(count)) {
+      (record, _) = carry_out(customer, move, rise.on, rise.on)
+      expect world.real_decision(record, today).may_have_risen_on is none
+      for last_rise_on in [rise_before, none] {
+        later = world.real_decision(Customer { ..record, last_rise_on }, today)
+        is_too_soon = later.outcome.move() is some(again) and again.path.steps.any(step => {
+          step.to > step.from and not has_passed(12, rise.on, step.on)
+        })
+
+        expect later.may_have_risen_on == if is_too_soon { some(rise.on) } else { none }
+      }
+    }
+
+    rise_before = rise.on
+  }
+}
+
+test "a forgotten rise is never followed too soon without a warning" (world: World) {
+  expect_forgotten_rises_to_be_warned_of(world)
+}
+
+test "a forgotten rise is warned of, whether or not it came with the move" {
+  world = simple_world(each(Period.all), each(none, some(Term.months(20))))
+  expect_forgotten_rises_to_be_warned_of(World { ..world, plan_dollars: 6 })
 }

@@ -393,6 +393,48 @@ spec fn lists_corrections(
     and every at in 1..listed.size { listed[at - 1].on <= listed[at].on }
 }
 
+// Says that the notice is past, and looks like a rise to today's price that `last_rise_on` lacks.
+spec fn shows_unrecorded_rise(
+  notice: SentNotice,
+  customer: Customer,
+  plan: OldPlan,
+  today: Date,
+) -> Bool {
+  notice.on < today
+    and notice.to == recorded_account(customer, plan).price
+    and (every other in customer.notices {
+      if other.on < notice.on { notice.to > other.to }
+    })
+    and (notice.to > plan.price or any other in customer.notices { other.on < notice.on })
+    and if customer.last_rise_on is some(last) { last < notice.on }
+}
+
+spec fn rises_within_a_year(outcome: Outcome, day: Date) -> Bool {
+  outcome is :moves(move) | :moved(move)
+    and any step in move.path.steps { step.to > step.from and not is_a_year_after(day, step.on) }
+}
+
+// Says that each notice that calls for a warning has one, and that no other date does.
+spec fn is_right_warning(
+  warning: Date?,
+  customer: Customer,
+  plan: OldPlan,
+  outcome: Outcome,
+  today: Date,
+) -> Bool {
+  (every notice in customer.notices {
+    if shows_unrecorded_rise(notice, customer, plan, today)
+        and rises_within_a_year(outcome, notice.on) {
+      warning == notice.on
+    }
+  })
+    and if warning is some(day) {
+      rises_within_a_year(outcome, day) and any notice in customer.notices {
+        notice.on == day and shows_unrecorded_rise(notice, customer, plan, today)
+      }
+    }
+}
+
 spec fn has_repeated_id(customers: [Customer]) -> Bool {
   any at, customer in customers {
     any before in 0..at { customers[before].id == customer.id }
