@@ -1,7 +1,10 @@
 # Notes
 
 ## Open questions about the spec
-None.
+- Should a notice for today be able to raise the warning of an unrecorded rise? The ticket says "a past
+  notice", and one for today is still pending, so it doesn't. If fay's new price is recorded on
+  2027-02-15 with no `last_rise_on`, that day's run raises her again in April with no warning, and
+  only the runs from the next day on warn.
 
 ## Rules that must always hold
 1. My price never rises while I hold a valid price lock.
@@ -69,7 +72,8 @@ None.
 - An unknown field, plan, feature, guarantee or kind of event, or a repeated id, stops the command
   before it prints anything.
 - A run knows only what the customer's record says. A notice that's past doesn't stand in for
-  `moved_to`, `price` or `last_rise_on`.
+  `moved_to`, `price` or `last_rise_on`. It can only raise the warning that README.md describes, and
+  does so whatever bundle it names, and whether or not the customer has moved.
 - A pending notice that's late, or names another bundle, still keeps any new step from coming on or
   before its date, until it's deleted.
 - A notice for less than the customer pays lowers their price, even under a lock. A fall doesn't start

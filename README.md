@@ -41,7 +41,7 @@ The program remembers nothing, so keep each customer's record up to date between
 | When | Record |
 |-|-|
 | A notice goes out | Add it to `notices`: the day it was sent, the renewal, the price and the bundle. A notice of a price alone names the bundle too |
-| A notice is withdrawn | Delete it. One whose date has passed is ignored, and can be left or deleted |
+| A notice is withdrawn | Delete it. Leave one that took effect: it changes no path, but it can show a rise that wasn't recorded |
 | They move | `moved_to` and `price`. Leave `plan` as the old plan, which still gives their period and features |
 | Their price changes | `price`, and `last_rise_on` if it rose |
 
@@ -89,6 +89,31 @@ A pending notice needs correcting if, on its date, the customer won't be on its 
 In JSON, their line has `to_correct`, a list of `{"on": DATE, "why": REASON}`. The reason is the first
 that applies of `stays`, `other_bundle`, `too_late` and `lower_price`. The two tables, and these
 fields, appear only when they have something in them.
+
+### Records to check
+If a rise is missing from `last_rise_on`, the next one can come within weeks. A run warns of that when
+all of these are true of a past notice:
+- Its price is what the customer pays now.
+- That's above the price in every notice for an earlier date or, if there's none, above the old plan's.
+- `last_rise_on` is missing, or is before its date.
+- The path has a rise less than twelve months after its date.
+
+The decision and its JSON line then have that date as `may_have_risen_on`, and a last table lists those
+customers in their order. The field and the table appear only when they're needed:
+
+    Records to check: 1
+    customer  may have risen on
+    fay       2027-02-15
+
+**The warning changes neither the path nor the exit code,** so mend the record and run again before you
+send that customer's notice. A record can't always show a rise, and there's no warning if:
+- The notice was deleted or never recorded, or is for today, and so is still pending.
+- The customer pays something other than the notice's price, as when it was over their cap.
+- It's their first notice, and they rose from a price of their own to no more than the old plan's.
+- An earlier notice had the same price or a higher one, as when a price fell and then rose.
+
+It can also warn of a rise that never happened. One case is a customer who already paid more than the
+old plan's price, and whose first notice kept or lowered it.
 
 ### Input
 Start from the files in example/. A field marked `?` may be left out. A price is for one bill, with at
@@ -207,6 +232,7 @@ lookups that the code uses.
 - A customer is reported as already moved just when `moved_to` is the chosen bundle.
 - `to_correct` has just the pending notices that won't come true, by date, each with the first reason
   that applies.
+- A decision has `may_have_risen_on` just when "Records to check" says, and it's that notice's date.
 - If notices go out on their dates and the record is kept up to date, a later run gives exactly the
   steps that remained. That's proved of the price path alone (later_runs.stet), given the same bundle,
   list price, lock, caps, notice period and closed days. That a later run has those again, when
@@ -227,7 +253,8 @@ lookups that the code uses.
 ### Where the proofs stop
 - They begin at `Rules` and `Customer` values, and end at `Decision` and `Notice` values.
 - They take each record as complete. An earlier rise counts toward the twelve months only if it's in
-  `last_rise_on`, even where a past notice shows it. Without that, the price can rise again in weeks.
+  `last_rise_on`, even where a past notice shows it. Without that, the price can rise again in weeks,
+  and "Records to check" says when you'd be warned.
 - They don't say which add-ons win when two sets have the same plan, price and number of add-ons.
   Today that can change with the order of `uses`. A later run may then flag a good notice and put off
   the move, or move a customer a second time (bug 1 in REVIEWS.md).
@@ -246,7 +273,8 @@ lookups that the code uses.
 
 Two more checks are written apart from both the code and its claims. model.tests compares whole
 decisions with a slow model, on generated customers, catalogs, guarantees, notices and closed days.
-It also carries out each plan, and runs it again on the days around its first notices and steps.
+It also carries out each plan, and runs it again on the days around its first notices and steps,
+and with each rise left out of the record.
 test/large.py audits the built program's JSON and tables for 100,000 customers with guarantees and
 events, including that each list price is the lowest, and then a second run five months later.
 test/large_closed.sh does the same with weekends, holidays and a closure of twenty years.

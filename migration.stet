@@ -1,7 +1,7 @@
 // The library's entry point: decides whether each customer moves, to what, when and at what price.
 pub module
 
-part corrections, promises
+part corrections, promises, warnings
 
 import json { Json }
 import time { Date }
@@ -318,12 +318,14 @@ pub fn Planner.decide(self, customer: Customer) -> Decision fails CustomerError 
   }
 
   to_correct = corrections(customer, account.price, outcome, terms.notice_days, @today)
+  may_have_risen_on = rise_to_check(customer, old_plan, outcome, @today)
   Decision {
     customer: customer.id,
     old_plan: customer.plan,
     period: old_plan.period,
     outcome,
     to_correct,
+    may_have_risen_on,
   }
 }
 

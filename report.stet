@@ -65,7 +65,9 @@ pub fn as_text(decisions: [Decision]) -> Text {
   var moves: List<List<Text>> = [["customer", "from", "to", "billed", "price path", "notes"]]
   var moved = moves
   var stays: List<List<Text>> = [["customer", "plan", "reason"]]
+  var to_check: List<List<Text>> = [["customer", "may have risen on"]]
   for decision in decisions {
+    if decision.may_have_risen_on is some(day) { to_check.push([decision.customer, "{day}"]) }
     match decision.outcome {
       :moves(move) => moves.push(move_row(decision, move))
       :moved(move) => moved.push(move_row(decision, move))
@@ -82,6 +84,7 @@ pub fn as_text(decisions: [Decision]) -> Text {
   sections.push(section("Can't be moved", stays))
   to_correct = correction_rows(decisions)
   if to_correct.size > 1 { sections.push(section("Notices to correct", to_correct)) }
+  if to_check.size > 1 { sections.push(section("Records to check", to_check)) }
   sections.join("\n")
 }
 

@@ -95,7 +95,7 @@ fn told_of_team(on: Str) -> SentNotice {
   SentNotice { sent_on: date("2027-01-01"), on: date(on), to: 13, plan: "team" }
 }
 
-test "the notices to correct come last, in order of date and then of customer" {
+test "the notices to correct follow those who stay, in order of date and then of customer" {
   zoe = Customer {
     ..ann,
     id: "zoe",
@@ -113,6 +113,23 @@ test "the notices to correct come last, in order of date and then of customer" {
     2027-03-15  zoe       it doesn't name the chosen bundle
     2027-03-15  ann       it doesn't name the chosen bundle
     2027-04-15  zoe       it doesn't name the chosen bundle
+
+    """)
+}
+
+fn risen_on(id: Str, on: Str) -> Customer {
+  Customer { ..ann, id, price: 13, notices: [told_of_team(on), told_of_team("2027-03-15")] }
+}
+
+test "the records to check come last, in the customers' order" {
+  customers: List<Customer> = [risen_on("zoe", "2026-12-15"), ann, risen_on("abe", "2026-11-15")]
+  expect as_text(decisions_for(customers)).ends_with("""
+    2027-03-15  abe       it doesn't name the chosen bundle
+
+    Records to check: 2
+    customer  may have risen on
+    zoe       2026-12-15
+    abe       2026-11-15
 
     """)
 }
