@@ -3,7 +3,7 @@ pub module
 
 import json { Json }
 import ./billing { Period }
-import ./cover { Cover, Market, left_after }
+import ./cover { Cover, Market, left_after, wins_tie }
 import ./money { Money }
 
 // The price of one bill, for each period that a product is sold by.
@@ -137,15 +137,41 @@ spec fn is_cheapest_for(
   every picks: [Size] {
     if catalog.plans.get(at) is some(plan) and is_suitable(catalog, plan, picks, features, period) {
       answer is some(bundle)
-        and ranks_first(bundle, list_cents(catalog, plan, picks, period), picks.size, at)
+        and ranks_first(bundle, list_cents(catalog, plan, picks, period), picks, at)
     }
   }
 }
 
-// Compares a bundle with a rival by price, then by number of add-ons, and then by the plan's place.
-spec fn ranks_first(bundle: Bundle, cents: Int, add_ons: Int, plan: Int) -> Bool {
+// Compares a bundle with a rival by price, by number of add-ons, by the plan's place, and then by
+// the add-ons' places.
+spec fn ranks_first(bundle: Bundle, cents: Int, picks: [Size], plan: Int) -> Bool {
   if bundle.price.units != cents { return bundle.price.units < cents }
-  if bundle.add_ons.size != add_ons { bundle.add_ons.size < add_ons } else { bundle.plan <= plan }
+  if bundle.add_ons.size != picks.size { return bundle.add_ons.size < picks.size }
+  if bundle.plan != plan { bundle.plan < plan } else { wins_tie(bundle.add_ons, picks) }
+}
+
+// The ranking leaves the search no choice, so it can't matter how the features are listed.
+pub proof fn one_bundle_is_cheapest(
+  catalog: Catalog,
+  period: Period,
+  features: [Text],
+  reordered: [Text],
+  answer: Bundle?,
+  other_answer: Bundle?,
+) {
+  require every feature in features { reordered.has(feature) }
+  require every feature in reordered { features.has(feature) }
+  require is_genuine(catalog, answer, features, period)
+  require is_cheapest(catalog, answer, features, period)
+  require is_genuine(catalog, other_answer, reordered, period)
+  require is_cheapest(catalog, other_answer, reordered, period)
+
+  claim (answer is none) == (other_answer is none)
+  claim if answer is some(a) and other_answer is some(b) {
+    a.plan == b.plan
+      and a.price == b.price
+      and every pick: Size { a.add_ons.has(pick) == b.add_ons.has(pick) }
+  }
 }
 
 pub fn Prices.per(self, period: Period) -> Money? {

@@ -39,6 +39,13 @@ pub spec fn is_sound(market: Market, needs: [Size], answer: Cover?) -> Bool {
   }
 }
 
+// Says that the first offer that only one of the two has, if there is one, is in `picks`.
+pub spec fn wins_tie(picks: [Size], rival: [Size]) -> Bool {
+  (every offer in rival { picks.has(offer) }) or any first in picks {
+    not rival.has(first) and every offer in rival { offer > first or picks.has(offer) }
+  }
+}
+
 // Says that the answer is cheaper than the rival, or as cheap with no more offers.
 pub spec fn is_no_worse(market: Market, answer: Cover?, rival: [Size]) -> Bool {
   cents = total_cents(market, rival)

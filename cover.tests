@@ -31,20 +31,22 @@ test "the search agrees with trying every subset" (
   cents: [SmallPrice?; 7],
   wanted: List<[SmallOffer; 3]>,
 ) {
-  var best: (Int, Int)? = none
+  // Of two sorted lists of one size, the lesser has the first offer that only one of them has.
+  var best: (Int, Int, List<Size>)? = none
   for subset in 0..128 {
-    picks = [0, 1, 2, 3, 4, 5, 6].filter(offer => ((subset >> offer) & 1) == 1)
+    picks = List.filled_by(7, at => Size(at)).filter(offer => ((subset >> offer) & 1) == 1)
     prices = picks.filter_map(pick => cents[pick])
     if prices.size < picks.size { continue }
     if not wanted.all(offers => offers.any(offer => picks.has(offer))) { continue }
-    score = (prices.sum(price => Int(price)), Int(picks.size))
-    if score < (best else (100, 0)) { best = score }
+    score = (prices.sum(price => Int(price)), Int(picks.size), picks)
+    if not (best is some(other) and other < score) { best = score }
   }
 
   var market = Market { prices: [], providers: [] }
   for price in cents { market.prices.push(price.map(units => Money.units(units))) }
   for offers in wanted { market.providers.push(offers.map(offer => Size(offer))) }
-  expect cover_all(market).map(cover => (cover.price.units, Int(cover.picks.size))) == best
+  expect cover_all(market).map(cover => (cover.price.units, Int(cover.picks.size), cover.picks))
+    == best
 }
 
 // Taken in their given order, these needs would leave 2^40 different lists unmet.

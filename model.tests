@@ -1,5 +1,6 @@
 // Compares whole decisions with a slow model, which is written from the rules' words and calls none
 // of the library's functions. It would notice a rule that the code and its claims both have wrong.
+import random
 import time { Date }
 import ./billing { Period }
 import ./catalog { AddOn, Catalog, Plan, Prices }
@@ -283,11 +284,11 @@ fn World.record(self, history: History) -> Customer {
     on = @renewal(first + letter.renewal) else continue
     if on >= @first_day() and customer.notices.any(notice => notice.on == on) { continue }
 
-    due = days_after(on, letter.slip - (letter.lead_weeks.map(weeks => weeks * 7) else 30))
+    due = on.plus_days(letter.slip - (letter.lead_weeks.map(weeks => weeks * 7) else 30))
     base = letter.dollars.map(dollars => @old_cents(dollars)) else cents
     bundle = @selection(letter.names)
     customer.notices.push(SentNotice {
-      sent_on: if due < @first_day() { due } else { @first_day() },
+      sent_on: if due is some(day) and day < @first_day() { day } else { @first_day() },
       on,
       to: Money.units(base + letter.dimes * 10),
       plan: bundle.plan,
@@ -335,8 +336,8 @@ fn World.protection_counts(self, feature: Feature) -> Bool {
 
 data Choice { cents: Int, plan: Text, add_ons: List<Text> }
 
-// Tries every plan with every subset of the add-ons, and returns those that tie for the best.
-fn World.best_choices(self, needed: [Feature]) -> List<Choice> {
+// Tries every plan with every subset of the add-ons.
+fn World.best_choice(self, needed: [Feature]) -> Choice? {
   var choices = List<Choice>()
   for at, plan in @plans {
     for subset in 0..16 {
@@ -352,11 +353,13 @@ fn World.best_choices(self, needed: [Feature]) -> List<Choice> {
     }
   }
 
-  best = choices.map(choice => choice.rank()).min()
-  choices.filter(choice => choice.rank() == best)
+  choices.min_by(choice => choice.rank())
 }
 
-fn Choice.rank(self) -> (Int, Int, Text) { (@cents, @add_ons.size, @plan) }
+// Of two bundles that first differ in one add-on, the one that has it ranks first.
+fn Choice.rank(self) -> (Int, Int, Text, List<Bool>) {
+  (@cents, @add_ons.size, @plan, List.filled_by(4, at => not @add_ons.has("{at}")))
+}
 
 fn World.is_locked(self, valid: [Promise], day: Date) -> Bool {
   valid.any(
@@ -507,16 +510,13 @@ fn expect_agreement(world: World, history: History = History {}) {
 
   used = if world.uses is some(own) { copy own[..] } else { copy world.plan_features[..] }
   needed = protected + used.filter(feature => keep(world.products(), feature))
-  choices = world.best_choices(needed)
-  if choices.is_empty() {
+  choice = world.best_choice(needed) else {
     expect outcome is :stays(:not_sold_together(listed)) and is_each_once(listed, needed)
     return
   }
 
-  // Add-ons can tie, so the model takes the bundle from a run with no history, if it's a best one.
-  chosen = world.selection(:chosen)
-  cents = choices[0].cents
-  expect choices.has(Choice { cents, plan: chosen.plan, add_ons: chosen.add_ons })
+  chosen = Selection { plan: choice.plan, add_ons: choice.add_ons }
+  cents = choice.cents
   walk = world.walk(customer, chosen, cents)
   has_moved = is_same(customer.moved_to, chosen.plan, chosen.add_ons)
   if walk.steps.is_empty() and not has_moved {
@@ -546,6 +546,53 @@ test "a decision agrees with the model" (world: World) {
 test "a migration that's under way agrees with the model" (world: World, history: History) {
   expect_agreement(World { ..world, office: Office {} }, history)
   expect_agreement(world, history)
+}
+
+// A generated world seldom has a tie, so here the plans have nothing that's used, and the add-ons
+// share out three features at one price.
+fn World.with_ties(self, edit rng: random.Rng) -> World {
+  var world = self
+  for edit plan in world.plans { plan.features = [:new_e; 2] }
+  for edit add_on in world.add_ons {
+    add_on = @add_ons[0]
+    for edit feature in add_on.features { feature = [Current.a, :c, :new_d][rng.below(3)] }
+  }
+
+  world
+}
+
+test "the order of a customer's features changes nothing but how they're listed" (
+  world: World,
+  history: History,
+  seed: u32,
+) {
+  var rng = random.new(seed)
+  for _ in 0..8 {
+    expect_any_order_to_agree(world.with_ties(edit rng), history)
+  }
+}
+
+fn expect_any_order_to_agree(world: World, history: History) {
+  uses = [Feature.a, :c, :d]
+  tied = World { ..world, uses }
+  expect_agreement(tied, history)
+  customer = tied.record(history)
+  first = tied.real_decision(customer, tied.first_day())
+  for order in [[0, 2, 1], [1, 0, 2], [1, 2, 0], [2, 0, 1], [2, 1, 0]] {
+    reordered = Customer { ..customer, uses: names(order.map(at => uses[at])) }
+    expect with_sorted_features(tied.real_decision(reordered, tied.first_day()))
+      == with_sorted_features(first)
+  }
+}
+
+fn with_sorted_features(take decision: Decision) -> Decision {
+  match edit decision.outcome {
+    :moves(move) | :moved(move) => move.lost_features.sort()
+    :stays(:not_sold_together(features)) => features.sort()
+    :stays(_) => {}
+  }
+
+  decision
 }
 
 // A generated world seldom has a rise that waits on exactly one of these days.
