@@ -26,6 +26,7 @@
     later run gives exactly the steps that remained.
 12. No notice is ever due on a day when we're closed, and none that's still to be sent is due before
     today.
+13. The order in which my features are listed never changes my bundle, my prices or my dates.
 
 ## Other rules
 - The bundle search is exact and never gives up, so one very hard customer holds up the whole run.
@@ -66,7 +67,8 @@
 - Nothing renews before `billing_anchor`, so an anchor in the future delays the move until then.
 - Where guarantees overlap, the strictest of each kind applies, and none can weaken the policy. One
   whose `since` is in the future is honored already. A forfeit ends all of that guarantee's promises.
-- Of bundles with equal prices, the one with the fewest add-ons wins, and then the plan listed first.
+- Of bundles with equal prices, the one with the fewest add-ons wins, then the plan listed first, and
+  then the one with the first add-on in the catalog that the other lacks.
 - The calendar ends with the year 9999. A path that gets there is reported as held. A customer with no
   renewal left to move on stays, and one who has moved is held, below or above the list price.
 - An unknown field, plan, feature, guarantee or kind of event, or a repeated id, stops the command

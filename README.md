@@ -208,7 +208,9 @@ lookups that the code uses.
   price is the sum of their prices.
 - They keep every protected feature, and every used one that has an equivalent. The features reported
   as lost are exactly the other used ones.
-- No cheaper bundle keeps those features. A tie goes to the fewest add-ons, and then the first plan.
+- No cheaper bundle keeps those features. A tie goes to the fewest add-ons, then the first plan, and
+  then the bundle with the first add-on in the catalog that the other lacks. Only one bundle fits that,
+  however the features are listed.
 
 **The price path**
 - No price rises on a day that a lock covers.
@@ -255,9 +257,6 @@ lookups that the code uses.
 - They take each record as complete. An earlier rise counts toward the twelve months only if it's in
   `last_rise_on`, even where a past notice shows it. Without that, the price can rise again in weeks,
   and "Records to check" says when you'd be warned.
-- They don't say which add-ons win when two sets have the same plan, price and number of add-ons.
-  Today that can change with the order of `uses`. A later run may then flag a good notice and put off
-  the move, or move a customer a second time (bug 1 in REVIEWS.md).
 - They cover calls that return. `Planner.decide` is proved to end, but the bundle search has no limit
   on its time or memory. Working out a price path and laying out the tables are proved not to panic.
   Elsewhere, indexes and arithmetic are checked at run time, where the compiler can't prove them.

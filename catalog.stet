@@ -208,8 +208,8 @@ pub fn Catalog.has_equivalent(self, feature: Text) -> Bool {
 }
 
 // Returns none if no plan and add-ons keep all of the features. Of equal prices, the fewest add-ons
-// win, and then the plan that's listed first. A total too large to count in cents is a panic, which
-// `Rules.validate` rules out.
+// win, then the plan that's listed first, and then the first add-on that only one bundle has. A
+// total too large to count in cents is a panic, which `Rules.validate` rules out.
 pub fn Catalog.cheapest_bundle(self, features: [Text], period: Period) -> Bundle? {
   claim is_genuine(self, result, features, period)
   claim is_cheapest(self, result, features, period)

@@ -32,26 +32,34 @@ pub spec fn total_cents(market: Market, picks: [Size]) -> Int {
   picks.sum(pick => cents_of(market, pick))
 }
 
-// Says that the answer is a cover with its true price, if it's anything.
+// Says that the answer is a cover with its true price and no idle offer, if it's anything.
 pub spec fn is_sound(market: Market, needs: [Size], answer: Cover?) -> Bool {
   if answer is some(cover) {
-    is_cover(market, needs, cover.picks) and cover.price.units == total_cents(market, cover.picks)
+    is_cover(market, needs, cover.picks)
+      and cover.price.units == total_cents(market, cover.picks)
+      and every pick in cover.picks {
+        any need in needs { market.meets(pick, need) }
+      }
   }
 }
 
 // Says that the first offer that only one of the two has, if there is one, is in `picks`.
 pub spec fn wins_tie(picks: [Size], rival: [Size]) -> Bool {
+  opaque
   (every offer in rival { picks.has(offer) }) or any first in picks {
     not rival.has(first) and every offer in rival { offer > first or picks.has(offer) }
   }
 }
 
-// Says that the answer is cheaper than the rival, or as cheap with no more offers.
+// Compares the answer with a rival by price, by number of offers, and then by the offers' places.
 pub spec fn is_no_worse(market: Market, answer: Cover?, rival: [Size]) -> Bool {
-  cents = total_cents(market, rival)
-  answer is some(cover)
-    and cover.price.units <= cents
-    and if cover.price.units == cents { cover.picks.size <= rival.size }
+  answer is some(cover) and ranks_first(cover, total_cents(market, rival), rival)
+}
+
+spec fn ranks_first(cover: Cover, cents: Int, rival: [Size]) -> Bool {
+  if cover.price.units != cents { return cover.price.units < cents }
+  if cover.picks.size != rival.size { return cover.picks.size < rival.size }
+  wins_tie(cover.picks, rival)
 }
 
 spec fn is_within(cents: Int, budget: Budget) -> Bool {
@@ -102,7 +110,7 @@ fn allows(budget: Budget, price: Amount) -> Bool { price <= (budget else price) 
 pub fn left_after(price: Money, budget: Budget) -> Budget { (try budget) - price }
 
 // Returns none if the needs can't all be met within the budget. Of equal prices, the fewest offers
-// win.
+// win, and then the cover with the first offer that the other lacks.
 pub fn Market.cheapest_cover(self, needs: [Size], budget: Budget = none) -> Cover? {
   claim is_sound(self, needs, result) and is_unbeaten(self, needs, budget, result)
 
@@ -170,6 +178,19 @@ fn Market.search(self, needs: [Size], budget: Budget, edit answers: Answers) -> 
     proof rest_bounds_rivals(self, needs, offer, unmet, left, rest)
     some(others) = rest else continue
     cover = Cover { picks: others.picks + [offer], price: others.price + price }
+    prove is_sound(self, needs, cover)
+    prove is_unbeaten_with(
+      self,
+      needs,
+      offer,
+      if best is some(most) { most.price } else { budget },
+      cover,
+    )
+    if best is some(other) {
+      proof ranking_is_transitive(self, cover, other)
+      proof ranking_is_transitive(self, other, cover)
+    }
+
     if cover.beats(best) { best = cover }
   }
 
@@ -256,12 +277,40 @@ fn charge(offers: [Size], share: Int, edit unshared: List<Int>) {
 spec fn cents_at(cents: [Int], offer: Size) -> Int { cents.get(offer) else 0 }
 spec fn sum_at(cents: [Int], picks: [Size]) -> Int { picks.sum(pick => cents_at(cents, pick)) }
 
-// The last pick is the one for the first need, so a full tie doesn't depend on the order of trying.
 fn Cover.beats(self, other: Cover?) -> Bool {
+  claim if other is some(rival) {
+    if result {
+      ranks_first(self, rival.price.units, rival.picks)
+    } else {
+      ranks_first(rival, @price.units, @picks)
+    }
+  } else {
+    result
+  }
+
   rival = other else return true
   if @price != rival.price { return @price < rival.price }
   if @picks.size != rival.picks.size { return @picks.size < rival.picks.size }
-  @picks.last() is some(own) and rival.picks.last() is some(theirs) and own < theirs
+  own = @first_missing_from(rival) else return false
+  theirs = rival.first_missing_from(self) else return true
+  own < theirs
+}
+
+fn Cover.first_missing_from(self, other: Cover) -> Size? {
+  claim if result is some(first) { @picks.has(first) and not other.picks.has(first) }
+  claim every pick in @picks {
+    other.picks.has(pick) or result is some(first) and first <= pick
+  }
+
+  @picks.filter(pick => not other.picks.has(pick)).min()
+}
+
+proof fn ranking_is_transitive(market: Market, better: Cover, worse: Cover) {
+  claim every rival: [Size] {
+    if ranks_first(better, worse.price.units, worse.picks) and is_no_worse(market, worse, rival) {
+      is_no_worse(market, better, rival)
+    }
+  }
 }
 
 // Take an offer out of any cover, and what's left covers the needs that the offer doesn't meet. So
@@ -275,7 +324,7 @@ proof fn rest_bounds_rivals(
   rest: Cover?,
 ) {
   require every need in unmet { needs.has(need) and not market.meets(offer, need) }
-  require is_unbeaten(market, unmet, left, rest)
+  require is_sound(market, unmet, rest) and is_unbeaten(market, unmet, left, rest)
   claim every rival: [Size] {
     if is_cover(market, needs, rival)
         and rival.has(offer)
@@ -284,10 +333,16 @@ proof fn rest_bounds_rivals(
         and others.price.units + cents_of(market, offer) <= total_cents(market, rival)
         and if others.price.units + cents_of(market, offer) == total_cents(market, rival) {
           others.picks.size < rival.size
+            and if others.picks.size + 1 == rival.size { wins_tie(others.picks + [offer], rival) }
         }
     }
   } by {
-    if rival.find(offer) is some(at) { prove is_cover(market, unmet, rival.without(at)) }
+    if rival.find(offer) is some(at) {
+      prove is_cover(market, unmet, rival.without(at))
+      prove is_no_worse(market, rest, rival.without(at))
+      prove every pick in rival { pick == offer or rival.without(at).has(pick) }
+      prove rest is some(others) and not others.picks.has(offer)
+    }
   }
 }
 
