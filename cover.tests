@@ -110,3 +110,65 @@ test "a large market's cheapest cover, or its lack of one, is found in time" (
     expect cover_all(market)?.price == Money.units(worth.sum())
   }
 }
+
+type ProductSize = Int where 2 <= it <= 5
+
+// What else the catalog has: nothing, a dear offer of everything, or packs that aren't for sale.
+type Spanning = nothing | suite | unsold_packs
+
+// A product's last need is often in several of its packs, as a viewer would be.
+fn product(size: Int, edit rng: random.Rng) -> Market {
+  var market = Market { prices: [], providers: List.filled(size, List<Size>()) }
+  for need in 0..size {
+    market.offer([need], 200 + rng.below(300))
+    partner = min(need + 1 + rng.below(size * 2), size - 1)
+    if partner != need { market.offer([need, partner], 400 + rng.below(500)) }
+  }
+
+  market
+}
+
+// Each product is small enough to price by itself. A search that has many of them half done at once
+// would run out of time.
+test "separate products are quick, however the needs and the offers are listed" (
+  seed: u32,
+  size: ProductSize,
+  spanning: Spanning,
+  has_budget: Bool,
+) {
+  var rng = random.new(seed), cents = 0
+  var market = Market { prices: [], providers: [] }
+  for _ in 0..25 {
+    own = product(size, edit rng)
+    cents += cover_all(own)?.price.units else panic("each need is sold singly")
+    market.providers.append(
+      own.providers.map(offers => offers.map(offer => offer + market.prices.size))
+    )
+    market.prices.append(own.prices)
+  }
+
+  var needs = List.filled_by(market.providers.size, need => Size(need))
+  if spanning is :suite { market.offer(needs, cents + 1) }
+  if spanning is :unsold_packs {
+    for _ in 0..50 {
+      rng.shuffle(edit needs)
+      market.offer(needs[..2], 0)
+      market.prices[market.prices.size - 1] = none
+    }
+  }
+
+  rng.shuffle(edit needs)
+  budget: Budget = if has_budget { Amount.units(cents) } else { none }
+  expect market.shuffled(edit rng).cheapest_cover(needs, budget)?.price == Money.units(cents)
+}
+
+fn Market.shuffled(self, edit rng: random.Rng) -> Market {
+  var places = List.filled_by(@prices.size, offer => Size(offer))
+  rng.shuffle(edit places)
+  var prices = @prices
+  for offer, price in @prices { prices[places[offer]] = price }
+  Market {
+    prices,
+    providers: @providers.map(offers => offers.map(offer => places[offer]).sorted()),
+  }
+}
