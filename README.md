@@ -188,6 +188,8 @@ The 100,000 customers in test/large.py, with 8 plans and 46 add-ons, take about 
 where many multi-feature add-ons overlap. For one customer who uses 100 features, 50 packs of ten took
 0.1 s, and 100 packs of three or five took about 5 s. Price can't tell free add-ons apart, so they're
 the worst case: with 25 packs of ten, and every add-on free, the search hadn't finished after 10 s.
+Separate products, where no add-on spans two, are searched one at a time, however the features and the
+add-ons are listed. A customer who uses all 100 features of 25 such products takes under 0.01 s.
 
 ## What's proved
 These hold of every decision from `Planner.decide`, including those for customers who have moved or

@@ -119,24 +119,41 @@ pub fn Market.cheapest_cover(self, needs: [Size], budget: Budget = none) -> Cove
 }
 
 // The search remembers an answer for each list of unmet needs, and the number of such lists can
-// double with each offer that meets needs both behind it and ahead of it. So this order finishes
-// with the offers that are already in play before it brings in new ones. Any order is correct.
+// double with each offer that meets needs both behind it and ahead of it. So the next need is the
+// one whose offers are, on average, nearest to being finished with. A need with no offer in play
+// comes after all that have one, so separate products are taken one at a time. Any order is
+// correct.
 fn Market.related_together(self, needs: [Size]) -> List<Size> {
   claim is_permutation(result, needs)
 
-  var ordered = copy needs, is_in_play = List.filled(@prices.size, false)
+  var ordered = copy needs, waiting = @waiting_for_each_offer(needs)
+  var urgency = List.filled(@prices.size, 0.0)
   for at in 0..ordered.size {
     next = ordered[at..].find_min_by(need => {
       offers = @providers[need]
-      known = offers.count(offer => is_in_play[offer])
-      offers.size - 2 * known
+      (-offers.sum(offer => urgency[offer]) / F64(max(offers.size, 1)), offers.size)
     }) else panic("a need is left")
 
     ordered.swap(at, at + next)
-    for offer in @providers[ordered[at]] { is_in_play[offer] = true }
+    for offer in @providers[ordered[at]] {
+      waiting[offer] -= 1
+      if waiting[offer] > 0 and @price_of(offer) is not none {
+        urgency[offer] = 1.0 / F64(waiting[offer])
+      }
+    }
   }
 
   ordered
+}
+
+// Counts the needs that each offer meets.
+fn Market.waiting_for_each_offer(self, needs: [Size]) -> List<Size> {
+  var waiting = List.filled(@prices.size, Size(0))
+  for need in needs {
+    for offer in @providers[need] { waiting[offer] += 1 }
+  }
+
+  waiting
 }
 
 // Some offer has to meet the first need, so this tries each one, with the best cover of the rest.
@@ -216,12 +233,7 @@ fn Market.least_cents(self, needs: [Size]) -> Int? {
   }
 
   var unshared = @prices.map(price => (price else 0).units)
-  var waiting = List.filled(@prices.size, Size(0))
-  for need in needs {
-    for offer in @providers[need] { waiting[offer] += 1 }
-  }
-
-  var least = 0
+  var waiting = @waiting_for_each_offer(needs), least = 0
   for need in needs {
     invariant every rival: [Size] {
       if is_cover(self, needs, rival) {
