@@ -670,3 +670,55 @@ test "a first notice that's not above the old plan's price isn't warned of" with
     expect not tables(fields.map(field => field[..]), "2027-02-16").has("Records to check: 1")
   })
 }
+
+// ---- An add-on that isn't sold
+
+// The rules also get a guarantee that protects fax.
+fn sell_efax(prices: Str, plans: Str) {
+  efax = `PRICES, "features": ["efax"], "plans": PLANS`
+  rules = example_rules
+    .replace(`{ "monthly": 4.00 }, "features": ["efax"]`, efax)
+    .replace(`"founder"`, `"fax-promise": {"protects": ["fax"]}, "founder"`)
+  write_file("rules.json", rules.replace("PRICES", prices).replace("PLANS", plans))
+}
+
+const without_fax: List<Text> = [
+  "Moves: 1",
+  "fay classic basic monthly 9.99 > 10.00 loses fax",
+  "Notices: 1",
+  "2027-01-16 fay 2027-02-15 new plan, 9.99 > 10.00",
+]
+
+test "an add-on that's sold with no plan is nobody's equivalent" with scenarios {
+  with_example(() => {
+    sell_efax(`{"monthly": 4}`, "[]")
+    expect tables([], "2027-01-06") == without_fax
+    expect tables([holds("fax-promise", "2020-03-15")], "2027-01-06")
+      == ["Can't be moved: 1", "fay classic protected, with no current equivalent: fax"]
+  })
+}
+
+test "a record may still name an add-on that isn't sold, and its features" with scenarios {
+  with_example(() => {
+    sell_efax(`{"monthly": 4}`, "[]")
+    expect tables([on_efax, `"price": 11.48`, told([notice])], "2027-02-16") == [
+      "Moves: 1",
+      "fay classic basic monthly 11.48 > 10.00 loses fax",
+      "Notices: 1",
+      "2027-03-16 fay 2027-04-15 new plan, 11.48 > 10.00",
+    ]
+
+    expect tables([told([notice])]).ends_with(to_correct("it doesn't name the chosen bundle"))
+    expect tables([`"uses": ["efax"]`])[1] == "fay classic basic monthly 9.99 > 10.00 loses efax"
+  })
+}
+
+test "an add-on for another period counts only if one of its plans has that period" with scenarios {
+  with_example(() => {
+    sell_efax(`{"yearly": 40}`, `["team"]`)
+    expect tables([], "2027-01-06") == without_fax
+    sell_efax(`{"yearly": 40}`, "null")
+    expect tables([], "2027-01-06")
+      == ["Can't be moved: 1", "fay classic not sold together for their billing period: mail, fax"]
+  })
+}
