@@ -51,9 +51,20 @@ pub spec fn provides(catalog: Catalog, offered: [Text], feature: Text) -> Bool {
   }
 }
 
+// Says that a plan has the feature or an equivalent, or that an add-on does which can be bought.
 pub spec fn is_still_offered(catalog: Catalog, feature: Text) -> Bool {
   (any plan in catalog.plans { provides(catalog, plan.features, feature) })
-    or any add_on in catalog.add_ons { provides(catalog, add_on.features, feature) }
+    or any add_on in catalog.add_ons {
+      provides(catalog, add_on.features, feature) and can_be_bought(catalog, add_on)
+    }
+}
+
+spec fn can_be_bought(catalog: Catalog, add_on: AddOn) -> Bool {
+  any plan in catalog.plans {
+    any period: Period {
+      listed_price(plan.prices, period) is not none and is_sold_with(add_on, plan, period)
+    }
+  }
 }
 
 spec fn listed_price(prices: Prices, period: Period) -> Money? {

@@ -36,3 +36,37 @@ test "a tie goes to the fewest add-ons, and then to the first plan" {
   catalog.plans.extend([twin, Plan { ..twin, id: "other twin" }])
   expect catalog.cheapest_bundle(["api"], :monthly) == Bundle { plan: 3, add_ons: [], price: 18 }
 }
+
+type Name = a | b | c
+type PlanNumber = Int where 0 <= it <= 1
+
+data Listing { periods: [Period; 2], feature: Name, plans: [PlanNumber?; 2]? }
+
+fn Listing.prices(self) -> Prices {
+  prices = Period.all.map(period => if @periods.has(period) { some(Money.units(1)) } else { none })
+  Prices { monthly: prices[0], quarterly: prices[1], yearly: prices[2] }
+}
+
+test "a feature has an equivalent just when somebody could buy a bundle that keeps it" (
+  plans: [Listing; 2],
+  add_ons: [Listing; 3],
+) {
+  var catalog = Catalog { plans: [], equivalents: Map.of_pairs([("old", ["b", "c"])]) }
+  for at, plan in plans {
+    catalog.plans.push(Plan { id: "{at}", prices: plan.prices(), features: ["a"] })
+  }
+
+  for at, add_on in add_ons {
+    catalog.add_ons.push(AddOn {
+      id: "{at}",
+      prices: add_on.prices(),
+      features: [add_on.feature.name],
+      plans: add_on.plans.map(ids => ids.filter_map(id => id.map(number => "{number}"))),
+    })
+  }
+
+  for feature in ["a", "b", "c", "old"] {
+    expect catalog.has_equivalent(feature)
+      == Period.all.any(period => catalog.cheapest_bundle([feature], period) is not none)
+  }
+}

@@ -58,11 +58,13 @@ data When { months: MonthOffset, days: DayOffset }
 
 type Term = for_life | through(When) | months(Count)
 
+type SoldWith = any_plan | first_plan | no_plan
+
 data Product {
   dollars: Dollars,  // for each month of a bill
   features: [Current; 2],
   not_sold_by: Period?,
-  first_plan_only: Bool,
+  sold_with: SoldWith = :any_plan,  // if it's an add-on
 }
 
 data Promise {
@@ -161,7 +163,8 @@ fn World.catalog(self) -> Catalog {
   for at, product in @add_ons {
     features = product.features.map(current => "{current.name}")
     var add_on = AddOn { id: "{at}", prices: prices_of(product), features }
-    if product.first_plan_only { add_on.plans = ["0"] }
+    if product.sold_with is :first_plan { add_on.plans = ["0"] }
+    if product.sold_with is :no_plan { add_on.plans = some([]) }
     catalog.add_ons.push(add_on)
   }
 
@@ -315,6 +318,11 @@ fn names(features: [Feature]) -> List<Text> { features.map(feature => "{feature.
 
 fn World.products(self) -> List<Product> { copy @plans[..] + copy @add_ons[..] }
 
+// Each product has two of the three periods, so an add-on shares one with every plan.
+fn World.on_sale(self) -> List<Product> {
+  copy @plans[..] + @add_ons.filter(product => product.sold_with is not :no_plan)
+}
+
 fn keep(products: [Product], feature: Feature) -> Bool {
   products.any(product => product.features.any(current => replaces(current, feature)))
 }
@@ -344,7 +352,8 @@ fn World.best_choice(self, needed: [Feature]) -> Choice? {
       picks = [0, 1, 2, 3].filter(bit => ((subset >> bit) & 1) == 1)
       add_ons = picks.map(pick => @add_ons[pick])
       products = add_ons + [plan]
-      if at > 0 and add_ons.any(product => product.first_plan_only) { continue }
+      if at > 0 and add_ons.any(product => product.sold_with is :first_plan) { continue }
+      if add_ons.any(product => product.sold_with is :no_plan) { continue }
       if products.any(product => product.not_sold_by == @period) { continue }
       if needed.all(feature => keep(products, feature)) {
         cents = products.sum(product => product.dollars * 100 * months_in(@period))
@@ -502,14 +511,14 @@ fn expect_agreement(world: World, history: History = History {}) {
     expect decision.may_have_risen_on is none
   }
 
-  stranded = protected.filter(feature => not keep(world.products(), feature))
+  stranded = protected.filter(feature => not keep(world.on_sale(), feature))
   if not stranded.is_empty() {
     expect outcome is :stays(:no_equivalent(listed)) and is_each_once(listed, stranded)
     return
   }
 
   used = if world.uses is some(own) { copy own[..] } else { copy world.plan_features[..] }
-  needed = protected + used.filter(feature => keep(world.products(), feature))
+  needed = protected + used.filter(feature => keep(world.on_sale(), feature))
   choice = world.best_choice(needed) else {
     expect outcome is :stays(:not_sold_together(listed)) and is_each_once(listed, needed)
     return
@@ -604,7 +613,7 @@ test "a lock or a last rise that runs out around a renewal agrees with the model
     (none, some(edge)),
   )
 
-  product = Product { dollars: 9, features: [:a, :b], not_sold_by: none, first_plan_only: false }
+  product = Product { dollars: 9, features: [:a, :b], not_sold_by: none }
   expect_agreement(World {
     today: each(Today.all),
     plans: [product; 3],
@@ -621,7 +630,7 @@ test "a lock or a last rise that runs out around a renewal agrees with the model
 
 test "a protection agrees with the model, wherever its feature is recorded" {
   feature = each(Feature.b, Feature.d, Feature.e)
-  plan = Product { dollars: 5, features: [:a, :a], not_sold_by: none, first_plan_only: false }
+  plan = Product { dollars: 5, features: [:a, :a], not_sold_by: none }
   add_on = Product { ..plan, features: [:b, :new_d], not_sold_by: :yearly }
   long_ago = When { months: -14, days: 0 }
   promise = Promise { since: long_ago, lock: none, protects: feature, forfeited_by: :late }
@@ -643,7 +652,7 @@ test "a protection agrees with the model, wherever its feature is recorded" {
 
 // A customer who pays 7.92 a month for a bundle that's 9.00, with a cap of 0.83.
 fn simple_world(period: Period, lock: Term?) -> World {
-  product = Product { dollars: 9, features: [:a, :b], not_sold_by: none, first_plan_only: false }
+  product = Product { dollars: 9, features: [:a, :b], not_sold_by: none }
   long_ago = When { months: -14, days: 0 }
   World {
     today: :ordinary,
