@@ -39,6 +39,9 @@
 - A feature that's used, isn't protected and has no equivalent is dropped, and reported as lost. If the
   features that do have equivalents can't all be bought together, the customer stays: the program
   doesn't pick one to give up.
+- An add-on that no plan is sold with, by any period, is nobody's equivalent, though the rules and the
+  records may still name it and its features. One that's sold only by another period than the
+  customer's is still an equivalent, so if nothing else keeps the feature, the customer stays.
 - The cap is for each year, so a monthly customer takes one step every twelfth renewal. A cap in money
   limits the rise in a whole year's bills, so 24.00 lets a monthly bill rise by 2.00.
 - An event on the day of the grant, or after the planning day, forfeits nothing.

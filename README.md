@@ -209,7 +209,8 @@ lookups that the code uses.
 - The plan and add-ons that a move names are sold together, by the customer's period, and the list
   price is the sum of their prices.
 - They keep every protected feature, and every used one that has an equivalent. The features reported
-  as lost are exactly the other used ones.
+  as lost are exactly the other used ones. An add-on gives an equivalent only if some plan is sold with
+  it, by some period.
 - No cheaper bundle keeps those features. A tie goes to the fewest add-ons, then the first plan, and
   then the bundle with the first add-on in the catalog that the other lacks. Only one bundle fits that,
   however the features are listed.

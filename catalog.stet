@@ -215,7 +215,16 @@ pub fn Catalog.has_equivalent(self, feature: Text) -> Bool {
   claim result == is_still_offered(self, feature)
 
   @plans.any(plan => @keeps(plan.features, feature))
-    or @add_ons.any(add_on => @keeps(add_on.features, feature))
+    or @add_ons.any(add_on => @keeps(add_on.features, feature) and @sells(add_on))
+}
+
+// Returns true if some plan is sold with the add-on, by some period.
+fn Catalog.sells(self, add_on: AddOn) -> Bool {
+  claim result == can_be_bought(self, add_on)
+
+  @plans.any(plan => Period.all.any(period => {
+    plan.prices.per(period) is not none and add_on.price_with(plan, period) is not none
+  }))
 }
 
 // Returns none if no plan and add-ons keep all of the features. Of equal prices, the fewest add-ons
