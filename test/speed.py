@@ -9,6 +9,7 @@ import random
 import resource
 import subprocess
 import tempfile
+from datetime import date, timedelta
 
 rng = random.Random(1)
 
@@ -87,8 +88,38 @@ def check_separate_products():
         assert move["list_price"] == 335
 
 
+def check_like_customers():
+    """Has 100,000 customers on 36 old plans, for each of which the search takes a few ms."""
+    draw, names = random.Random(1), [f"f{n}" for n in range(60)]
+    old_plans = {
+        f"o{n}": {"period": "monthly", "price": 60, "features": draw.sample(names, 50)}
+        for n in range(36)
+    }
+    plans = [sold(f"n{n}", 10 + 12 * n, names[: 2 + 4 * n]) for n in range(5)]
+    add_ons = [sold(name, draw.randint(2, 4), [name]) for name in names]
+    add_ons += [sold(f"p{n}", draw.randint(9, 11), draw.sample(names, 5)) for n in range(30)]
+    save_rules(old_plans, plans, add_ons)
+
+    customers = [
+        {"id": str(n), "plan": f"o{n % 36}", "billing_anchor": "2020-01-15"} for n in range(100_000)
+    ]
+    lines = run(customers, 10)
+    alone = [run([customer], 1)[0] for customer in customers[:36]]
+    assert lines == [alone[n % 36].replace(f'"{n % 36}"', f'"{n}"', 1) for n in range(100_000)]
+
+    for customer in customers:
+        customer["billing_anchor"] = str(date(2020, 1, 1) + timedelta(rng.randrange(2000)))
+        customer["price"] = rng.randrange(3000, 15000) / 100
+        customer["uses"] = shuffled(old_plans[customer["plan"]]["features"])
+    lines = run(customers, 10)
+    assert len(lines) == 100_000
+    for n in rng.sample(range(100_000), 300):
+        assert [lines[n]] == run([customers[n]], 1)
+
+
 scratch = tempfile.TemporaryDirectory()
 build = ["stet", "build", "src/migrate/main.stet", "-o", f"{scratch.name}/migrate"]
 subprocess.run(build, check=True)
 os.chdir(scratch.name)
 check_separate_products()
+check_like_customers()
