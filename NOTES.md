@@ -27,6 +27,7 @@
 12. No notice is ever due on a day when we're closed, and none that's still to be sent is due before
     today.
 13. The order in which my features are listed never changes my bundle, my prices or my dates.
+14. My answer is the same whoever else is in the run.
 
 ## Other rules
 - The bundle search is exact and never gives up, so one very hard customer holds up the whole run.

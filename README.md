@@ -180,8 +180,10 @@ pub fn print_plan(rules: Rules, customer: Customer, today: Date) {
 }
 ```
 
-`Planner.decide_all` takes a list of customers, and `report.notices` sorts the notices that are still
-to be sent by date. A decision's `to_correct` lists the ones that went out and won't come true.
+`Planner.decide_all` takes a list of customers. Use it for a long one: customers who need the same
+features by the same period share the search for a bundle, which `decide` makes again on each call.
+`report.notices` sorts the notices that are still to be sent by date. A decision's `to_correct` lists
+the ones that went out and won't come true, and its `may_have_risen_on` is the warning above.
 
 The 100,000 customers in test/large.py, with 8 plans and 46 add-ons, take about 2 seconds and
 200 MB. The search for the cheapest bundle is exact, so its time and memory can grow exponentially

@@ -218,6 +218,24 @@ pub fn Catalog.has_equivalent(self, feature: Text) -> Bool {
     or @add_ons.any(add_on => @keeps(add_on.features, feature) and @sells(add_on))
 }
 
+// Returns every feature that has an equivalent, in one pass over the catalog.
+pub fn Catalog.offered_features(self) -> Set<Text> {
+  claim every feature: Text { result.has(feature) == is_still_offered(self, feature) }
+
+  var sold = Set<Text>()
+  for plan in @plans { sold.extend(plan.features) }
+  for add_on in @add_ons {
+    if @sells(add_on) { sold.extend(add_on.features) }
+  }
+
+  var offered = sold
+  for feature, names in @equivalents {
+    if names.any(name => sold.has(name)) { offered.add(feature) }
+  }
+
+  offered
+}
+
 // Returns true if some plan is sold with the add-on, by some period.
 fn Catalog.sells(self, add_on: AddOn) -> Bool {
   claim result == can_be_bought(self, add_on)

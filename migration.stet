@@ -1,7 +1,7 @@
 // The library's entry point: decides whether each customer moves, to what, when and at what price.
 pub module
 
-part corrections, promises, warnings
+part corrections, promises, searches, warnings
 
 import json { Json }
 import time { Date }
@@ -114,6 +114,7 @@ pub type Planner {
   pub readonly today: Date,
   known_features: Set<Text>,
   plan_only_features: Set<Text>,
+  offered_features: Set<Text>,
   event_kinds: Set<Text>?,
   open_days: OpenDays,
 }
@@ -130,6 +131,9 @@ pub type Planner {
   claim every feature: Text {
     @plan_only_features.has(feature) == is_plan_only(@rules.old_catalog, feature)
   }
+  claim every feature: Text {
+    @offered_features.has(feature) == is_still_offered(@rules.new_catalog, feature)
+  }
   claim every kind: Text {
     is_allowed_kind(@rules, kind) == if @event_kinds is some(listed) { listed.has(kind) }
   }
@@ -140,12 +144,22 @@ pub fn Planner.new(take rules: Rules, today: Date) -> Planner fails rules.RulesE
   rules.validate()
   known_features = rules.known_features()
   plan_only_features = rules.old_catalog.plan_only_features()
+  offered_features = rules.new_catalog.offered_features()
   event_kinds = rules.event_kinds.map(kinds => Set.of(kinds))
   open_days = OpenDays.new(rules.closed)
-  Planner { rules, today, known_features, plan_only_features, event_kinds, open_days }
+  Planner {
+    rules,
+    today,
+    known_features,
+    plan_only_features,
+    offered_features,
+    event_kinds,
+    open_days,
+  }
 }
 
-// Returns a decision for each customer, in the same order.
+// Returns a decision for each customer, in the same order. Those who need the same features by the
+// same period share a search, so for a long list this is much quicker than calling `decide`.
 pub fn Planner.decide_all(self, customers: [Customer]) -> List<Decision> fails CustomerError {
   claim succeeds
     == (not has_repeated_id(customers)
@@ -158,7 +172,9 @@ pub fn Planner.decide_all(self, customers: [Customer]) -> List<Decision> fails C
   }
 
   var seen = Set<Text>(), decisions = List<Decision>()
+  var searches = Searches {}
   for at, customer in customers {
+    invariant has_true_answers(self, searches)
     invariant every id: Text {
       seen.has(id) == any done in 0..at { customers[done].id == id }
     }
@@ -168,7 +184,10 @@ pub fn Planner.decide_all(self, customers: [Customer]) -> List<Decision> fails C
       and every done in 0..at { decisions[done] == @decide(customers[done]) }
 
     if not seen.add(customer.id) { fail customer.error(:repeated) }
-    decisions.push(@decide(customer))
+    old_plan = @old_plan_of(customer)
+    terms = @checked_terms(customer, old_plan)
+    bundle = @shared_search(@query_for(customer, old_plan, terms), edit searches)
+    decisions.push(@decision(customer, old_plan, terms, bundle))
   }
 
   decisions
@@ -277,8 +296,25 @@ pub fn Planner.decide(self, customer: Customer) -> Decision fails CustomerError 
       and is_right_warning(result.may_have_risen_on, customer, plan, result.outcome, @today)
   }
 
-  old_plan = @rules.old_catalog.plans.get(customer.plan)
-    else fail customer.error(:unknown_plan(customer.plan))
+  old_plan = @old_plan_of(customer)
+  terms = @checked_terms(customer, old_plan)
+  bundle = @search(@query_for(customer, old_plan, terms))
+  decision = @decision(customer, old_plan, terms, bundle)
+  proof others_add_nothing(@rules, customer, old_plan, terms, decision.outcome, @today)
+  proof fair_moves_keep_guarantees(self, customer, old_plan, terms, decision.outcome)
+  decision
+}
+
+fn Planner.old_plan_of(self, customer: Customer) -> read OldPlan fails CustomerError {
+  @rules.old_catalog.plans.get(customer.plan) else fail customer.error(:unknown_plan(customer.plan))
+}
+
+// Checks the rest of the customer's record, and returns the terms that they're owed.
+fn Planner.checked_terms(self, customer: Customer, old_plan: OldPlan) -> Terms fails CustomerError {
+  proved require @rules.old_catalog.plans.get(customer.plan) == old_plan
+  claim succeeds == has_no_mistake(self, customer)
+  claim if succeeds { are_owed(result, self, customer) }
+
   used = customer.used_features(old_plan)
   if first_unknown(used, @known_features) is some(name) {
     fail customer.error(:unknown_feature(name))
@@ -296,27 +332,24 @@ pub fn Planner.decide(self, customer: Customer) -> Decision fails CustomerError 
     }
   }
 
-  account = customer.account(old_plan)
-  @check_history(customer, account.billing)
+  @check_history(customer, customer.account(old_plan).billing)
   spec promised = terms
   terms.protected.retain(feature => @may_have(old_plan, used, feature))
   prove terms.protected
     == promised.protected.filter(name => protection_counts(@rules, customer, name))
-  prove are_owed(terms, self, customer)
-  outcome = choose_outcome(@rules.new_catalog, customer, account, used, terms, @today, @open_days)
-  proof others_add_nothing(@rules, customer, old_plan, terms, outcome, @today)
+  terms
+}
 
-  // A move that's fair under the terms keeps any guarantee that those terms honor.
-  prove if outcome is :moves(move) | :moved(move) {
-    every guarantee: Guarantee {
-      every since: Date {
-        if honors(promised, guarantee, since) {
-          keeps_guarantee(self, customer, move, old_plan.period, guarantee, since)
-        }
-      }
-    }
-  }
-
+// `bundle` is what the search found for this customer.
+fn Planner.decision(
+  self,
+  customer: Customer,
+  old_plan: OldPlan,
+  terms: Terms,
+  bundle: Bundle?,
+) -> Decision {
+  account = customer.account(old_plan)
+  outcome = @choose_outcome(customer, account, customer.used_features(old_plan), terms, bundle)
   to_correct = corrections(customer, account.price, outcome, terms.notice_days, @today)
   may_have_risen_on = rise_to_check(customer, old_plan, outcome, @today)
   Decision {
@@ -414,17 +447,20 @@ fn Customer.error(self, take mistake: Mistake) -> CustomerError {
   CustomerError { customer: @id, mistake }
 }
 
-fn choose_outcome(
-  catalog: Catalog,
+fn Planner.choose_outcome(
+  self,
   customer: Customer,
   account: Account,
   used: [Text],
   terms: Terms,
-  today: Date,
-  open_days: OpenDays,
+  cheapest: Bundle?,
 ) -> Outcome {
-  proved require has_sound_history(catalog, customer, account.billing, today)
-  proved require is_ever_open(open_days.closed)
+  spec catalog = @rules.new_catalog
+  spec needs = needs_of(catalog, used, terms)
+
+  proved require has_sound_history(catalog, customer, account.billing, @today)
+  proved require is_genuine(catalog, cheapest, needs, account.billing.period)
+  proved require is_cheapest(catalog, cheapest, needs, account.billing.period)
   claim if result is :moves(move) { not move.path.steps.is_empty() }
   claim if result is :moves(move) | :moved(move) {
     does_as_told(move, customer)
@@ -435,7 +471,7 @@ fn choose_outcome(
     == any feature in terms.protected { not is_still_offered(catalog, feature) }
   claim if result is :moves(move) | :moved(move) {
     follows_account(move, account)
-      and every step in move.path.steps { is_fair_step(step, account, terms, today) }
+      and every step in move.path.steps { is_fair_step(step, account, terms, @today) }
   }
 
   claim if result is :moves(move) | :moved(move) { keeps_or_reports(catalog, move, used) }
@@ -444,7 +480,7 @@ fn choose_outcome(
   }
 
   claim if result is :moves(move) | :moved(move) {
-    has_cheapest_bundle(catalog, move, needs_of(catalog, used, terms), account.billing.period)
+    has_cheapest_bundle(catalog, move, needs, account.billing.period)
   }
 
   claim if result is :moves(move) | :moved(move) {
@@ -452,57 +488,68 @@ fn choose_outcome(
   }
 
   claim if result is :moves(move) | :moved(move) {
-    wastes_no_time(move, customer, account, terms, today, open_days.closed)
-      and is_due_on_open_days(move, open_days.closed)
+    wastes_no_time(move, customer, account, terms, @today, @rules.closed)
+      and is_due_on_open_days(move, @rules.closed)
   }
 
   claim if result is :stays(obstacle) {
-    is_true_obstacle(obstacle, catalog, customer, account, used, terms, today, open_days.closed)
+    is_true_obstacle(obstacle, catalog, customer, account, used, terms, @today, @rules.closed)
   }
 
-  stranded = terms.protected.filter(feature => not catalog.has_equivalent(feature))
+  stranded = terms.protected.filter(feature => not @offered_features.has(feature))
   if not stranded.is_empty() { return :stays(:no_equivalent(stranded)) }
 
-  // A protected feature is kept even if it isn't in use.
-  var needed = terms.protected, lost_features = List<Text>()
-  for at, feature in used {
-    invariant every kept in needed {
-      terms.protected.has(kept) or used.has(kept) and is_still_offered(catalog, kept)
-    }
-
-    // Each feature so far is either needed or reported as lost.
-    invariant every seen in used[..at] {
-      if is_still_offered(catalog, seen) { needed.has(seen) } else { lost_features.has(seen) }
-    }
-
-    if catalog.has_equivalent(feature) {
-      needed.push_unique(feature)
-    } else {
-      lost_features.push_unique(feature)
-    }
+  bundle = cheapest else {
+    needed = terms.protected + used.filter(feature => @offered_features.has(feature))
+    return :stays(:not_sold_together(without_repeats(needed)))
   }
 
-  spec needs = needs_of(catalog, used, terms)
-  prove every feature in needed { needs.has(feature) }
-  bundle = catalog.cheapest_bundle(needed, account.billing.period)
-    else return :stays(:not_sold_together(needed))
   spec chosen = bundle
-  plan = catalog.plans[bundle.plan].id
-  add_ons = bundle.add_ons.sorted().map(pick => catalog.add_ons[pick].id)
-  progress = customer.progress(plan, add_ons, today)
+  plan = @rules.new_catalog.plans[bundle.plan].id
+  add_ons = bundle.add_ons.sorted().map(pick => @rules.new_catalog.add_ons[pick].id)
+  progress = customer.progress(plan, add_ons, @today)
   spec offer = Offer { plan, add_ons, price: chosen.price }
   prove add_ons == chosen.add_ons.sorted().map(pick => add_on_id(catalog, pick))
   proof permutation_map(chosen.add_ons.sorted(), chosen.add_ons, pick => add_on_id(catalog, pick))
-  prove is_cheapest(catalog, chosen, needs, account.billing.period)
   prove is_cheapest_offer(catalog, offer, needs, account.billing.period)
-  path = plan_path(account, bundle.price, terms, today, progress, open_days)
+  path = plan_path(account, bundle.price, terms, @today, progress, @open_days)
     else return :stays(:calendar_ends)
 
+  lost_features = without_repeats(used.filter(feature => not @offered_features.has(feature)))
   move = Move { plan, add_ons, list_price: bundle.price, lost_features, path }
   prove every pick in chosen.add_ons { move.add_ons.has(catalog.add_ons[pick].id) }
-  prove every feature in needed { includes(catalog, move, feature) }
-  proof told_steps_are_as_told(move, customer, today)
+  prove every feature in needs { includes(catalog, move, feature) }
+  proof told_steps_are_as_told(move, customer, @today)
   if progress.has_moved { :moved(move) } else { :moves(move) }
+}
+
+fn without_repeats(features: [Text]) -> List<Text> {
+  claim have_same_items(result, features)
+
+  Set.of(features).into_list()
+}
+
+// A move that's fair under the terms keeps each guarantee that those terms come from.
+proof fn fair_moves_keep_guarantees(
+  planner: Planner,
+  customer: Customer,
+  plan: OldPlan,
+  terms: Terms,
+  outcome: Outcome,
+) {
+  require are_owed(terms, planner, customer)
+  require if outcome is :moves(move) | :moved(move) {
+    (every step in move.path.steps {
+      is_fair_step(step, recorded_account(customer, plan), terms, planner.today)
+    }) and every feature in terms.protected { includes(planner.rules.new_catalog, move, feature) }
+  }
+
+  claim if outcome is :moves(move) | :moved(move) {
+    for_valid_guarantees(
+      standing_of(planner, customer),
+      (guarantee, since) => keeps_guarantee(planner, customer, move, plan.period, guarantee, since),
+    )
+  }
 }
 
 // Rule 9 holds of the whole record, since each step is later than the notices that are past.
