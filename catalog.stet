@@ -222,18 +222,37 @@ pub fn Catalog.has_equivalent(self, feature: Text) -> Bool {
 pub fn Catalog.offered_features(self) -> Set<Text> {
   claim every feature: Text { result.has(feature) == is_still_offered(self, feature) }
 
+  sold = @features_on_sale()
+  var offered = sold
+  for feature, names in @equivalents {
+    invariant every name: Text {
+      offered.has(name)
+        == (sold.has(name)
+          or not _rest.has(name)
+            and @equivalents.get(name) is some(own)
+            and any each in own { sold.has(each) })
+    }
+
+    if names.any(name => sold.has(name)) { offered.add(feature) }
+  }
+
+  offered
+}
+
+fn Catalog.features_on_sale(self) -> Set<Text> {
+  claim every feature: Text {
+    result.has(feature)
+      == ((any plan in @plans { plan.features.has(feature) })
+        or any add_on in @add_ons { add_on.features.has(feature) and can_be_bought(self, add_on) })
+  }
+
   var sold = Set<Text>()
   for plan in @plans { sold.extend(plan.features) }
   for add_on in @add_ons {
     if @sells(add_on) { sold.extend(add_on.features) }
   }
 
-  var offered = sold
-  for feature, names in @equivalents {
-    if names.any(name => sold.has(name)) { offered.add(feature) }
-  }
-
-  offered
+  sold
 }
 
 // Returns true if some plan is sold with the add-on, by some period.

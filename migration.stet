@@ -165,10 +165,11 @@ pub fn Planner.decide_all(self, customers: [Customer]) -> List<Decision> fails C
     == (not has_repeated_id(customers)
       and every customer in customers { has_no_mistake(self, customer) })
 
-  // So all that `decide` claims is true of each of these.
+  // Each gets what they would alone (rule 14), so all that `decide` claims is true of these.
   claim if succeeds {
-    result.size == customers.size
-      and every at, customer in customers { result[at] == @decide(customer) }
+    result.size == customers.size and every at, customer in customers {
+      if @decide(customer) returns alone { result[at] == alone }
+    }
   }
 
   var seen = Set<Text>(), decisions = List<Decision>()
@@ -180,14 +181,17 @@ pub fn Planner.decide_all(self, customers: [Customer]) -> List<Decision> fails C
     }
 
     invariant not has_repeated_id(customers[..at])
-    invariant decisions.size == at
-      and every done in 0..at { decisions[done] == @decide(customers[done]) }
+    invariant every done in customers[..at] { has_no_mistake(self, done) }
+    invariant decisions.size == at and every done in 0..at {
+      if @decide(customers[done]) returns alone { decisions[done] == alone }
+    }
 
     if not seen.add(customer.id) { fail customer.error(:repeated) }
     old_plan = @old_plan_of(customer)
     terms = @checked_terms(customer, old_plan)
     bundle = @shared_search(@query_for(customer, old_plan, terms), edit searches)
-    decisions.push(@decision(customer, old_plan, terms, bundle))
+    outcome = @choose_outcome(customer, old_plan, terms, bundle)
+    decisions.push(@decision(customer, old_plan, terms, outcome))
   }
 
   decisions
@@ -299,10 +303,10 @@ pub fn Planner.decide(self, customer: Customer) -> Decision fails CustomerError 
   old_plan = @old_plan_of(customer)
   terms = @checked_terms(customer, old_plan)
   bundle = @search(@query_for(customer, old_plan, terms))
-  decision = @decision(customer, old_plan, terms, bundle)
-  proof others_add_nothing(@rules, customer, old_plan, terms, decision.outcome, @today)
-  proof fair_moves_keep_guarantees(self, customer, old_plan, terms, decision.outcome)
-  decision
+  outcome = @choose_outcome(customer, old_plan, terms, bundle)
+  proof others_add_nothing(@rules, customer, old_plan, terms, outcome, @today)
+  proof fair_moves_keep_guarantees(self, customer, old_plan, terms, outcome)
+  @decision(customer, old_plan, terms, outcome)
 }
 
 fn Planner.old_plan_of(self, customer: Customer) -> read OldPlan fails CustomerError {
@@ -340,17 +344,17 @@ fn Planner.checked_terms(self, customer: Customer, old_plan: OldPlan) -> Terms f
   terms
 }
 
-// `bundle` is what the search found for this customer.
 fn Planner.decision(
   self,
   customer: Customer,
   old_plan: OldPlan,
   terms: Terms,
-  bundle: Bundle?,
+  take outcome: Outcome,
 ) -> Decision {
-  account = customer.account(old_plan)
-  outcome = @choose_outcome(customer, account, customer.used_features(old_plan), terms, bundle)
-  to_correct = corrections(customer, account.price, outcome, terms.notice_days, @today)
+  proved require if outcome is :moves(move) | :moved(move) { is_in_order(move.path.steps) }
+
+  price = customer.account(old_plan).price
+  to_correct = corrections(customer, price, outcome, terms.notice_days, @today)
   may_have_risen_on = rise_to_check(customer, old_plan, outcome, @today)
   Decision {
     customer: customer.id,
@@ -447,20 +451,25 @@ fn Customer.error(self, take mistake: Mistake) -> CustomerError {
   CustomerError { customer: @id, mistake }
 }
 
+// `cheapest` is what the search found for this customer.
 fn Planner.choose_outcome(
   self,
   customer: Customer,
-  account: Account,
-  used: [Text],
+  old_plan: OldPlan,
   terms: Terms,
   cheapest: Bundle?,
 ) -> Outcome {
   spec catalog = @rules.new_catalog
+  spec account = recorded_account(customer, old_plan)
+  spec used = recorded_uses(customer, old_plan)
   spec needs = needs_of(catalog, used, terms)
 
   proved require has_sound_history(catalog, customer, account.billing, @today)
-  proved require is_genuine(catalog, cheapest, needs, account.billing.period)
-  proved require is_cheapest(catalog, cheapest, needs, account.billing.period)
+  proved require if every feature in terms.protected { is_still_offered(catalog, feature) } {
+    is_genuine(catalog, cheapest, needs, old_plan.period)
+      and is_cheapest(catalog, cheapest, needs, old_plan.period)
+  }
+
   claim if result is :moves(move) { not move.path.steps.is_empty() }
   claim if result is :moves(move) | :moved(move) {
     does_as_told(move, customer)
@@ -499,8 +508,9 @@ fn Planner.choose_outcome(
   stranded = terms.protected.filter(feature => not @offered_features.has(feature))
   if not stranded.is_empty() { return :stays(:no_equivalent(stranded)) }
 
+  features = customer.used_features(old_plan)
   bundle = cheapest else {
-    needed = terms.protected + used.filter(feature => @offered_features.has(feature))
+    needed = terms.protected + features.filter(feature => @offered_features.has(feature))
     return :stays(:not_sold_together(without_repeats(needed)))
   }
 
@@ -512,10 +522,10 @@ fn Planner.choose_outcome(
   prove add_ons == chosen.add_ons.sorted().map(pick => add_on_id(catalog, pick))
   proof permutation_map(chosen.add_ons.sorted(), chosen.add_ons, pick => add_on_id(catalog, pick))
   prove is_cheapest_offer(catalog, offer, needs, account.billing.period)
-  path = plan_path(account, bundle.price, terms, @today, progress, @open_days)
+  path = plan_path(customer.account(old_plan), bundle.price, terms, @today, progress, @open_days)
     else return :stays(:calendar_ends)
 
-  lost_features = without_repeats(used.filter(feature => not @offered_features.has(feature)))
+  lost_features = without_repeats(features.filter(feature => not @offered_features.has(feature)))
   move = Move { plan, add_ons, list_price: bundle.price, lost_features, path }
   prove every pick in chosen.add_ons { move.add_ons.has(catalog.add_ons[pick].id) }
   prove every feature in needs { includes(catalog, move, feature) }

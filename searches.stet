@@ -9,8 +9,24 @@ data Query { period: Period, features: List<u32> }
 // time, so a list whose customers all differ keeps just a fingerprint for each.
 data Searches { asked: Set<u64> = Set(), answers: Map<Query, Bundle?> = Map() }
 
+spec fn name_of(planner: Planner, number: u32) -> Text {
+  planner.offered_features.keys().get(number) else ""
+}
+
+spec fn names_in(planner: Planner, query: Query) -> [Text] {
+  query.features.map(number => name_of(planner, number))
+}
+
+spec fn is_answer(planner: Planner, query: Query, bundle: Bundle?) -> Bool {
+  catalog = planner.rules.new_catalog
+  is_genuine(catalog, bundle, names_in(planner, query), query.period)
+    and is_cheapest(catalog, bundle, names_in(planner, query), query.period)
+}
+
 spec fn has_true_answers(planner: Planner, searches: Searches) -> Bool {
-  every query, bundle in searches.answers { bundle == planner.search(query) }
+  every query, bundle in searches.answers {
+    bundle == planner.search(query) and is_answer(planner, query, bundle)
+  }
 }
 
 // Returns none if a protected feature has no equivalent, since there's then nothing to search for.
@@ -25,23 +41,51 @@ fn Planner.query_for(self, customer: Customer, old_plan: OldPlan, terms: Terms) 
       )
   }
 
+  if not terms.protected.all(feature => @offered_features.has(feature)) { return none }
+
   // A protected feature is kept even if it isn't in use.
-  var features = List<u32>()
-  for feature in terms.protected { features.push(u32(try @offered_features.position(feature))) }
-  for feature in customer.used_features(old_plan) {
-    if @offered_features.position(feature) is some(at) { features.push(u32(at)) }
+  var features = @numbers_of(terms.protected) + @numbers_of(customer.used_features(old_plan))
+  spec needs = needs_of(@rules.new_catalog, recorded_uses(customer, old_plan), terms)
+  prove every number in features { needs.has(name_of(self, number)) }
+  prove every need in needs {
+    any number in features { name_of(self, number) == need }
   }
 
+  spec listed = features
   features.sort()
   features.dedup()
+  prove every number in features { listed.has(number) }
+  prove every number in listed { features.has(number) }
+  prove every number in features { needs.has(name_of(self, number)) }
+  prove every need in needs {
+    any number in features { name_of(self, number) == need }
+  }
+
   Query { period: old_plan.period, features }
 }
 
-fn Planner.search(self, asked: Query?) -> Bundle? {
-  claim if asked is some(query) {
-    is_genuine(@rules.new_catalog, result, names_in(self, query), query.period)
-      and is_cheapest(@rules.new_catalog, result, names_in(self, query), query.period)
+// Leaves out those that have no equivalent.
+fn Planner.numbers_of(self, features: [Text]) -> List<u32> {
+  claim every number in result {
+    features.has(name_of(self, number)) and @offered_features.has(name_of(self, number))
   }
+
+  claim every feature in features {
+    if @offered_features.has(feature) {
+      any number in result { name_of(self, number) == feature }
+    }
+  }
+
+  var numbers = List<u32>()
+  for feature in features {
+    if @offered_features.position(feature) is some(at) { numbers.push(u32(at)) }
+  }
+
+  numbers
+}
+
+fn Planner.search(self, asked: Query?) -> Bundle? {
+  claim if asked is some(query) { is_answer(self, query, result) }
 
   query = try asked
   features = query.features.map(at => copy @offered_features.key_at(at))
@@ -52,6 +96,7 @@ fn Planner.shared_search(self, asked: Query?, edit searches: Searches) -> Bundle
   proved require has_true_answers(self, searches)
   claim has_true_answers(self, searches)
   claim result == @search(asked)
+  claim if asked is some(query) { is_answer(self, query, result) }
 
   query = try asked
   if searches.asked.add(query.fingerprint()) { return @search(query) }
@@ -63,8 +108,4 @@ fn Query.fingerprint(self) -> u64 {
   var hash: u64 = 0xcbf2_9ce4_8422_2325 ^ u64(Int(@period) << 32)
   for feature in @features { hash = (hash ^ u64(feature)) *% 0x100_0000_01b3 }
   hash
-}
-
-spec fn names_in(planner: Planner, query: Query) -> [Text] {
-  query.features.map(at => planner.offered_features.keys().get(at) else "")
 }
