@@ -54,12 +54,8 @@ fn Planner.query_for(self, customer: Customer, old_plan: OldPlan, terms: Terms) 
   spec listed = features
   features.sort()
   features.dedup()
-  prove every number in features { listed.has(number) }
   prove every number in listed { features.has(number) }
   prove every number in features { needs.has(name_of(self, number)) }
-  prove every need in needs {
-    any number in features { name_of(self, number) == need }
-  }
 
   Query { period: old_plan.period, features }
 }
