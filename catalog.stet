@@ -211,6 +211,7 @@ pub fn Catalog.keeps(self, offered: [Text], feature: Text) -> Bool {
     or @equivalents.get(feature) is some(names) and names.any(name => offered.has(name))
 }
 
+// This reads the whole catalog, so to ask about many features, use `offered_features`.
 pub fn Catalog.has_equivalent(self, feature: Text) -> Bool {
   claim result == is_still_offered(self, feature)
 

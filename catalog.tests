@@ -66,7 +66,8 @@ test "a feature has an equivalent just when somebody could buy a bundle that kee
   }
 
   for feature in ["a", "b", "c", "old"] {
-    expect catalog.has_equivalent(feature)
-      == Period.all.any(period => catalog.cheapest_bundle([feature], period) is not none)
+    is_sold = Period.all.any(period => catalog.cheapest_bundle([feature], period) is not none)
+    expect catalog.has_equivalent(feature) == is_sold
+    expect catalog.offered_features().has(feature) == is_sold
   }
 }

@@ -187,7 +187,8 @@ fn Market.search(self, needs: [Size], budget: Budget, edit answers: Answers) -> 
     invariant every tried in offers[..at] { is_unbeaten_with(self, needs, tried, budget, best) }
 
     price = @price_of(offer) else continue
-    left = left_after(price, if best is some(cover) { cover.price } else { budget })
+    limit: Budget = if best is some(cover) { cover.price } else { budget }
+    left = left_after(price, limit)
     unmet = needs.filter(need => not @meets(offer, need))
 
     // allow(deep-input): each level meets a need, so it's no deeper than there are needs.
@@ -196,13 +197,7 @@ fn Market.search(self, needs: [Size], budget: Budget, edit answers: Answers) -> 
     some(others) = rest else continue
     cover = Cover { picks: others.picks + [offer], price: others.price + price }
     prove is_sound(self, needs, cover)
-    prove is_unbeaten_with(
-      self,
-      needs,
-      offer,
-      if best is some(most) { most.price } else { budget },
-      cover,
-    )
+    prove is_unbeaten_with(self, needs, offer, limit, cover)
     if best is some(other) {
       proof ranking_is_transitive(self, cover, other)
       proof ranking_is_transitive(self, other, cover)
@@ -351,11 +346,16 @@ proof fn rest_bounds_rivals(
   } by {
     if rival.find(offer) is some(at) {
       prove is_cover(market, unmet, rival.without(at))
-      prove is_no_worse(market, rest, rival.without(at))
-      prove every pick in rival { pick == offer or rival.without(at).has(pick) }
-      prove rest is some(others) and not others.picks.has(offer)
+      if rest is some(others) { a_shared_offer_changes_no_tie(others.picks, rival, at) }
     }
   }
+}
+
+proof fn a_shared_offer_changes_no_tie(picks: [Size], rival: [Size], at: Int) {
+  require 0 <= at < rival.size and not picks.has(rival[at])
+  claim if wins_tie(picks, rival.without(at)) { wins_tie(picks + [rival[at]], rival) }
+
+  prove every offer in rival { offer == rival[at] or rival.without(at).has(offer) }
 }
 
 // Some offer in a cover meets the need, and the share came out of that offer's price.

@@ -304,6 +304,7 @@ pub fn Planner.decide(self, customer: Customer) -> Decision fails CustomerError 
   terms = @checked_terms(customer, old_plan)
   bundle = @search(@query_for(customer, old_plan, terms))
   outcome = @choose_outcome(customer, old_plan, terms, bundle)
+  proof owed_terms_protect_what_counts(self, customer, terms)
   proof others_add_nothing(@rules, customer, old_plan, terms, outcome, @today)
   proof fair_moves_keep_guarantees(self, customer, old_plan, terms, outcome)
   @decision(customer, old_plan, terms, outcome)
@@ -537,6 +538,16 @@ fn without_repeats(features: [Text]) -> List<Text> {
   claim have_same_items(result, features)
 
   Set.of(features).into_list()
+}
+
+proof fn owed_terms_protect_what_counts(planner: Planner, customer: Customer, terms: Terms) {
+  require are_owed(terms, planner, customer)
+  claim for_valid_guarantees(
+    standing_of(planner, customer),
+    (guarantee, _) => every feature in guarantee.protects {
+      if protection_counts(planner.rules, customer, feature) { terms.protected.has(feature) }
+    },
+  )
 }
 
 // A move that's fair under the terms keeps each guarantee that those terms come from.

@@ -99,7 +99,7 @@ fn Planner.shared_search(self, asked: Query?, edit searches: Searches) -> Bundle
   searches.answers.get_or_insert_by(query, () => @search(query))
 }
 
-// This is FNV-1a. If two queries collide, an answer is just kept sooner than it had to be.
+// It mixes as FNV-1a does. If two queries collide, an answer is just kept sooner than it had to be.
 fn Query.fingerprint(self) -> u64 {
   var hash: u64 = 0xcbf2_9ce4_8422_2325 ^ u64(Int(@period) << 32)
   for feature in @features { hash = (hash ^ u64(feature)) *% 0x100_0000_01b3 }
