@@ -186,18 +186,21 @@ features by the same period share the search for a bundle, which `decide` makes 
 the ones that went out and won't come true, and its `may_have_risen_on` is the warning above.
 
 The 100,000 customers in test/large.py, with 8 plans and 46 add-ons, take about 2 seconds and
-200 MB. The search for the cheapest bundle is exact, so its time and memory can grow exponentially
-where many multi-feature add-ons overlap. For one customer who uses 100 features, 50 packs of ten took
-0.1 s, and 100 packs of three or five took about 5 s. Price can't tell free add-ons apart, so they're
-the worst case: with 25 packs of ten, and every add-on free, the search hadn't finished after 10 s.
-Separate products, where no add-on spans two, are searched one at a time, however the features and the
-add-ons are listed. A customer who uses all 100 features of 25 such products takes under 0.01 s.
+200 MB. Another 100,000, on 36 old plans of 50 features each and with 90 add-ons, take about a second
+and 250 MB, or 550 MB if each lists their `uses`.
+
+The search for the cheapest bundle is exact, so its time and memory can grow exponentially where many
+multi-feature add-ons overlap. For one customer who uses 100 features, 50 packs of ten took 0.3 s, and
+100 packs of three or five took from 2 s to more than 25 s, depending on the packs. Price can't tell
+free add-ons apart, so they're hard too: 25 packs of ten, with every add-on free, took up to 6 s and
+700 MB. Separate products, where no add-on spans two, are searched one at a time, however the features
+and the add-ons are listed. A customer who uses all 100 features of 25 such products takes 0.01 s.
 
 ## What's proved
 These hold of every decision from `Planner.decide`, including those for customers who have moved or
-have notices. `Planner.decide_all` gives just those decisions, one for each customer and in order.
-The claims are stated from the caller's own records, mostly in promises.stet, and don't call the
-lookups that the code uses.
+have notices. `Planner.decide_all` gives each customer just the decision that they'd get alone, in
+order, whoever else is in the list. The claims are stated from the caller's own records, mostly in
+promises.stet, and don't call the lookups that the code uses.
 
 **Guarantees**
 - A guarantee is forfeited just when an event that it names came after its grant, and by today.
@@ -274,11 +277,15 @@ lookups that the code uses.
   an error names.
 - That a decision lists each feature and each notice to correct once, and its add-ons in the catalog's
   order, and that notices on one date keep the customers' order.
+- That the order of `uses` changes no price or date. The proof of that stops at the bundle.
+- How long a run takes. test/speed.py times separate products in several orders, and 100,000 customers
+  who need the same features. Memory is only measured by hand.
 
 Two more checks are written apart from both the code and its claims. model.tests compares whole
 decisions with a slow model, on generated customers, catalogs, guarantees, notices and closed days.
-It also carries out each plan, and runs it again on the days around its first notices and steps,
-and with each rise left out of the record.
+It also carries out each plan, and runs it again on the days around its first notices and steps, and
+with each of its first rises left out of the record.
+
 test/large.py audits the built program's JSON and tables for 100,000 customers with guarantees and
 events, including that each list price is the lowest, and then a second run five months later.
 test/large_closed.sh does the same with weekends, holidays and a closure of twenty years.
