@@ -354,8 +354,6 @@ proof fn rest_bounds_rivals(
 proof fn a_shared_offer_changes_no_tie(picks: [Size], rival: [Size], at: Int) {
   require 0 <= at < rival.size and not picks.has(rival[at])
   claim if wins_tie(picks, rival.without(at)) { wins_tie(picks + [rival[at]], rival) }
-
-  prove every offer in rival { offer == rival[at] or rival.without(at).has(offer) }
 }
 
 // Some offer in a cover meets the need, and the share came out of that offer's price.
