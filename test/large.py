@@ -283,6 +283,11 @@ def audit(customer, outcome):
 def audit_tables(text, decisions):
     """Returns how many tables there are."""
     bundles, notices, stays, to_correct = {"moves": [], "moved": []}, [], [], []
+    to_check = [
+        [decision["customer"], decision["may_have_risen_on"]]
+        for decision in decisions
+        if "may_have_risen_on" in decision
+    ]
     for decision in decisions:
         id, [(kind, move)] = decision["customer"], decision["outcome"].items()
         for correction in decision.get("to_correct", []):
@@ -303,6 +308,7 @@ def audit_tables(text, decisions):
         "Notices": len(notices),
         "Can't be moved": len(stays),
         "Notices to correct": len(to_correct),
+        "Records to check": len(to_check),
     }
     sections = [section.splitlines() for section in text.split("\n\n")]
     assert [lines[0] for lines in sections] == [f"{title}: {n}" for title, n in counts.items() if n]
@@ -314,7 +320,23 @@ def audit_tables(text, decisions):
     assert rows["Notices"] == sorted(notices, key=lambda row: row[0])
     assert [row[0] for row in rows["Can't be moved"]] == stays
     assert rows.get("Notices to correct", []) == sorted(to_correct, key=lambda row: row[0])
+    assert rows.get("Records to check", []) == to_check
     return len(sections)
+
+
+def rises_to_check(customer, steps):
+    """Yields the date of each past notice that the run on LATER should warn of."""
+    old_price = old_plans[customer["plan"]]["price"]
+    past = [notice for notice in customer.get("notices", []) if notice["on"] < LATER]
+    for notice in past:
+        earlier = [other["to"] for other in past if other["on"] < notice["on"]]
+        anniversary = str(plus_months(date.fromisoformat(notice["on"]), 12))
+        if (
+            notice["to"] == customer.get("price", old_price) > max(earlier, default=old_price)
+            and customer.get("last_rise_on", "") < notice["on"]
+            and any(step["to"] > step["from"] and step["on"] < anniversary for step in steps)
+        ):
+            yield notice["on"]
 
 
 def carry_out(customer, decision):
@@ -343,6 +365,9 @@ def carry_out(customer, decision):
                 customer["last_rise_on"] = step["on"]
 
     move["path"]["steps"] = [step for step in move["path"]["steps"] if step["on"] > LATER]
+    # The record is complete, but a move at a price of their own can look like a rise.
+    for day in rises_to_check(customer, move["path"]["steps"]):
+        decision["may_have_risen_on"] = day
 
 
 scratch = tempfile.TemporaryDirectory()
@@ -373,7 +398,7 @@ for customer, decision in zip(customers, decisions):
 save("customers.json", customers)
 for line, decision in zip(run(LATER, "--json").splitlines(), decisions, strict=True):
     assert json.loads(line) == decision, (line, decision)
-assert audit_tables(run(LATER), decisions) == 5
+assert audit_tables(run(LATER), decisions) == 6
 
 # A report that's cut short must not look like a whole one.
 with open("/dev/full", "w") as full:
