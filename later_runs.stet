@@ -1,4 +1,4 @@
-// Rule 11: a later run gives exactly the steps that remained. There's only proof here.
+// Rule 10: a later run gives exactly the steps that remained. There's only proof here.
 part of price_path
 
 // How much of a path has been carried out: the notices of its first `sent` steps have gone out, and

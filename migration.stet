@@ -165,7 +165,7 @@ pub fn Planner.decide_all(self, customers: [Customer]) -> List<Decision> fails C
     == (not has_repeated_id(customers)
       and every customer in customers { has_no_mistake(self, customer) })
 
-  // Each gets what they would alone (rule 14), so all that `decide` claims is true of these.
+  // Each gets what they would alone (rule 13), so all that `decide` claims is true of these.
   claim if succeeds {
     result.size == customers.size and every at, customer in customers {
       if @decide(customer) returns alone { result[at] == alone }
@@ -206,7 +206,7 @@ pub fn Planner.decide(self, customer: Customer) -> Decision fails CustomerError 
       and @rules.old_catalog.plans.get(customer.plan)?.period == result.period
   }
 
-  // No promise is broken (rules 1 to 4, and 10).
+  // No promise is broken (rules 1 to 4).
   claim if succeeds and result.outcome is :moves(move) | :moved(move) {
     gives_notice(move, @rules.policy.notice_days, @today)
       and respects_cap(move, @rules.policy.cap, result.period)
@@ -227,7 +227,7 @@ pub fn Planner.decide(self, customer: Customer) -> Decision fails CustomerError 
       and lists_discontinued(@rules.new_catalog, move.lost_features, recorded_uses(customer, plan))
   }
 
-  // No notice is due on a day when we're closed (rule 12).
+  // No notice is due on a day when we're closed (rule 11).
   claim if succeeds and result.outcome is :moves(move) | :moved(move) {
     is_due_on_open_days(move, @rules.closed)
   }

@@ -731,7 +731,7 @@ test "closed days around today agree with the model" {
   expect_agreement(world_with_closed_days(), History { letters })
 }
 
-// ---- Rule 11
+// ---- Rule 10
 
 // Returns the record as it is on a later day, and the steps that are left. On that day itself, a
 // notice may have gone out or not, and a step may have been recorded or not.

@@ -82,7 +82,7 @@ spec fn gives_notice(move: Move, days: Int, today: Date) -> Bool {
   every step in move.path.steps { has_full_notice(step, days, today) }
 }
 
-// Rule 12. `gives_notice` says that none that's still to be sent is due before today.
+// Rule 11. `gives_notice` says that none that's still to be sent is due before today.
 spec fn is_due_on_open_days(move: Move, closed: Closed) -> Bool {
   every step in move.path.steps { is_open(closed, step.notice_on) }
 }
@@ -138,7 +138,7 @@ spec fn follows_account(move: Move, account: Account) -> Bool {
     }
 }
 
-// Rule 9. It also says that a step's `sent_on` is a real notice's, which rule 10 counts from.
+// Rule 9. It also says that a step's `sent_on` is a real notice's, which rule 2 counts from.
 spec fn does_as_told(move: Move, customer: Customer) -> Bool {
   every step in move.path.steps {
     if step.sent_on is some(sent) {
