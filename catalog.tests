@@ -1,27 +1,28 @@
-import ./fixtures { sample_catalog }
+import ./fixtures { in_words, sample_catalog }
+import ./history { Selection }
 
 fn cheapest(features: List<Text>, period: Period = :monthly) -> Text {
   catalog = sample_catalog()
   bundle = catalog.cheapest_bundle(features, period) else return "nothing"
-  add_ons = bundle.add_ons.sorted().map(at => " + {catalog.add_ons[at].id}").join("")
-  "{catalog.plans[bundle.plan].id}{add_ons} = {bundle.price}"
+  add_ons = bundle.add_ons.sorted().map(at => catalog.add_ons[at].id)
+  in_words(Selection { plan: catalog.plans[bundle.plan].id, add_ons }, bundle.price)
 }
 
 test "a small plan with an add-on can beat a larger plan" {
-  expect cheapest([]) == "basic = 10.00"
-  expect cheapest(["mail", "api"]) == "basic + api = 18.00"
+  expect cheapest([]) == "basic at 10.00"
+  expect cheapest(["mail", "api"]) == "basic + api at 18.00"
 }
 
 test "an add-on is sold only with its plans, and by its periods" {
-  expect cheapest(["api", "sso"]) == "team + sso = 30.00"
-  expect cheapest(["mail", "api"], :yearly) == "team = 250.00"
+  expect cheapest(["api", "sso"]) == "team + sso at 30.00"
+  expect cheapest(["mail", "api"], :yearly) == "team at 250.00"
   expect cheapest(["sso"], :yearly) == "nothing"
   expect cheapest([], :quarterly) == "nothing"
 }
 
 test "any one equivalent keeps an old feature" {
-  expect cheapest(["fax"]) == "basic + efax = 14.00"
-  expect cheapest(["fax", "archive"]) == "basic + office = 16.00"
+  expect cheapest(["fax"]) == "basic + efax at 14.00"
+  expect cheapest(["fax", "archive"]) == "basic + office at 16.00"
 }
 
 test "features that each have an equivalent may not be sold together" {

@@ -1,15 +1,13 @@
 // What customers in one list have to do with each other: they may share a search, and nothing else.
 import random
 import ./catalog { AddOn, Prices }
-import ./fixtures { date, days_after, sample_rules }
-import ./guarantees { Grant, Guarantee }
+import ./fixtures { date, days_after, holding, sample_rules }
+import ./guarantees { Guarantee }
 import ./migration { Customer, Planner }
 import ./money { Money }
 import ./rules { OldPlan, Rules }
 
 const today = date("2027-01-06")
-
-fn holding(guarantee: Str) -> List<Grant> { [Grant { guarantee, since: date("2026-01-01") }] }
 
 // With so few choices, customers often differ in just their period, one feature or a protection.
 type Feature = mail | fax | api | pager
@@ -20,13 +18,15 @@ data Record { is_yearly: Bool, uses: [Feature?; 3]?, keeps: Promise? }
 test "a customer's answer is the same whoever else is in the list" (records: List<Record>) {
   var customers = List<Customer>()
   for at, record in records {
-    customers.push(Customer {
+    var customer = Customer {
       id: "{at}",
-      plan: if record.is_yearly { "annual" } else { "classic" },
+      plan: if record.is_yearly { "annual" } else { "legacy" },
       billing_anchor: days_after(today, at),
       uses: record.uses.map(slots => slots.filter_map(slot => slot.map(used => "{used.name}"))),
-      guarantees: if record.keeps is some(promise) { holding("keep {promise.name}") } else { [] },
-    })
+    }
+
+    if record.keeps is some(promise) { customer = holding(customer, "keep {promise.name}") }
+    customers.push(customer)
   }
 
   planner = Planner.new(sample_rules(), today)
@@ -67,14 +67,15 @@ test "customers who need the same features share a search, however else they dif
     uses.push(features[rng.below(100)])
     if rng.below(2) == 0 { uses.push("telex") }
     rng.shuffle(edit uses)
-    customers.push(Customer {
+    customer = Customer {
       id: "{at}",
       plan: "{at}",
       billing_anchor: days_after(today, -at),
       price: Money.units(30_000 + at),
       uses: if rng.below(4) == 0 { none } else { uses },
-      guarantees: if is_protected { holding("keep some") } else { [] },
-    })
+    }
+
+    customers.push(if is_protected { holding(customer, "keep some") } else { customer })
   }
 
   planner = Planner.new(hard_rules(features), today)

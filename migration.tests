@@ -1,16 +1,11 @@
-import ./fixtures { date, sample_rules }
+import ./fixtures { date, holding, sample_rules }
 import ./price_path { Step }
 import ./rules { RulesError }
 
-const ann = Customer { id: "ann", plan: "classic", billing_anchor: date("2020-03-15") }
+const ann = Customer { id: "ann", plan: "legacy", billing_anchor: date("2020-03-15") }
 const bob = Customer { id: "bob", plan: "annual", billing_anchor: date("2019-07-01") }
 
 fn planner() -> Planner { Planner.new(sample_rules(), date("2027-01-06")) }
-
-fn Customer.holding(self, guarantee: Str) -> Customer {
-  grant = Grant { guarantee, since: date("2026-01-01") }
-  Customer { ..self, guarantees: @guarantees + [grant] }
-}
 
 fn Customer.after_event(self, kind: Str) -> Customer {
   Customer { ..self, events: [Event { kind, on: date("2026-08-01") }] }
@@ -47,18 +42,18 @@ test "a customer's own price, usage and last rise count" {
 }
 
 test "a lock holds until it ends or is forfeited" {
-  founder = ann.holding("founder")
-  expect prices_of(founder) == "2027-02-15 12.00, 2028-01-15 13.20, 2029-01-15 14.00"
-  expect prices_of(founder.after_event("downgrade")) == prices_of(founder)
-  expect prices_of(founder.after_event("late_payment")) == prices_of(ann)
+  locked = holding(ann, "two years")
+  expect prices_of(locked) == "2027-02-15 12.00, 2028-01-15 13.20, 2029-01-15 14.00"
+  expect prices_of(locked.after_event("downgrade")) == prices_of(locked)
+  expect prices_of(locked.after_event("late_payment")) == prices_of(ann)
 }
 
 test "a guarantee lengthens the notice and tightens the cap" {
-  expect prices_of(ann.holding("gentle")) == "2027-04-15 13.00, 2028-04-15 14.00"
+  expect prices_of(holding(ann, "gentle")) == "2027-04-15 13.00, 2028-04-15 14.00"
 }
 
 test "a protected feature with no equivalent keeps its customer on the old plan" {
-  keeper = bob.holding("keep pager")
+  keeper = holding(bob, "keep pager")
   expect planner().decide(keeper).outcome == :stays(:no_equivalent(["pager"]))
   expect planner().decide(Customer { ..keeper, uses: [] }).outcome
     == :stays(:no_equivalent(["pager"]))
@@ -66,13 +61,13 @@ test "a protected feature with no equivalent keeps its customer on the old plan"
 }
 
 test "a protected feature is kept even if it isn't in use" {
-  expect move_of(Customer { ..ann.holding("keep fax"), uses: [] }).add_ons == ["efax"]
+  expect move_of(Customer { ..holding(ann, "keep fax"), uses: [] }).add_ons == ["efax"]
 }
 
 test "a protection has no effect if only another old plan had the feature" {
-  expect move_of(ann.holding("keep pager")) == move_of(ann)
+  expect move_of(holding(ann, "keep pager")) == move_of(ann)
   expect move_of(bob).list_price == 100
-  expect move_of(bob.holding("keep fax")) == move_of(bob)
+  expect move_of(holding(bob, "keep fax")) == move_of(bob)
 }
 
 test "an unprotected feature with no equivalent is reported once as lost" {
@@ -100,7 +95,7 @@ test "a mistake in a customer's record names the customer" {
     mistake: :unknown_feature("facts"),
   }
 
-  expect planner().decide(ann.holding("flounder")) fails CustomerError {
+  expect planner().decide(holding(ann, "flounder")) fails CustomerError {
     customer: "ann",
     mistake: :unknown_guarantee("flounder"),
   }
@@ -122,7 +117,7 @@ test "where the kinds of event are listed, an event of any other is refused, wha
   kind = each("late-payment", "Downgrade", "downgrade ", "late", "")
   on = date(each("2001-01-01", "2026-08-01", "9999-12-31"))
   events: List<Event> = [Event { kind: "downgrade", on }, Event { kind, on }]
-  customer = Customer { ..each(ann, ann.holding("founder")), events }
+  customer = Customer { ..each(ann, holding(ann, "two years")), events }
   expect Planner.new(rules, date("2027-01-06")).decide_all([bob, customer]) fails CustomerError {
     customer: "ann",
     mistake: :unknown_event_kind(kind),

@@ -1,21 +1,18 @@
 // Which of a guarantee's protected features count for its holder, under the example's rules.
-import json
-import ./fixtures { date }
-import ./guarantees { Grant, Guarantee }
+import ./fixtures { date, example_rules, holding, in_words }
+import ./guarantees { Guarantee }
+import ./history { Selection }
 import ./migration { Customer, Outcome, Planner }
-import ./rules { Rules }
-
-const example_rules: Str = embed "example/rules.json"
 
 fn on_plan(plan: Str) -> Customer {
-  grant = Grant { guarantee: "promotion", since: date("2022-03-01") }
-  Customer { id: "ann", plan, billing_anchor: date("2020-03-15"), guarantees: [grant] }
+  customer = Customer { id: "ann", plan, billing_anchor: date("2020-03-15") }
+  holding(customer, "promotion", "2022-03-01")
 }
 
 fn protecting(features: [Text]) -> Guarantee { Guarantee { protects: features } }
 
 fn outcome_of(customer: Customer, promotion: Guarantee, more_extras: [Text] = []) -> Outcome {
-  var rules = json.decode_strict<Rules>(example_rules)
+  var rules = example_rules()
   rules.guarantees["promotion"] = promotion
   rules.old_catalog.extras.extend(more_extras)
   Planner.new(rules, date("2027-01-06")).decide(customer).outcome
@@ -25,9 +22,9 @@ fn outcome_of(customer: Customer, promotion: Guarantee, more_extras: [Text] = []
 fn summary(outcome: Outcome) -> Text {
   :moves(move) = outcome else return "stays"
   expect move.lost_features.is_empty()
-  bundle = move.plan + move.add_ons.map(add_on => " + {add_on}").join("")
+  bundle = Selection { plan: move.plan, add_ons: move.add_ons }
   steps = move.path.steps.map(step => "{step.on} {step.from} > {step.to}")
-  "{bundle} at {move.list_price}: {steps.join(", ")}"
+  "{in_words(bundle, move.list_price)}: {steps.join(", ")}"
 }
 
 const classic_move = "basic + efax at 14.00: "

@@ -3,7 +3,7 @@ import ./fixtures { date, sample_rules }
 import ./history { Selection, SentNotice }
 import ./migration { Customer, Planner }
 
-const ann = Customer { id: "ann", plan: "classic", billing_anchor: date("2020-03-15") }
+const ann = Customer { id: "ann", plan: "legacy", billing_anchor: date("2020-03-15") }
 
 fn decisions_for(customers: [Customer]) -> List<Decision> {
   Planner.new(sample_rules(), date("2027-01-06")).decide_all(customers)
@@ -41,7 +41,7 @@ test "a held price and a customer who stays come with their reasons" {
 
 test "a customer's id can't break the table or drive the terminal" {
   text = as_text(decisions_for([Customer { ..ann, id: "a\nb\u{1b}" }]))
-  expect text.contains("a\u{fffd}b\u{fffd}      classic")
+  expect text.contains("a\u{fffd}b\u{fffd}      legacy")
 }
 
 test "one long id doesn't pad every other customer's row" {
@@ -80,7 +80,7 @@ test "a long name in any field is printed whole, and leaves the other rows as th
 fn report_of_saved(saved: Str) -> Text { as_text([json.decode_strict<Decision>(saved)]) }
 
 test "a move with no steps can't be read from JSON" {
-  saved = `{"customer":"ann","old_plan":"classic","period":"monthly","outcome":{"moves":`
+  saved = `{"customer":"ann","old_plan":"legacy","period":"monthly","outcome":{"moves":`
     + `{"plan":"basic","add_ons":[],"list_price":10,"lost_features":[],"path":{"steps":[]}}}}`
   expect report_of_saved(saved) fails json.Error { .. }
 }

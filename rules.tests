@@ -46,7 +46,7 @@ test "where the kinds of event are listed, a guarantee can name no other" {
     near_miss,
   ]) fails RulesError.unknown_event_kind(guarantee: "keep pager", kind: "downgrade")
   expect validate_after(rules => rules.event_kinds = some([])) fails RulesError.unknown_event_kind(
-    guarantee: "founder",
+    guarantee: "two years",
     kind: "late_payment",
   )
 }

@@ -1,7 +1,7 @@
 // Which bundle wins when two have the same plan, price and number of add-ons.
 import ./catalog { AddOn, Catalog, Plan, Prices }
-import ./fixtures { date }
-import ./guarantees { Grant, Guarantee, Policy }
+import ./fixtures { date, holding, in_words }
+import ./guarantees { Guarantee, Policy }
 import ./history { Selection, SentNotice }
 import ./migration { Customer, Decision, Planner }
 import ./money { Cap }
@@ -46,22 +46,21 @@ fn each_kim() -> Customer {
   )
 
   uses = order.words().map(word => "{word}")
-  grant = Grant { guarantee: "keep voice", since: date("2020-03-01") }
-  guarantees: List<Grant> = if each(false, true) { [grant] } else { [] }
-  Customer { id: "kim", plan: "old", billing_anchor: date("2020-03-01"), uses, guarantees }
+  kim = Customer { id: "kim", plan: "old", billing_anchor: date("2020-03-01"), uses }
+  each(kim, holding(kim, "keep voice", "2020-03-01"))
 }
 
-fn bundle_of(decision: Decision) -> Text {
+fn chosen(decision: Decision) -> Text {
   :moves(move) = decision.outcome else panic("kim moves")
-  "{move.plan} + {move.add_ons.join(" + ")} at {move.list_price}"
+  in_words(Selection { plan: move.plan, add_ons: move.add_ons }, move.list_price)
 }
 
 test "the first add-on in the catalog that only one bundle has wins a tie" {
   kim = each_kim()
-  expect bundle_of(decide(kim, "2027-01-06")) == "basic + office + voice at 110.00"
-  expect bundle_of(decide(kim, "2027-01-06", "phone office fax voice"))
+  expect chosen(decide(kim, "2027-01-06")) == "basic + office + voice at 110.00"
+  expect chosen(decide(kim, "2027-01-06", "phone office fax voice"))
     == "basic + phone + fax at 110.00"
-  expect bundle_of(decide(kim, "2027-01-06", "voice fax phone office"))
+  expect chosen(decide(kim, "2027-01-06", "voice fax phone office"))
     == "basic + voice + office at 110.00"
 }
 
