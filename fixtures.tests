@@ -3,9 +3,10 @@ import json
 import time { Date }
 import ./catalog { AddOn, Catalog, Plan, Prices }
 import ./guarantees { Grant, Guarantee, Policy }
-import ./history { Selection }
-import ./migration { Customer }
+import ./history { Selection, SentNotice }
+import ./migration { Customer, Decision, Planner }
 import ./money { Cap, Money }
+import ./report
 import ./rules { OldCatalog, OldPlan, Rules }
 
 pub fn date(text: Str) -> Date { Date.parse(text) else panic("a test has a malformed date") }
@@ -23,11 +24,54 @@ pub fn in_words(bundle: Selection, price: Money) -> Text {
   "{bundle.plan}{bundle.add_ons.map(add_on => " + {add_on}").join("")} at {price}"
 }
 
-// ---- The example's rules
+// Returns the title and the rows of each table that has any, without the headings or the padding.
+pub fn tables(decisions: [Decision]) -> List<Text> {
+  var rows = List<Text>()
+  for section in report.as_text(decisions).split_text("\n\n") {
+    lines = section.lines()
+    for at, line in lines {
+      if lines.size > 1 and at != 1 { rows.push(line.words().list().join(" ")) }
+    }
+  }
+
+  rows
+}
+
+// ---- The example's rules, and a customer under them
 
 const example_json: Str = embed "example/rules.json"
 
 pub fn example_rules() -> Rules { json.decode_strict<Rules>(example_json) }
+
+pub fn decide(
+  customers: [Customer],
+  today: Str = "2027-01-06",
+  rules: Rules = example_rules(),
+) -> List<Decision> {
+  Planner.new(rules, date(today)).decide_all(customers)
+}
+
+// She pays 9.99 a month, and her cheapest bundle is basic + efax at 14.00.
+pub const fay = Customer { id: "fay", plan: "classic", billing_anchor: date("2020-03-15") }
+
+// The notice of her move, as a run on 2027-01-06 plans it.
+pub const first_notice = SentNotice {
+  sent_on: date("2027-01-16"),
+  on: date("2027-02-15"),
+  to: 11.48,
+  plan: "basic",
+  add_ons: ["efax"],
+}
+
+pub fn told(customer: Customer, notices: [SentNotice]) -> Customer {
+  Customer { ..customer, notices }
+}
+
+// Her record after the move. It has no `last_rise_on` unless one is given.
+pub fn fay_on_efax(price: Money, last_rise_on: Str? = none) -> Customer {
+  moved_to = Selection { plan: "basic", add_ons: ["efax"] }
+  Customer { ..fay, moved_to, price, last_rise_on: last_rise_on.map(day => date(day)) }
+}
 
 // ---- Sample rules, which have rounder prices than the example's, and more bundles to choose from
 

@@ -1,4 +1,4 @@
-import ./fixtures { date, holding, sample_rules }
+import ./fixtures { date, decide, fay, holding, sample_rules, tables }
 import ./price_path { Step }
 import ./rules { RulesError }
 
@@ -46,6 +46,11 @@ test "a lock holds until it ends or is forfeited" {
   expect prices_of(locked) == "2027-02-15 12.00, 2028-01-15 13.20, 2029-01-15 14.00"
   expect prices_of(locked.after_event("downgrade")) == prices_of(locked)
   expect prices_of(locked.after_event("late_payment")) == prices_of(ann)
+}
+
+test "a guarantee that begins after today is honored already" {
+  expect tables(decide([holding(fay, "two-year-lock", "2027-06-01")]))[3..5]
+    == ["2027-01-15 fay 2027-04-15 new plan, still 9.99", "2029-03-17 fay 2029-06-15 9.99 > 11.48"]
 }
 
 test "a guarantee lengthens the notice and tightens the cap" {

@@ -1,12 +1,12 @@
 import json
-import ./fixtures { date, sample_rules }
+import ./fixtures { date, decide, example_rules, fay, holding, sample_rules, tables }
 import ./history { Selection, SentNotice }
-import ./migration { Customer, Planner }
+import ./migration { Customer }
 
 const ann = Customer { id: "ann", plan: "legacy", billing_anchor: date("2020-03-15") }
 
 fn decisions_for(customers: [Customer]) -> List<Decision> {
-  Planner.new(sample_rules(), date("2027-01-06")).decide_all(customers)
+  decide(customers, rules: sample_rules())
 }
 
 test "no customers make three empty sections" {
@@ -29,6 +29,31 @@ test "a long path is shortened in its row, but has all of its notices" {
   text = as_text(decisions_for([Customer { ..ann, price: 7 }]))
   expect text.contains("7.00 > 7.70 > 8.47 > 9.31 > ... > 14.00\n")
   expect text.contains("Notices: 8\n")
+}
+
+test "a row shows six prices in full, and shortens seven" {
+  gentle = holding(fay, "gentle-rise", "2020-03-15")
+  expect tables(decide([gentle])).starts_with([
+    "Moves: 1",
+    "fay classic basic + efax monthly 9.99 > 10.99 > 11.99 > 12.99 > 13.99 > 14.00",
+    "Notices: 6",
+    "2027-01-16 fay 2027-02-15 new plan, still 9.99",
+    "2027-12-16 fay 2028-01-15 9.99 > 10.99",
+  ])
+
+  expect tables(decide([Customer { ..gentle, price: 8.99 }]))[1]
+    == "fay classic basic + efax monthly 8.99 > 9.99 > 10.99 > 11.99 > ... > 14.00"
+}
+
+test "a customer who stays for their period or for the calendar has that reason" {
+  var rules = example_rules()
+  rules.old_catalog.plans["classic"].period = :quarterly
+  expect tables(decide([fay], rules: rules))
+    == ["Can't be moved: 1", "fay classic not sold together for their billing period: mail, fax"]
+  expect tables(decide([Customer { ..fay, uses: some([]) }], rules: rules))
+    == ["Can't be moved: 1", "fay classic no current plan has their billing period"]
+  expect tables(decide([fay], "9999-12-01"))
+    == ["Can't be moved: 1", "fay classic no renewal after full notice, before the calendar ends"]
 }
 
 test "a held price and a customer who stays come with their reasons" {

@@ -40,6 +40,30 @@ test "the example's second run prints its report" with scenarios {
   })
 }
 
+test "a correction can't be recorded beside its notice, and a late one puts off the move"
+    with scenarios {
+  sent = `{ "sent_on": "2027-03-29", "on": "2027-07-01", "to": 95.00, "plan": "basic" }`
+  correction = `{ "sent_on": "2027-06-10", "on": "2027-07-01", "to": 90.85, "plan": "basic" }`
+  in_june = "rules.json customers.json --today 2027-06-10"
+  with_example(() => {
+    write_file("customers.json", later_customers)
+    as_sent = run_command("{in_june} --json").stdout.lines()[2]
+    expect as_sent.contains(`[{"notice_on":"2027-06-01","on":"2027-07-01","from":79.00,"to":90.85,`)
+    expect run_command(in_june).stdout.ends_with("2027-07-01  cho       they'll pay less\n")
+
+    write_file("customers.json", later_customers.replace(sent, "{sent}, {correction}"))
+    expect run_command(in_june) == CommandResult {
+      exit_code: 1,
+      stderr: "migrate: customers.json: customer \"cho\": two notices are for 2027-07-01\n",
+    }
+
+    write_file("customers.json", later_customers.replace(sent, correction))
+    put_off = run_command(in_june).stdout
+    expect put_off.contains("2028-06-01  cho       2028-07-01    new plan, 79.00 > 90.85\n")
+    expect put_off.ends_with("2027-07-01  cho       it didn't give full notice\n")
+  })
+}
+
 test "with --json, each customer's decision is a line of JSON" with scenarios {
   with_example(() => {
     ran = run_command("{arguments} --json")
