@@ -4,7 +4,7 @@ import time { Date }
 import ./catalog { AddOn, Catalog, Plan, Prices }
 import ./guarantees { Grant, Guarantee, Policy }
 import ./history { Selection, SentNotice }
-import ./migration { Customer, Decision, Planner }
+import ./migration { Customer, CustomerError, Decision, Planner }
 import ./money { Cap, Money }
 import ./report
 import ./rules { OldCatalog, OldPlan, Rules }
@@ -49,6 +49,15 @@ pub fn decide(
   rules: Rules = example_rules(),
 ) -> List<Decision> {
   Planner.new(rules, date(today)).decide_all(customers)
+}
+
+// Returns why the customer is refused.
+pub fn refusal(customer: Customer, today: Str) -> Text {
+  _ = decide([customer], today) catch CustomerError(e) {
+    return e.message().strip_prefix("customer \"{customer.id}\": ") else panic("it names them")
+  }
+
+  panic("the customer is refused")
 }
 
 // She pays 9.99 a month, and her cheapest bundle is basic + efax at 14.00.

@@ -208,91 +208,16 @@ fn holds(guarantee: Str, since: Str) -> Text {
     .replace("DAY", since)
 }
 
-test "a customer who has moved has only changes of price" with scenarios {
+test "a customer who has moved has `moved` in JSON, and may have no steps" with scenarios {
+  record = `"moved_to": { "plan": "basic", "add_ons": ["efax"] }, `
+    + `"price": 11.48, "last_rise_on": "2027-02-15", `
+    + `"guarantees": [{ "guarantee": "founder", "since": "2027-02-20" }]`
   with_example(() => {
-    expect run_fay([has_moved, `"price": 11.48`], each("2027-03-01", "2027-02-15")).stdout == """
-      Moves: none
-
-      Already moved: 1
-      customer  from     to            billed   price path             notes
-      fay       classic  basic + efax  monthly  11.48 > 13.20 > 14.00
-
-      Notices: 2
-      notify by   customer  takes effect  change
-      2028-01-16  fay       2028-02-15    11.48 > 13.20
-      2029-01-16  fay       2029-02-15    13.20 > 14.00
-
-      Can't be moved: none
-
-      """
-  })
-}
-
-test "a customer who has moved may have no steps" with scenarios {
-  with_example(() => {
-    expect tables([has_moved, `"price": 14.00`], "2027-03-01")
-      == ["Already moved: 1", "fay classic basic + efax monthly 14.00"]
-    locked: List<Str> = [has_moved, `"price": 11.48`, holds("founder", "2027-02-20")]
-    expect tables(locked, "2027-03-01") == [
-      "Already moved: 1",
-      "fay classic basic + efax monthly 11.48 held below 14.00 by a price lock",
-    ]
-
-    expect run_fay(locked, "2027-03-01", "--json").stdout
+    expect run_fay([record], "2027-03-01", "--json").stdout
       == `{"customer":"fay","old_plan":"classic","period":"monthly","outcome":`
         + `{"moved":{"plan":"basic","add_ons":["efax"],"list_price":14.00,"lost_features":[],`
         + `"path":{"steps":[],"held_by":"price_lock"}}}}`
         + "\n"
-  })
-}
-
-test "a customer who has moved falls to the list price, if a renewal is left" with scenarios {
-  with_example(() => {
-    expect tables([has_moved, `"price": 15.00`], "2027-03-01") == [
-      "Already moved: 1",
-      "fay classic basic + efax monthly 15.00 > 14.00",
-      "Notices: 1",
-      "2027-03-16 fay 2027-04-15 15.00 > 14.00",
-    ]
-
-    expect tables([has_moved, `"price": 15.00`], "9999-12-01") == [
-      "Already moved: 1",
-      "fay classic basic + efax monthly 15.00 held above 14.00 by the end of the calendar",
-    ]
-  })
-}
-
-test "a customer on another bundle is moved again, or stays if none will do" with scenarios {
-  with_example(() => {
-    expect tables([has_moved, `"price": 11.48`, `"uses": ["mail"]`], "2027-03-01") == [
-      "Moves: 1",
-      "fay classic basic monthly 11.48 > 10.00",
-      "Notices: 1",
-      "2027-03-16 fay 2027-04-15 new plan, 11.48 > 10.00",
-    ]
-
-    promise = holds("pager-promise", "2020-03-15")
-    expect tables([has_moved, `"price": 11.48`, `"uses": ["pager"]`, promise], "2027-03-01")
-      == ["Can't be moved: 1", "fay classic protected, with no current equivalent: pager"]
-  })
-}
-
-test "the add-ons that a customer has moved to may be in any order" with scenarios {
-  add_ons = each(`"efax", "sso"`, `"sso", "efax"`, `"sso", "efax", "sso"`)
-  moved_to = `"moved_to": {"plan": "team", "add_ons": [IDS]}`.replace("IDS", add_ons)
-  with_example(() => {
-    expect tables([moved_to, `"price": 34`, `"uses": ["fax", "sso"]`])
-      == ["Already moved: 1", "fay classic team + efax + sso monthly 34.00"]
-  })
-}
-
-test "a mistake in moved_to is refused" with scenarios {
-  with_example(() => {
-    expect refusal([has_moved]) == "moved_to needs a price"
-    expect refusal([`"moved_to": {"plan": "classic"}`, `"price": 11.48`])
-      == `the plan "classic" isn't in the new catalog`
-    expect refusal([has_moved.replace("efax", "fax"), `"price": 11.48`])
-      == `the add-on "fax" isn't in the new catalog`
   })
 }
 
