@@ -37,11 +37,17 @@ pub fn tables(decisions: [Decision]) -> List<Text> {
   rows
 }
 
-// ---- The example's rules, and a customer under them
+// ---- The example, and one more customer under its rules
 
-const example_json: Str = embed "example/rules.json"
+const rules_json: Str = embed "example/rules.json"
+const customers_json: Str = embed "example/customers.json"
 
-pub fn example_rules() -> Rules { json.decode_strict<Rules>(example_json) }
+pub fn example_rules() -> Rules { json.decode_strict<Rules>(rules_json) }
+
+pub fn example_customer(id: Str) -> Customer {
+  customers = json.decode_strict<List<Customer>>(customers_json)
+  customers.first_where(customer => customer.id == id) else panic("the example has that customer")
+}
 
 pub fn decide(
   customers: [Customer],

@@ -196,12 +196,6 @@ fn tables(fields: [Str], today: Str = "2027-01-20") -> List<Text> {
   rows
 }
 
-fn refusal(fields: [Str]) -> Text {
-  ran = run_fay(fields, "2027-01-20")
-  expect ran.exit_code == 1 and ran.stdout == ""
-  ran.stderr.trim().strip_prefix(`migrate: customers.json: customer "fay": `) else ran.stderr
-}
-
 fn holds(guarantee: Str, since: Str) -> Text {
   `"guarantees": [{"guarantee": "ID", "since": "DAY"}]`
     .replace("ID", guarantee)
@@ -229,30 +223,11 @@ fn told(notices: [Str]) -> Text { "\"notices\": [{notices.join(", ")}]" }
 // Returns the field for fay's one notice, with a piece of it replaced.
 fn told_with(from: Str, to: Str) -> Text { told([notice.replace(from, to)]) }
 
-const as_told: List<Text> = [
-  "Moves: 1",
-  "fay classic basic + efax monthly 9.99 > 11.48 > 13.20 > 14.00",
-  "Notices: 2",
-  "2028-01-16 fay 2028-02-15 11.48 > 13.20",
-  "2029-01-16 fay 2029-02-15 13.20 > 14.00",
-]
-
-const a_month_later: List<Text> = [
-  "Moves: 1",
-  "fay classic basic + efax monthly 9.99 > 11.48 > 13.20 > 14.00",
-  "Notices: 3",
-  "2027-02-13 fay 2027-03-15 new plan, 9.99 > 11.48",
-  "2028-02-14 fay 2028-03-15 11.48 > 13.20",
-  "2029-02-13 fay 2029-03-15 13.20 > 14.00",
-]
-
 fn to_correct(reason: Str) -> List<Text> { ["Notices to correct: 1", "2027-02-15 fay {reason}"] }
 
-test "a notice that went out keeps its date, and isn't sent again" with scenarios {
-  today = each("2027-01-20", "2027-02-15")
+test "a step that was announced has `sent_on` in JSON" with scenarios {
   with_example(() => {
-    expect tables([told([notice])], today) == as_told
-    expect run_fay([told([notice])], today, "--json").stdout
+    expect run_fay([told([notice])], each("2027-01-20", "2027-02-15"), "--json").stdout
       == `{"customer":"fay","old_plan":"classic","period":"monthly","outcome":`
         + `{"moves":{"plan":"basic","add_ons":["efax"],"list_price":14.00,"lost_features":[],`
         + `"path":{"steps":[`
@@ -261,148 +236,17 @@ test "a notice that went out keeps its date, and isn't sent again" with scenario
         + `{"notice_on":"2028-01-16","on":"2028-02-15","from":11.48,"to":13.20},`
         + `{"notice_on":"2029-01-16","on":"2029-02-15","from":13.20,"to":14.00}]}}}}`
         + "\n"
-    expect tables([]) == a_month_later
   })
 }
 
-test "a notice that's short of what's now owed announces nothing" with scenarios {
+test "a notice that won't come true is in `to_correct` in JSON" with scenarios {
+  keeper = `"uses": ["mail", "pager"], `
+    + `"guarantees": [{ "guarantee": "pager-promise", "since": "2020-03-15" }]`
   with_example(() => {
-    too_late = to_correct("it didn't give full notice")
-    expect tables([told_with("2027-01-16", "2027-01-17")]) == a_month_later + too_late
-    expect tables([told([notice]), holds("two-year-lock", "2027-01-18")])
-      == [
-        "Moves: 1",
-        "fay classic basic + efax monthly 9.99 > 11.48 > 13.20 > 14.00",
-        "Notices: 4",
-        "2027-02-14 fay 2027-05-15 new plan, still 9.99",
-        "2028-11-17 fay 2029-02-15 9.99 > 11.48",
-        "2029-11-17 fay 2030-02-15 11.48 > 13.20",
-        "2030-11-17 fay 2031-02-15 13.20 > 14.00",
-      ] + too_late
-  })
-}
-
-test "a step has the lower of the price that was told and the one that's allowed" with scenarios {
-  with_example(() => {
-    expect tables([told_with("11.48", "11.00")]) == [
-      "Moves: 1",
-      "fay classic basic + efax monthly 9.99 > 11.00 > 12.65 > 14.00",
-      "Notices: 2",
-      "2028-01-16 fay 2028-02-15 11.00 > 12.65",
-      "2029-01-16 fay 2029-02-15 12.65 > 14.00",
-    ]
-
-    lower_price = to_correct("they'll pay less")
-    expect tables([told_with("11.48", "12.00")]) == as_told + lower_price
-    locked: List<Str> = [told([notice]), holds("founder", "2027-01-18")]
-    expect tables(locked)
-      == ["Moves: 1", "fay classic basic + efax monthly 9.99 held below 14.00 by a price lock"]
-        + lower_price
-    expect run_fay(locked, "2027-01-20", "--json").stdout
-      .contains(`"on":"2027-02-15","from":9.99,"to":9.99,"sent_on":"2027-01-16"}],`)
-  })
-}
-
-test "a notice for another bundle announces nothing" with scenarios {
-  with_example(() => {
-    expect tables([told_with(`, "add_ons": ["efax"]`, "")])
-      == a_month_later + to_correct("it doesn't name the chosen bundle")
-  })
-}
-
-test "nothing happens before the date of a notice" with scenarios {
-  with_example(() => {
-    far_off = told_with("2027-02-15", "2027-06-15")
-    expect tables([far_off]) == [
-      "Moves: 1",
-      "fay classic basic + efax monthly 9.99 > 11.48 > 13.20 > 14.00",
-      "Notices: 2",
-      "2028-05-16 fay 2028-06-15 11.48 > 13.20",
-      "2029-05-16 fay 2029-06-15 13.20 > 14.00",
-    ]
-
-    expect run_fay([far_off], "2027-01-20", "--json").stdout
-      .contains(`[{"notice_on":"2027-05-16","on":"2027-06-15","from":9.99,"to":11.48,`)
-  })
-}
-
-test "two notices may be pending, in any order" with scenarios {
-  both = told([
-    `{"sent_on":"2027-03-01","on":"2027-10-31","to":11.48,"plan":"basic","add_ons":["efax"]}`,
-    `{"sent_on":"2027-01-30","on":"2027-04-30","to":9.99,"plan":"basic","add_ons":["efax"]}`,
-  ])
-
-  with_example(() => {
-    first_run = run_command("{arguments} --json").stdout
-    write_file("customers.json", example_customers.replace(`"ann",`, "\"ann\", {both},"))
-    later = "rules.json customers.json --today 2027-04-01"
-    rows = run_command(later).stdout.lines().map(row => row.words().list().join(" "))
-    expect rows.filter(row => row.contains(" ann "))
-      == ["2028-08-02 ann 2028-10-31 11.48 > 13.20", "2029-08-02 ann 2029-10-31 13.20 > 14.00"]
-    expect run_command("{later} --json").stdout.lines()[0]
-      == first_run.lines()[0]
-        .replace(`"to":9.99}`, `"to":9.99,"sent_on":"2027-01-30"}`)
-        .replace(`"to":11.48}`, `"to":11.48,"sent_on":"2027-03-01"}`)
-  })
-}
-
-test "a notice that has taken effect changes nothing more" with scenarios {
-  (today, fields): (Str, List<Str>) = each(
-    ("2027-02-15", [has_moved, `"price": 11.48`]),
-    ("2027-02-15", [has_moved, `"price": 11.48`, `"uses": ["mail"]`]),
-    ("2027-03-01", [has_moved, `"price": 11.48`]),
-    ("2027-03-01", [has_moved, `"price": 11.48`, `"uses": ["mail"]`]),
-    ("2027-03-01", [has_moved, `"price": 11.48`, holds("founder", "2027-02-20")]),
-    ("2027-03-01", [has_moved, `"price": 14.00`]),
-    ("2027-03-01", [has_moved, `"price": 15.00`]),
-  )
-
-  field = told([notice])
-  with_example(() => {
-    expect tables(fields + [field], today) == tables(fields, today)
-  })
-}
-
-test "a mistake in a pending notice is refused, and a past notice is ignored" with scenarios {
-  with_example(() => {
-    expect refusal([told_with("efax", "e-fax")]) == `the add-on "e-fax" isn't in the new catalog`
-    expect refusal([told_with("basic", "gone")]) == `the plan "gone" isn't in the new catalog`
-    expect refusal([told_with("2027-01-16", "2027-01-21")])
-      == "the notice for 2027-02-15 was sent after today"
-    expect refusal([told_with("2027-02-15", "2027-02-14")])
-      == "the notice for 2027-02-14 isn't for one of their renewals"
-    expect refusal([told([notice, notice])]) == "two notices are for 2027-02-15"
-    past = notice.replace("2027-02-15", "2027-01-19").replace("basic", "gone")
-    expect tables([told([notice, past, past])]) == as_told
-  })
-}
-
-test "the notice of a customer who stays is to be corrected" with scenarios {
-  fields: List<Str> = [
-    told([notice]),
-    `"uses": ["mail", "pager"]`,
-    holds("pager-promise", "2020-03-15"),
-  ]
-  with_example(() => {
-    expect tables(fields)
-      == ["Can't be moved: 1", "fay classic protected, with no current equivalent: pager"]
-        + to_correct("they can't be moved")
-    expect run_fay(fields, "2027-01-20", "--json").stdout
+    expect run_fay([told([notice]), keeper], "2027-01-20", "--json").stdout
       == `{"customer":"fay","old_plan":"classic","period":"monthly","outcome":`
         + `{"stays":{"no_equivalent":["pager"]}},"to_correct":[{"on":"2027-02-15","why":"stays"}]}`
         + "\n"
-  })
-}
-
-test "a notice that comes true needs no correcting, whatever else is wrong with it" with scenarios {
-  late = told_with("2027-01-16", "2027-01-17")
-  promise = holds("pager-promise", "2020-03-15")
-  uses = each(`"uses": ["fax"]`, `"uses": ["mail"]`, `"uses": ["pager"]`)
-  with_example(() => {
-    expect not tables([late, has_moved, `"price": 11.48`, uses, promise], "2027-02-15")
-      .has("Notices to correct: 1")
-    expect tables([late, has_moved, `"price": 11.49`, uses, promise], "2027-02-15")
-      .has("Notices to correct: 1")
   })
 }
 
