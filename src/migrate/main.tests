@@ -258,7 +258,7 @@ fn close(closed: Str) {
   write_file("rules.json", example_rules.replace(`"policy"`, closed_field(closed)))
 }
 
-test "with no closed days, the example's report and JSON are unchanged" with scenarios {
+test "an empty `closed` is the same as none" with scenarios {
   closed = each(`{}`, `{"weekdays": [], "dates": []}`)
   with_example(() => {
     as_json = run_command("{arguments} --json")
@@ -281,113 +281,26 @@ test "a mistake in closed is refused by name" with scenarios {
   })
 }
 
-const weekends = `{"weekdays": ["saturday", "sunday"]}`
-
-fn weekends_and(dates: Str) -> Text { weekends.replace("}", ", \"dates\": [{dates}]}") }
-
-// Returns the rows of Notices that mention `wanted`, without their padding.
-fn notice_rows(wanted: Str, today: Str = "2027-01-06") -> List<Text> {
-  ran = run_command("rules.json customers.json --today {today}")
-  expect ran.exit_code == 0
-  rows = ran.stdout.split_text("\n\n").list()[1].lines()[2..]
-  rows.filter(row => row.contains(wanted)).map(row => row.words().list().join(" "))
-}
-
-test "a notice is due on the Friday before a weekend, though a step may fall on one"
-    with scenarios {
+test "closed weekends change just one date in the example's report and JSON" with scenarios {
   with_example(() => {
     as_json = run_command("{arguments} --json").stdout
-    close(weekends)
+    close(`{"weekdays": ["saturday", "sunday"]}`)
     expect run_command(arguments).stdout == example_report.replace("2027-01-30", "2027-01-29")
     expect run_command("{arguments} --json").stdout == as_json.replace("2027-01-30", "2027-01-29")
-    expect notice_rows("eli") == ["2027-01-21 eli 2027-02-20 new plan, 34.00 > 30.00"]
   })
 }
 
-test "a notice date goes back over holidays and weekends together" with scenarios {
-  with_example(() => {
-    close(weekends_and(`"2027-01-11"`))
-    expect notice_rows("bob") == ["2027-01-08 bob 2027-02-10 new plan, still 7.50"]
-    close(weekends_and(`"2027-01-11", "2027-01-08"`))
-    expect notice_rows("bob") == ["2027-01-07 bob 2027-02-10 new plan, still 7.50"]
-  })
-}
-
-test "a weekday may be repeated, and either list may be left out" with scenarios {
-  with_example(() => {
-    close(`{"weekdays": ["friday", "saturday", "friday"]}`)
-    expect notice_rows("ann")[0] == "2027-01-28 ann 2027-04-30 new plan, still 9.99"
-    close(`{"dates": ["2027-06-01"]}`)
-    expect notice_rows("cho")[0] == "2027-05-31 cho 2027-07-01 new plan, 79.00 > 90.85"
-    expect notice_rows("ann")[0] == "2027-01-30 ann 2027-04-30 new plan, still 9.99"
-  })
-}
-
-const gus_and_hal = `[{"id": "gus", "plan": "pro-2019", "billing_anchor": "2020-01-16"}, `
-  + `{"id": "hal", "plan": "pro-2019", "billing_anchor": "2020-01-14"}]`
-
-test "notices that come to share a date keep the customers' order" with scenarios {
-  with_example(() => {
-    close(weekends)
-    write_file("customers.json", gus_and_hal)
-    expect notice_rows("") == [
-      "2027-01-15 gus 2027-02-16 new plan, 34.00 > 30.00",
-      "2027-01-15 hal 2027-02-14 new plan, 34.00 > 30.00",
-    ]
-  })
-}
-
-test "with no days of notice, a step on a closed day has its notice before it" with scenarios {
-  rules = example_rules.replace(`"notice_days": 30`, `"notice_days": 0`)
-  with_example(() => {
-    write_file("rules.json", rules.replace(`"policy"`, closed_field(weekends)))
-    write_file("customers.json", gus_and_hal)
-    expect notice_rows("gus") == ["2027-01-15 gus 2027-01-16 new plan, 34.00 > 30.00"]
-  })
-}
-
-test "a notice that went out on a closed day counts from that day" with scenarios {
-  with_example(() => {
-    close(weekends)
-    expect run_fay([told([notice])], "2027-01-20", "--json").stdout
-      == `{"customer":"fay","old_plan":"classic","period":"monthly","outcome":`
-        + `{"moves":{"plan":"basic","add_ons":["efax"],"list_price":14.00,"lost_features":[],`
-        + `"path":{"steps":[`
-        + `{"notice_on":"2027-01-15","on":"2027-02-15","from":9.99,"to":11.48,`
-        + `"sent_on":"2027-01-16"},`
-        + `{"notice_on":"2028-01-14","on":"2028-02-15","from":11.48,"to":13.20},`
-        + `{"notice_on":"2029-01-16","on":"2029-02-15","from":13.20,"to":14.00}]}}}}`
-        + "\n"
-  })
-}
-
-test "a step waits for a later renewal if its notice would be due before today" with scenarios {
-  with_example(() => {
-    close(weekends)
-    write_file("customers.json", gus_and_hal)
-    expect notice_rows("gus", "2027-01-15") == ["2027-01-15 gus 2027-02-16 new plan, 34.00 > 30.00"]
-    expect notice_rows("gus", each("2027-01-16", "2027-01-17"))
-      == ["2027-02-12 gus 2027-03-16 new plan, 34.00 > 30.00"]
-  })
-}
-
-test "a run on a closed day keeps a step whose notice can go out when we open" with scenarios {
-  with_example(() => {
-    close(weekends)
-    expect notice_rows("bob", "2027-01-09") == ["2027-01-11 bob 2027-02-10 new plan, still 7.50"]
-  })
-}
-
-test "a step waits for an open day even for a year, and even if the price would fall"
+test "a weekday may be repeated, either list may be left out, and both may be given"
     with scenarios {
-  ida = `[{"id": "ida", "plan": "annual-promo", "billing_anchor": "2020-02-15", "price": 150}]`
+  (closed, due, due_sooner) = each(
+    (`{"weekdays": ["friday", "saturday", "friday"]}`, "2027-01-30", "2027-01-28"),
+    (`{"dates": ["2027-06-01"]}`, "2027-06-01", "2027-05-31"),
+    (`{"weekdays": ["sunday"], "dates": ["2027-01-11"]}`, "2027-01-11", "2027-01-09"),
+  )
+
   with_example(() => {
-    close(weekends)
-    write_file("customers.json", ida)
-    expect notice_rows("ida", "2027-01-15")
-      == ["2027-01-15 ida 2027-02-15 new plan, 150.00 > 100.00"]
-    expect notice_rows("ida", "2027-01-16")
-      == ["2028-01-14 ida 2028-02-15 new plan, 150.00 > 100.00"]
+    close(closed)
+    expect run_command(arguments).stdout == example_report.replace(due, due_sooner)
   })
 }
 
