@@ -283,8 +283,8 @@ promises.stet, and don't call the lookups that the code uses.
 
 Two more checks are written apart from both the code and its claims. model.tests compares whole
 decisions with a slow model, on generated customers, catalogs, guarantees, notices and closed days.
-It also carries out each plan, and runs it again on the days around its first notices and steps, and
-with each of its first rises left out of the record.
+reruns.tests carries out each plan, and runs it again on the days around its first notices and steps.
+forgotten_rises.tests does so with each of its first rises left out of the record.
 
 test/large.py audits the built program's JSON and tables for 100,000 customers with guarantees and
 events, including that each list price is the lowest, and then a second run five months later.

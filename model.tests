@@ -1,11 +1,10 @@
 // Compares whole decisions with a slow model, which is written from the rules' words and calls none
 // of the library's functions. It would notice a rule that the code and its claims both have wrong.
-import random
 import time { Date }
 import ./billing { Period }
 import ./fixtures { date, days_after }
 import ./history { Selection, SentNotice }
-import ./migration { Correction, Customer, Decision, Move, Why }
+import ./migration { Correction, Customer, Move, Why }
 import ./money { Money }
 import ./open_days { Closed, Weekday }
 import ./price_path { Hold, Step }
@@ -90,7 +89,7 @@ fn World.is_locked(self, valid: [Promise], day: Date) -> Bool {
   )
 }
 
-fn has_passed(months: Int, since: Date, day: Date) -> Bool {
+pub fn has_passed(months: Int, since: Date, day: Date) -> Bool {
   since.plus_months(months) is some(end) and day >= end
 }
 
@@ -108,7 +107,7 @@ fn last_open_by(latest: Date, closed: Closed) -> Date {
 
 fn weekday_of(day: Date) -> Weekday { Weekday.all[time.days_between(a_monday, day).floor_mod(7)] }
 
-fn is_same(bundle: Selection?, plan: Text, add_ons: [Text]) -> Bool {
+pub fn is_same(bundle: Selection?, plan: Text, add_ons: [Text]) -> Bool {
   bundle is some(own) and own.plan == plan and own.add_ons.sorted() == add_ons.sorted()
 }
 
@@ -208,7 +207,7 @@ fn World.expect_path(self, valid: [Promise], move: Move, walk: Walk) {
   }
 }
 
-fn expect_agreement(world: World, history: History = History {}) {
+pub fn expect_agreement(world: World, history: History = History {}) {
   valid = world.valid_promises()
   protected = valid
     .filter_map(promise => promise.protects)
@@ -265,53 +264,6 @@ test "a decision agrees with the model" (world: World) {
 test "a migration that's under way agrees with the model" (world: World, history: History) {
   expect_agreement(World { ..world, office: Office {} }, history)
   expect_agreement(world, history)
-}
-
-// A generated world seldom has a tie, so here the plans have nothing that's used, and the add-ons
-// share out three features at one price.
-fn World.with_ties(self, edit rng: random.Rng) -> World {
-  var world = self
-  for edit plan in world.plans { plan.features = [:new_e; 2] }
-  for edit add_on in world.add_ons {
-    add_on = @add_ons[0]
-    for edit feature in add_on.features { feature = [Current.a, :c, :new_d][rng.below(3)] }
-  }
-
-  world
-}
-
-test "the order of a customer's features changes nothing but how they're listed" (
-  world: World,
-  history: History,
-  seed: u32,
-) {
-  var rng = random.new(seed)
-  for _ in 0..8 {
-    expect_any_order_to_agree(world.with_ties(edit rng), history)
-  }
-}
-
-fn expect_any_order_to_agree(world: World, history: History) {
-  uses = [Feature.a, :c, :d]
-  tied = World { ..world, uses }
-  expect_agreement(tied, history)
-  customer = tied.record(history)
-  first = tied.real_decision(customer, tied.first_day())
-  for order in [[0, 2, 1], [1, 0, 2], [1, 2, 0], [2, 0, 1], [2, 1, 0]] {
-    reordered = Customer { ..customer, uses: names(order.map(at => uses[at])) }
-    expect with_sorted_features(tied.real_decision(reordered, tied.first_day()))
-      == with_sorted_features(first)
-  }
-}
-
-fn with_sorted_features(take decision: Decision) -> Decision {
-  match edit decision.outcome {
-    :moves(move) | :moved(move) => move.lost_features.sort()
-    :stays(:not_sold_together(features)) => features.sort()
-    :stays(_) => {}
-  }
-
-  decision
 }
 
 // A generated world seldom has a rise that waits on exactly one of these days.
@@ -380,122 +332,4 @@ test "closed days around today agree with the model" {
   letter = Letter { renewal: 0, lead_weeks: none, slip, dollars: none, dimes: 0, names: :chosen }
   letters = [each(none, some(letter)), none, none, none]
   expect_agreement(world_with_closed_days(), History { letters })
-}
-
-// ---- Rule 10
-
-// Returns the record as it is on a later day, and the steps that are left. On that day itself, a
-// notice may have gone out or not, and a step may have been recorded or not.
-fn carry_out(
-  take customer: Customer,
-  move: Move,
-  notices_until: Date,
-  steps_until: Date,
-) -> (Customer, List<Step>) {
-  var left = List<Step>()
-  for planned in move.path.steps {
-    var step = planned
-    if step.sent_on is none and step.notice_on <= notices_until {
-      step.sent_on = step.notice_on
-      customer.notices.insert(0, SentNotice {
-        sent_on: step.notice_on,
-        on: step.on,
-        to: step.to,
-        plan: move.plan,
-        add_ons: move.add_ons,
-      })
-    }
-
-    if step.on > steps_until {
-      left.push(step)
-    } else {
-      customer.moved_to = Selection { plan: move.plan, add_ons: move.add_ons }
-      customer.price = step.to
-      if step.to > step.from { customer.last_rise_on = step.on }
-    }
-  }
-
-  (customer, left)
-}
-
-fn expect_later_runs_to_agree(world: World, history: History) {
-  // An event that came between two runs would be a change.
-  var customer = world.record(history)
-  customer.events.retain(event => event.on <= world.first_day())
-  first = world.real_decision(customer, world.first_day())
-  move = first.outcome.move() else return
-
-  var days: List<Date> = [world.first_day()]
-  for step in move.path.steps.first_items(3) {
-    for day in [step.notice_on, step.on] {
-      days.append([-1, 0, 1].filter_map(count => day.plus_days(count)))
-    }
-  }
-
-  for today in days.filter(day => day >= world.first_day()) {
-    yesterday = days_after(today, -1)
-    for (sent, taken) in [(yesterday, yesterday), (today, yesterday), (today, today)] {
-      (record, left) = carry_out(customer, move, sent, taken)
-      later = world.real_decision(record, today)
-      again = later.outcome.move() else panic("a later run moves this customer too")
-      expect again.path.steps == left and again.path.held_by == move.path.held_by
-      expect Move { ..again, path: move.path } == move
-      expect (later.outcome is :moved(_)) == is_same(record.moved_to, move.plan, move.add_ons)
-      expect later.to_correct == first.to_correct.filter(correction => correction.on >= today)
-    }
-  }
-}
-
-test "a later run gives exactly the steps that remained" (world: World, history: History) {
-  for office in [Office {}, world.office] {
-    expect_later_runs_to_agree(World { ..world, office }, History {})
-    expect_later_runs_to_agree(World { ..world, office }, history)
-  }
-}
-
-test "a later run gives the steps that remained after two notices" {
-  world = simple_world(each(Period.monthly, Period.yearly), none)
-  moved_to = each(none, some(Named.chosen))
-  expect_later_runs_to_agree(world, History { moved_to, letters: two_letters() })
-}
-
-test "a later run gives the steps that remained, even on a closed day" {
-  expect_later_runs_to_agree(world_with_closed_days(), History {})
-}
-
-// ---- A record that lacks its last rise
-
-// This doesn't use the rule for a warning, since it knows when the price really rose. The customer
-// starts at the old plan's price, and all of their notices are kept, so the record can show it.
-fn expect_forgotten_rises_to_be_warned_of(world: World) {
-  var customer = Customer { ..world.first_record(), price: none }
-  customer.events.retain(event => event.on <= world.first_day())
-  first = world.real_decision(customer, world.first_day())
-  move = first.outcome.move() else return
-  var rise_before = customer.last_rise_on
-  for rise in move.path.steps.filter(step => step.to > step.from).first_items(3) {
-    for today in [1, 40, 320, 370].filter_map(count => rise.on.plus_days(count)) {
-      (record, _) = carry_out(customer, move, rise.on, rise.on)
-      expect world.real_decision(record, today).may_have_risen_on is none
-      for last_rise_on in [rise_before, none] {
-        later = world.real_decision(Customer { ..record, last_rise_on }, today)
-        is_too_soon = later.outcome.move() is some(again) and again.path.steps.any(step => {
-          step.to > step.from and not has_passed(12, rise.on, step.on)
-        })
-
-        expect later.may_have_risen_on == if is_too_soon { some(rise.on) } else { none }
-      }
-    }
-
-    rise_before = rise.on
-  }
-}
-
-test "a forgotten rise is never followed too soon without a warning" (world: World) {
-  expect_forgotten_rises_to_be_warned_of(world)
-}
-
-test "a forgotten rise is warned of, whether or not it came with the move" {
-  world = simple_world(each(Period.all), each(none, some(Term.months(20))))
-  expect_forgotten_rises_to_be_warned_of(World { ..world, plan_dollars: 6 })
 }
