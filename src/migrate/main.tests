@@ -1,4 +1,5 @@
-// These tests run the real main on a simulated machine.
+// These tests run the real main on a simulated machine. They're about the command's options, files,
+// JSON and exit codes. The planning rules are tested beside the library.
 import server/scenarios { CommandResult, run_command, write_file }
 
 const example_rules: Str = embed "../../example/rules.json"
@@ -170,87 +171,7 @@ test "an accepted kind of event that no guarantee names forfeits nothing" with s
   })
 }
 
-// ---- A migration that's under way
-
-const has_moved = `"moved_to": {"plan": "basic", "add_ons": ["efax"]}, "last_rise_on": "2027-02-15"`
-
-// Runs the command for one customer, whose record has these fields too.
-fn run_fay(fields: [Str], today: Str, options: Str = "") -> CommandResult {
-  fay = `"id": "fay", "plan": "classic", "billing_anchor": "2020-03-15"`
-  write_file("customers.json", "[\{{fay}{fields.map(field => ", {field}").join("")}}]")
-  run_command("rules.json customers.json --today {today} {options}".trim())
-}
-
-// Returns the rows of the tables that have any, without their headings or padding.
-fn tables(fields: [Str], today: Str = "2027-01-20") -> List<Text> {
-  ran = run_fay(fields, today)
-  expect ran.exit_code == 0
-  var rows = List<Text>()
-  for section in ran.stdout.split_text("\n\n") {
-    lines = section.lines()
-    for at, line in lines {
-      if lines.size > 1 and at != 1 { rows.push(line.words().list().join(" ")) }
-    }
-  }
-
-  rows
-}
-
-fn holds(guarantee: Str, since: Str) -> Text {
-  `"guarantees": [{"guarantee": "ID", "since": "DAY"}]`
-    .replace("ID", guarantee)
-    .replace("DAY", since)
-}
-
-test "a customer who has moved has `moved` in JSON, and may have no steps" with scenarios {
-  record = `"moved_to": { "plan": "basic", "add_ons": ["efax"] }, `
-    + `"price": 11.48, "last_rise_on": "2027-02-15", `
-    + `"guarantees": [{ "guarantee": "founder", "since": "2027-02-20" }]`
-  with_example(() => {
-    expect run_fay([record], "2027-03-01", "--json").stdout
-      == `{"customer":"fay","old_plan":"classic","period":"monthly","outcome":`
-        + `{"moved":{"plan":"basic","add_ons":["efax"],"list_price":14.00,"lost_features":[],`
-        + `"path":{"steps":[],"held_by":"price_lock"}}}}`
-        + "\n"
-  })
-}
-
-const notice = `{"sent_on": "2027-01-16", "on": "2027-02-15", "to": 11.48, `
-  + `"plan": "basic", "add_ons": ["efax"]}`
-
-fn told(notices: [Str]) -> Text { "\"notices\": [{notices.join(", ")}]" }
-
-// Returns the field for fay's one notice, with a piece of it replaced.
-fn told_with(from: Str, to: Str) -> Text { told([notice.replace(from, to)]) }
-
-fn to_correct(reason: Str) -> List<Text> { ["Notices to correct: 1", "2027-02-15 fay {reason}"] }
-
-test "a step that was announced has `sent_on` in JSON" with scenarios {
-  with_example(() => {
-    expect run_fay([told([notice])], each("2027-01-20", "2027-02-15"), "--json").stdout
-      == `{"customer":"fay","old_plan":"classic","period":"monthly","outcome":`
-        + `{"moves":{"plan":"basic","add_ons":["efax"],"list_price":14.00,"lost_features":[],`
-        + `"path":{"steps":[`
-        + `{"notice_on":"2027-01-16","on":"2027-02-15","from":9.99,"to":11.48,`
-        + `"sent_on":"2027-01-16"},`
-        + `{"notice_on":"2028-01-16","on":"2028-02-15","from":11.48,"to":13.20},`
-        + `{"notice_on":"2029-01-16","on":"2029-02-15","from":13.20,"to":14.00}]}}}}`
-        + "\n"
-  })
-}
-
-test "a notice that won't come true is in `to_correct` in JSON" with scenarios {
-  keeper = `"uses": ["mail", "pager"], `
-    + `"guarantees": [{ "guarantee": "pager-promise", "since": "2020-03-15" }]`
-  with_example(() => {
-    expect run_fay([told([notice]), keeper], "2027-01-20", "--json").stdout
-      == `{"customer":"fay","old_plan":"classic","period":"monthly","outcome":`
-        + `{"stays":{"no_equivalent":["pager"]}},"to_correct":[{"on":"2027-02-15","why":"stays"}]}`
-        + "\n"
-  })
-}
-
-// ---- Days on which we're closed
+// ---- Reading `closed` and an add-on's `plans`
 
 fn closed_field(closed: Str) -> Text { "\"closed\": {closed}, \"policy\"" }
 
@@ -304,17 +225,71 @@ test "a weekday may be repeated, either list may be left out, and both may be gi
   })
 }
 
-// ---- A rise that may not have been recorded
-
-const on_efax = `"moved_to": {"plan": "basic", "add_ons": ["efax"]}`
-
-fn to_check(day: Str) -> List<Text> { ["Records to check: 1", "fay {day}"] }
-
-test "a past notice of a rise that last_rise_on lacks is warned of, and the path stays"
-    with scenarios {
-  fields: List<Str> = [on_efax, `"price": 11.48`, told([notice])]
+test "an add-on's `plans` means none if it's empty, and all of them if it's null" with scenarios {
+  efax = `"features": ["efax"]`
   with_example(() => {
-    unwarned = run_fay(fields[..2], "2027-02-16").stdout
+    write_file("rules.json", example_rules.replace(efax, "{efax}, \"plans\": null"))
+    expect run_command(arguments) == CommandResult { stdout: example_report }
+    write_file("rules.json", example_rules.replace(efax, "{efax}, \"plans\": []"))
+    expect run_command(arguments).stdout.lines()[2].ends_with("loses fax")
+  })
+}
+
+// ---- The JSON of a migration that's under way
+
+const fay = `"id": "fay", "plan": "classic", "billing_anchor": "2020-03-15"`
+const on_efax = `"moved_to": { "plan": "basic", "add_ons": ["efax"] }, "price": 11.48`
+
+const told_of_move = `"notices": [{ "sent_on": "2027-01-16", "on": "2027-02-15", "to": 11.48, `
+  + `"plan": "basic", "add_ons": ["efax"] }]`
+
+// Runs the command for one customer, whose record has these fields.
+fn run_for(fields: [Str], options: Str) -> CommandResult {
+  write_file("customers.json", "[\{ {fields.join(", ")} }]")
+  run_command("rules.json customers.json {options}")
+}
+
+test "a customer who has moved has `moved`, and may have no steps" with scenarios {
+  risen = `"last_rise_on": "2027-02-15"`
+  locked = `"guarantees": [{ "guarantee": "founder", "since": "2027-02-20" }]`
+  with_example(() => {
+    expect run_for([fay, on_efax, risen, locked], "--today 2027-03-01 --json").stdout
+      == `{"customer":"fay","old_plan":"classic","period":"monthly","outcome":`
+        + `{"moved":{"plan":"basic","add_ons":["efax"],"list_price":14.00,"lost_features":[],`
+        + `"path":{"steps":[],"held_by":"price_lock"}}}}`
+        + "\n"
+  })
+}
+
+test "a step that was announced has `sent_on`" with scenarios {
+  today = each("2027-01-20", "2027-02-15")
+  with_example(() => {
+    expect run_for([fay, told_of_move], "--today {today} --json").stdout
+      == `{"customer":"fay","old_plan":"classic","period":"monthly","outcome":`
+        + `{"moves":{"plan":"basic","add_ons":["efax"],"list_price":14.00,"lost_features":[],`
+        + `"path":{"steps":[`
+        + `{"notice_on":"2027-01-16","on":"2027-02-15","from":9.99,"to":11.48,`
+        + `"sent_on":"2027-01-16"},`
+        + `{"notice_on":"2028-01-16","on":"2028-02-15","from":11.48,"to":13.20},`
+        + `{"notice_on":"2029-01-16","on":"2029-02-15","from":13.20,"to":14.00}]}}}}`
+        + "\n"
+  })
+}
+
+test "a notice that won't come true is in `to_correct`" with scenarios {
+  uses = `"uses": ["mail", "pager"]`
+  promise = `"guarantees": [{ "guarantee": "pager-promise", "since": "2020-03-15" }]`
+  with_example(() => {
+    expect run_for([fay, told_of_move, uses, promise], "--today 2027-01-20 --json").stdout
+      == `{"customer":"fay","old_plan":"classic","period":"monthly","outcome":`
+        + `{"stays":{"no_equivalent":["pager"]}},"to_correct":[{"on":"2027-02-15","why":"stays"}]}`
+        + "\n"
+  })
+}
+
+test "a warning has `may_have_risen_on` and a last table, and changes nothing else" with scenarios {
+  with_example(() => {
+    unwarned = run_for([fay, on_efax], "--today 2027-02-16").stdout
     warning = """
 
       Records to check: 1
@@ -322,8 +297,9 @@ test "a past notice of a rise that last_rise_on lacks is warned of, and the path
       fay       2027-02-15
 
       """
-    expect run_fay(fields, "2027-02-16") == CommandResult { stdout: unwarned + warning }
-    expect run_fay(fields, "2027-02-16", "--json").stdout
+    expect run_for([fay, on_efax, told_of_move], "--today 2027-02-16")
+      == CommandResult { stdout: unwarned + warning }
+    expect run_for([fay, on_efax, told_of_move], "--today 2027-02-16 --json").stdout
       == `{"customer":"fay","old_plan":"classic","period":"monthly","outcome":`
         + `{"moved":{"plan":"basic","add_ons":["efax"],"list_price":14.00,"lost_features":[],`
         + `"path":{"steps":[`
@@ -331,100 +307,5 @@ test "a past notice of a rise that last_rise_on lacks is warned of, and the path
         + `{"notice_on":"2028-03-16","on":"2028-04-15","from":13.20,"to":14.00}]}}},`
         + `"may_have_risen_on":"2027-02-15"}`
         + "\n"
-  })
-}
-
-test "the warning lasts while the next rise is within twelve months" with scenarios {
-  fields: List<Str> = [on_efax, `"price": 11.48`, told([notice])]
-  with_example(() => {
-    soon = tables(fields, "2027-12-16")
-    expect soon.has("2027-12-16 fay 2028-01-15 11.48 > 13.20")
-    expect soon.ends_with(to_check("2027-02-15"))
-    later = tables(fields, "2027-12-17")
-    expect later.has("2028-01-16 fay 2028-02-15 11.48 > 13.20")
-    expect not later.has("Records to check: 1")
-  })
-}
-
-test "a rise that's on record isn't warned of" with scenarios {
-  today = each("2027-02-16", "2027-12-16", "2027-12-17")
-  with_example(() => {
-    expect tables([has_moved, `"price": 11.48`, told([notice])], today)
-      == tables([has_moved, `"price": 11.48`], today)
-  })
-}
-
-test "a second rise that isn't on record is warned of, whichever notice is listed first"
-    with scenarios {
-  second = notice.replace("2027", "2028").replace("11.48", "13.20")
-  both = if each(true, false) { told([notice, second]) } else { told([second, notice]) }
-  with_example(() => {
-    expect tables([has_moved, `"price": 13.20`, both], "2028-02-16")
-      == [
-        "Already moved: 1",
-        "fay classic basic + efax monthly 13.20 > 14.00",
-        "Notices: 1",
-        "2028-03-16 fay 2028-04-15 13.20 > 14.00",
-      ] + to_check("2028-02-15")
-  })
-}
-
-test "a first notice that's not above the old plan's price isn't warned of" with scenarios {
-  price = each("9.99", "8.62")
-  fields: List<Text> = [on_efax, "\"price\": {price}", told_with("11.48", price)]
-  with_example(() => {
-    expect not tables(fields.map(field => field[..]), "2027-02-16").has("Records to check: 1")
-  })
-}
-
-// ---- An add-on that isn't sold
-
-// The rules also get a guarantee that protects fax.
-fn sell_efax(prices: Str, plans: Str) {
-  efax = `PRICES, "features": ["efax"], "plans": PLANS`
-  rules = example_rules
-    .replace(`{ "monthly": 4.00 }, "features": ["efax"]`, efax)
-    .replace(`"founder"`, `"fax-promise": {"protects": ["fax"]}, "founder"`)
-  write_file("rules.json", rules.replace("PRICES", prices).replace("PLANS", plans))
-}
-
-const without_fax: List<Text> = [
-  "Moves: 1",
-  "fay classic basic monthly 9.99 > 10.00 loses fax",
-  "Notices: 1",
-  "2027-01-16 fay 2027-02-15 new plan, 9.99 > 10.00",
-]
-
-test "an add-on that's sold with no plan is nobody's equivalent" with scenarios {
-  with_example(() => {
-    sell_efax(`{"monthly": 4}`, "[]")
-    expect tables([], "2027-01-06") == without_fax
-    expect tables([holds("fax-promise", "2020-03-15")], "2027-01-06")
-      == ["Can't be moved: 1", "fay classic protected, with no current equivalent: fax"]
-  })
-}
-
-test "a record may still name an add-on that isn't sold, and its features" with scenarios {
-  with_example(() => {
-    sell_efax(`{"monthly": 4}`, "[]")
-    expect tables([on_efax, `"price": 11.48`, told([notice])], "2027-02-16") == [
-      "Moves: 1",
-      "fay classic basic monthly 11.48 > 10.00 loses fax",
-      "Notices: 1",
-      "2027-03-16 fay 2027-04-15 new plan, 11.48 > 10.00",
-    ]
-
-    expect tables([told([notice])]).ends_with(to_correct("it doesn't name the chosen bundle"))
-    expect tables([`"uses": ["efax"]`])[1] == "fay classic basic monthly 9.99 > 10.00 loses efax"
-  })
-}
-
-test "an add-on for another period counts only if one of its plans has that period" with scenarios {
-  with_example(() => {
-    sell_efax(`{"yearly": 40}`, `["team"]`)
-    expect tables([], "2027-01-06") == without_fax
-    sell_efax(`{"yearly": 40}`, "null")
-    expect tables([], "2027-01-06")
-      == ["Can't be moved: 1", "fay classic not sold together for their billing period: mail, fax"]
   })
 }
