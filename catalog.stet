@@ -3,7 +3,7 @@ pub module
 
 import json { Json }
 import ./billing { Period }
-import ./cover { Cover, Market, left_after, wins_tie }
+import ./cover { Market, left_after, wins_tie }
 import ./money { Money }
 
 // The price of one bill, for each period that a product is sold by.
@@ -29,11 +29,30 @@ pub data Catalog {
 
 pub Catalog is Json
 
-// A plan and its add-ons, by their positions in the catalog, and the price of one bill for them.
-pub data Bundle { plan: Size, add_ons: List<Size>, price: Money }
+// A current plan and its add-ons, by their ids. The add-ons may be in any order.
+pub data Bundle { plan: Text, add_ons: List<Text> = [] }
+
+pub Bundle is Json
+
+// What the search finds: where a bundle's parts are in the catalog, and the price of one bill.
+pub data Quote { plan: Size, add_ons: List<Size>, price: Money }
 
 // The spec functions say what the catalog means without calling the lookups that the code uses, so
 // that a slip in a lookup can't be in the claims too.
+
+pub spec fn is_same_bundle(a: Bundle, b: Bundle) -> Bool {
+  a.plan == b.plan
+    and (every id in a.add_ons { b.add_ons.has(id) })
+    and every id in b.add_ons { a.add_ons.has(id) }
+}
+
+// Says that the quote's positions are those of the bundle's plan and add-ons.
+pub spec fn is_quote_for(catalog: Catalog, quote: Quote, bundle: Bundle) -> Bool {
+  catalog.plans.get(quote.plan)?.id == bundle.plan
+    and is_permutation(bundle.add_ons, quote.add_ons.map(pick => add_on_id(catalog, pick)))
+}
+
+spec fn add_on_id(catalog: Catalog, pick: Size) -> Text { catalog.add_ons.get(pick)?.id else "" }
 
 pub spec fn has_distinct_ids(catalog: Catalog) -> Bool {
   (every at, plan in catalog.plans {
@@ -114,23 +133,18 @@ spec fn cents(prices: Prices, period: Period) -> Int {
 }
 
 // Says that the answer is a suitable bundle at its list price, if it's anything.
-pub spec fn is_genuine(
-  catalog: Catalog,
-  answer: Bundle?,
-  features: [Text],
-  period: Period,
-) -> Bool {
-  if answer is some(bundle) {
-    catalog.plans.get(bundle.plan) is some(plan)
-      and is_suitable(catalog, plan, bundle.add_ons, features, period)
-      and bundle.price.units == list_cents(catalog, plan, bundle.add_ons, period)
+pub spec fn is_genuine(catalog: Catalog, answer: Quote?, features: [Text], period: Period) -> Bool {
+  if answer is some(quote) {
+    catalog.plans.get(quote.plan) is some(plan)
+      and is_suitable(catalog, plan, quote.add_ons, features, period)
+      and quote.price.units == list_cents(catalog, plan, quote.add_ons, period)
   }
 }
 
 // Says that no suitable bundle is better than the answer, which is none only if there isn't one.
 pub spec fn is_cheapest(
   catalog: Catalog,
-  answer: Bundle?,
+  answer: Quote?,
   features: [Text],
   period: Period,
 ) -> Bool {
@@ -141,24 +155,24 @@ pub spec fn is_cheapest(
 spec fn is_cheapest_for(
   catalog: Catalog,
   at: Int,
-  answer: Bundle?,
+  answer: Quote?,
   features: [Text],
   period: Period,
 ) -> Bool {
   every picks: [Size] {
     if catalog.plans.get(at) is some(plan) and is_suitable(catalog, plan, picks, features, period) {
-      answer is some(bundle)
-        and ranks_first(bundle, list_cents(catalog, plan, picks, period), picks, at)
+      answer is some(quote)
+        and ranks_first(quote, list_cents(catalog, plan, picks, period), picks, at)
     }
   }
 }
 
 // Compares a bundle with a rival by price, by number of add-ons, by the plan's place, and then by
 // the add-ons' places.
-spec fn ranks_first(bundle: Bundle, cents: Int, picks: [Size], plan: Int) -> Bool {
-  if bundle.price.units != cents { return bundle.price.units < cents }
-  if bundle.add_ons.size != picks.size { return bundle.add_ons.size < picks.size }
-  if bundle.plan != plan { bundle.plan < plan } else { wins_tie(bundle.add_ons, picks) }
+spec fn ranks_first(quote: Quote, cents: Int, picks: [Size], plan: Int) -> Bool {
+  if quote.price.units != cents { return quote.price.units < cents }
+  if quote.add_ons.size != picks.size { return quote.add_ons.size < picks.size }
+  if quote.plan != plan { quote.plan < plan } else { wins_tie(quote.add_ons, picks) }
 }
 
 // The ranking leaves the search no choice, so it can't matter how the features are listed.
@@ -167,8 +181,8 @@ pub proof fn one_bundle_is_cheapest(
   period: Period,
   features: [Text],
   reordered: [Text],
-  answer: Bundle?,
-  other_answer: Bundle?,
+  answer: Quote?,
+  other_answer: Quote?,
 ) {
   require every feature in features { reordered.has(feature) }
   require every feature in reordered { features.has(feature) }
@@ -183,6 +197,14 @@ pub proof fn one_bundle_is_cheapest(
       and a.price == b.price
       and every pick: Size { a.add_ons.has(pick) == b.add_ons.has(pick) }
   }
+}
+
+pub fn Bundle.is_same_as(self, other: Bundle) -> Bool {
+  claim result == is_same_bundle(self, other)
+
+  @plan == other.plan
+    and @add_ons.all(id => other.add_ons.has(id))
+    and other.add_ons.all(id => @add_ons.has(id))
 }
 
 pub fn Prices.per(self, period: Period) -> Money? {
@@ -268,7 +290,7 @@ fn Catalog.sells(self, add_on: AddOn) -> Bool {
 // Returns none if no plan and add-ons keep all of the features. Of equal prices, the fewest add-ons
 // win, then the plan that's listed first, and then the first add-on that only one bundle has. A
 // total too large to count in cents is a panic, which `Rules.validate` rules out.
-pub fn Catalog.cheapest_bundle(self, features: [Text], period: Period) -> Bundle? {
+pub fn Catalog.cheapest_quote(self, features: [Text], period: Period) -> Quote? {
   claim is_genuine(self, result, features, period)
   claim is_cheapest(self, result, features, period)
 
@@ -276,10 +298,10 @@ pub fn Catalog.cheapest_bundle(self, features: [Text], period: Period) -> Bundle
     positions_where(@add_ons, add_on => @keeps(add_on.features, feature))
   })
 
-  var market = Market { prices: [], providers }, best: Bundle? = none
+  var market = Market { prices: [], providers }, best: Quote? = none
   for at, plan in @plans {
     invariant is_genuine(self, best, features, period)
-    invariant if best is some(bundle) { bundle.plan < at }
+    invariant if best is some(quote) { quote.plan < at }
     invariant every tried in 0..at { is_cheapest_for(self, tried, best, features, period) }
 
     base = plan.prices.per(period) else continue
@@ -287,14 +309,24 @@ pub fn Catalog.cheapest_bundle(self, features: [Text], period: Period) -> Bundle
     market.prices = @add_ons.map(add_on => add_on.price_with(plan, period))
     missing = positions_where(features, feature => not @keeps(plan.features, feature))
     extras = market.cheapest_cover(missing, budget) else continue
-    bundle = Bundle { plan: at, add_ons: extras.picks, price: base + extras.price }
-    if bundle.beats(best) { best = bundle }
+    quote = Quote { plan: at, add_ons: extras.picks, price: base + extras.price }
+    if quote.beats(best) { best = quote }
   }
 
   best
 }
 
-fn Bundle.beats(self, other: Bundle?) -> Bool {
+// Returns the bundle that was quoted, with its add-ons in the catalog's order.
+pub fn Catalog.bundle_for(self, quote: Quote) -> Bundle {
+  claim is_quote_for(self, quote, result)
+
+  add_ons = quote.add_ons.sorted().map(pick => @add_ons[pick].id)
+  prove add_ons == quote.add_ons.sorted().map(pick => add_on_id(self, pick))
+  proof permutation_map(quote.add_ons.sorted(), quote.add_ons, pick => add_on_id(self, pick))
+  Bundle { plan: @plans[quote.plan].id, add_ons }
+}
+
+fn Quote.beats(self, other: Quote?) -> Bool {
   rival = other else return true
   @price < rival.price or @price == rival.price and @add_ons.size < rival.add_ons.size
 }

@@ -1,11 +1,9 @@
 import ./fixtures { in_words, sample_catalog }
-import ./history { Selection }
 
 fn cheapest(features: List<Text>, period: Period = :monthly) -> Text {
   catalog = sample_catalog()
-  bundle = catalog.cheapest_bundle(features, period) else return "nothing"
-  add_ons = bundle.add_ons.sorted().map(at => catalog.add_ons[at].id)
-  in_words(Selection { plan: catalog.plans[bundle.plan].id, add_ons }, bundle.price)
+  quote = catalog.cheapest_quote(features, period) else return "nothing"
+  in_words(catalog.bundle_for(quote), quote.price)
 }
 
 test "a small plan with an add-on can beat a larger plan" {
@@ -35,7 +33,7 @@ test "a tie goes to the fewest add-ons, and then to the first plan" {
   var catalog = sample_catalog()
   twin = Plan { id: "twin", prices: Prices { monthly: 18 }, features: ["api"] }
   catalog.plans.extend([twin, Plan { ..twin, id: "other twin" }])
-  expect catalog.cheapest_bundle(["api"], :monthly) == Bundle { plan: 3, add_ons: [], price: 18 }
+  expect catalog.cheapest_quote(["api"], :monthly) == Quote { plan: 3, add_ons: [], price: 18 }
 }
 
 type Name = a | b | c
@@ -67,7 +65,7 @@ test "a feature has an equivalent just when somebody could buy a bundle that kee
   }
 
   for feature in ["a", "b", "c", "old"] {
-    is_sold = Period.all.any(period => catalog.cheapest_bundle([feature], period) is not none)
+    is_sold = Period.all.any(period => catalog.cheapest_quote([feature], period) is not none)
     expect catalog.has_equivalent(feature) == is_sold
     expect catalog.offered_features().has(feature) == is_sold
   }

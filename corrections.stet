@@ -54,19 +54,17 @@ fn comes_true(notice: SentNotice, customer: Customer, price: Money, outcome: Out
     steps = move.path.steps
     taken = steps.partition_point(step => step.on <= notice.on)
     if taken > 0 {
-      return steps[taken - 1].to == notice.to and notice.bundle().is_bundle(move.plan, move.add_ons)
+      return steps[taken - 1].to == notice.to and notice.bundle().is_same_as(move.bundle())
     }
   }
 
-  price == notice.to
-    and customer.moved_to is some(bundle)
-    and notice.bundle().is_bundle(bundle.plan, bundle.add_ons)
+  price == notice.to and customer.moved_to is some(bundle) and notice.bundle().is_same_as(bundle)
 }
 
 fn why_not(notice: SentNotice, outcome: Outcome, notice_days: Int) -> Why {
   claim is_first_reason(result, notice, outcome, notice_days)
 
   move = outcome.move() else return :stays
-  if not notice.bundle().is_bundle(move.plan, move.add_ons) { return :other_bundle }
+  if not notice.bundle().is_same_as(move.bundle()) { return :other_bundle }
   if time.days_between(notice.sent_on, notice.on) < notice_days { :too_late } else { :lower_price }
 }

@@ -1,5 +1,6 @@
 // Finds the cheapest set of offers that meets some needs. This is weighted set cover, solved
-// exactly: a greedy choice can overcharge. Offers and needs are both named by their indexes.
+// exactly: a greedy choice can overcharge. For the catalog, an offer is one add-on and a need is
+// one feature. Both are named by their indexes.
 import ./money { Amount, Money }
 
 pub data Market {

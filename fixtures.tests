@@ -1,9 +1,9 @@
 // Helpers that the tests share.
 import json
 import time { Date }
-import ./catalog { AddOn, Catalog, Plan, Prices }
+import ./catalog { AddOn, Bundle, Catalog, Plan, Prices }
 import ./guarantees { Grant, Guarantee, Policy }
-import ./history { Selection, SentNotice }
+import ./history { SentNotice }
 import ./migration { Customer, CustomerError, Decision, Planner }
 import ./money { Cap, Money }
 import ./report
@@ -20,7 +20,7 @@ pub fn holding(customer: Customer, guarantee: Str, since: Str = "2026-01-01") ->
   Customer { ..customer, guarantees: customer.guarantees + [grant] }
 }
 
-pub fn in_words(bundle: Selection, price: Money) -> Text {
+pub fn in_words(bundle: Bundle, price: Money) -> Text {
   "{bundle.plan}{bundle.add_ons.map(add_on => " + {add_on}").join("")} at {price}"
 }
 
@@ -84,7 +84,7 @@ pub fn told(customer: Customer, notices: [SentNotice]) -> Customer {
 
 // Her record after the move. It has no `last_rise_on` unless one is given.
 pub fn fay_on_efax(price: Money, last_rise_on: Str? = none) -> Customer {
-  moved_to = Selection { plan: "basic", add_ons: ["efax"] }
+  moved_to = Bundle { plan: "basic", add_ons: ["efax"] }
   Customer { ..fay, moved_to, price, last_rise_on: last_rise_on.map(day => date(day)) }
 }
 

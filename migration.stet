@@ -7,13 +7,14 @@ import json { Json }
 import time { Date }
 import ./billing { Billing, Period, is_renewal }
 import ./catalog {
-  Bundle, Catalog, has_distinct_ids, is_cheapest, is_genuine, is_still_offered, provides,
+  Bundle, Catalog, Quote, has_distinct_ids, is_cheapest, is_genuine, is_quote_for, is_same_bundle,
+  is_still_offered, provides,
 }
 import ./guarantees {
   Event, Grant, Guarantee, Lock, Standing, Terms, are_promised, covers_day, for_valid_guarantees,
   honors, terms_for,
 }
-import ./history { Selection, SentNotice, is_same_bundle }
+import ./history { SentNotice }
 import ./money { Cap, Money, is_within_cap }
 import ./open_days { Closed, OpenDays, is_ever_open, is_open }
 import ./price_path {
@@ -35,7 +36,7 @@ pub data Customer {
   last_rise_on: Date? = none,
   guarantees: List<Grant> = [],
   events: List<Event> = [],
-  moved_to: Selection? = none,
+  moved_to: catalog.Bundle? = none,
   notices: List<SentNotice> = [],
 }
 
@@ -46,6 +47,8 @@ pub data Move {
   lost_features: List<Text>,  // used, but unprotected and with no equivalent
   path: PricePath,
 }
+
+pub fn Move.bundle(self) -> Bundle { Bundle { plan: @plan, add_ons: @add_ons } }
 
 pub type Obstacle =
   | no_equivalent(List<Text>)      // for these protected features
@@ -189,8 +192,8 @@ pub fn Planner.decide_all(self, customers: [Customer]) -> List<Decision> fails C
     if not seen.add(customer.id) { fail customer.error(:repeated) }
     old_plan = @old_plan_of(customer)
     terms = @checked_terms(customer, old_plan)
-    bundle = @shared_search(@query_for(customer, old_plan, terms), edit searches)
-    outcome = @choose_outcome(customer, old_plan, terms, bundle)
+    quote = @shared_search(@query_for(customer, old_plan, terms), edit searches)
+    outcome = @choose_outcome(customer, old_plan, terms, quote)
     decisions.push(@decision(customer, old_plan, terms, outcome))
   }
 
@@ -281,7 +284,7 @@ pub fn Planner.decide(self, customer: Customer) -> Decision fails CustomerError 
   // Nothing changes but what the customer was told, up to the last date that they know of (rule 9).
   claim if succeeds and result.outcome is :moves(move) | :moved(move) {
     does_as_told(move, customer)
-      and (result.outcome is :moved(_)) == has_moved_to(customer, move.plan, move.add_ons)
+      and (result.outcome is :moved(_)) == has_moved_to(customer, bundle_of(move))
   }
 
   claim if succeeds {
@@ -302,8 +305,8 @@ pub fn Planner.decide(self, customer: Customer) -> Decision fails CustomerError 
 
   old_plan = @old_plan_of(customer)
   terms = @checked_terms(customer, old_plan)
-  bundle = @search(@query_for(customer, old_plan, terms))
-  outcome = @choose_outcome(customer, old_plan, terms, bundle)
+  quote = @search(@query_for(customer, old_plan, terms))
+  outcome = @choose_outcome(customer, old_plan, terms, quote)
   proof owed_terms_protect_what_counts(self, customer, terms)
   proof others_add_nothing(@rules, customer, old_plan, terms, outcome, @today)
   proof fair_moves_keep_guarantees(self, customer, old_plan, terms, outcome)
@@ -393,8 +396,8 @@ fn Planner.check_history(self, customer: Customer, billing: Billing) fails Custo
   }
 }
 
-fn Planner.check_bundle(self, customer: Customer, bundle: Selection) fails CustomerError {
-  claim succeeds == is_in_catalog(@rules.new_catalog, bundle.plan, bundle.add_ons)
+fn Planner.check_bundle(self, customer: Customer, bundle: catalog.Bundle) fails CustomerError {
+  claim succeeds == is_in_catalog(@rules.new_catalog, bundle)
 
   catalog = @rules.new_catalog
   if not catalog.plans.any(plan => plan.id == bundle.plan) {
@@ -436,16 +439,16 @@ fn Customer.pending_notices(self, today: Date) -> List<SentNotice> {
   @notices.filter(notice => notice.on >= today)
 }
 
-fn Customer.progress(self, plan: Text, add_ons: [Text], today: Date) -> Progress {
-  claim result.has_moved == has_moved_to(self, plan, add_ons)
-  claim result.told == pending_of(self, today).map(notice => as_told(notice, plan, add_ons))
+fn Customer.progress(self, chosen: Bundle, today: Date) -> Progress {
+  claim result.has_moved == has_moved_to(self, chosen)
+  claim result.told == pending_of(self, today).map(notice => as_told(notice, chosen))
 
   told = @pending_notices(today).map(notice => {
-    names_bundle = notice.bundle().is_bundle(plan, add_ons)
+    names_bundle = notice.bundle().is_same_as(chosen)
     Told { sent_on: notice.sent_on, on: notice.on, to: notice.to, names_bundle }
   })
 
-  Progress { has_moved: @moved_to is some(bundle) and bundle.is_bundle(plan, add_ons), told }
+  Progress { has_moved: @moved_to is some(own) and own.is_same_as(chosen), told }
 }
 
 fn Customer.error(self, take mistake: Mistake) -> CustomerError {
@@ -458,7 +461,7 @@ fn Planner.choose_outcome(
   customer: Customer,
   old_plan: OldPlan,
   terms: Terms,
-  cheapest: Bundle?,
+  cheapest: Quote?,
 ) -> Outcome {
   spec catalog = @rules.new_catalog
   spec account = recorded_account(customer, old_plan)
@@ -474,7 +477,7 @@ fn Planner.choose_outcome(
   claim if result is :moves(move) { not move.path.steps.is_empty() }
   claim if result is :moves(move) | :moved(move) {
     does_as_told(move, customer)
-      and (result is :moved(_)) == has_moved_to(customer, move.plan, move.add_ons)
+      and (result is :moved(_)) == has_moved_to(customer, bundle_of(move))
   }
 
   claim (result is :stays(:no_equivalent(_)))
@@ -510,25 +513,21 @@ fn Planner.choose_outcome(
   if not stranded.is_empty() { return :stays(:no_equivalent(stranded)) }
 
   features = customer.used_features(old_plan)
-  bundle = cheapest else {
+  quote = cheapest else {
     needed = terms.protected + features.filter(feature => @offered_features.has(feature))
     return :stays(:not_sold_together(without_repeats(needed)))
   }
 
-  spec chosen = bundle
-  plan = @rules.new_catalog.plans[bundle.plan].id
-  add_ons = bundle.add_ons.sorted().map(pick => @rules.new_catalog.add_ons[pick].id)
-  progress = customer.progress(plan, add_ons, @today)
-  spec offer = Offer { plan, add_ons, price: chosen.price }
-  prove add_ons == chosen.add_ons.sorted().map(pick => add_on_id(catalog, pick))
-  proof permutation_map(chosen.add_ons.sorted(), chosen.add_ons, pick => add_on_id(catalog, pick))
-  prove is_cheapest_offer(catalog, offer, needs, account.billing.period)
-  path = plan_path(customer.account(old_plan), bundle.price, terms, @today, progress, @open_days)
+  bundle = @rules.new_catalog.bundle_for(quote)
+  progress = customer.progress(bundle, @today)
+  prove is_cheapest_at(catalog, bundle, quote.price, needs, account.billing.period)
+  path = plan_path(customer.account(old_plan), quote.price, terms, @today, progress, @open_days)
     else return :stays(:calendar_ends)
 
   lost_features = without_repeats(features.filter(feature => not @offered_features.has(feature)))
-  move = Move { plan, add_ons, list_price: bundle.price, lost_features, path }
-  prove every pick in chosen.add_ons { move.add_ons.has(catalog.add_ons[pick].id) }
+  Bundle { plan, add_ons } = take bundle
+  move = Move { plan, add_ons, list_price: quote.price, lost_features, path }
+  prove every pick in quote.add_ons { move.add_ons.has(catalog.add_ons[pick].id) }
   prove every feature in needs { includes(catalog, move, feature) }
   proof told_steps_are_as_told(move, customer, @today)
   if progress.has_moved { :moved(move) } else { :moves(move) }
@@ -575,7 +574,7 @@ proof fn fair_moves_keep_guarantees(
 
 // Rule 9 holds of the whole record, since each step is later than the notices that are past.
 proof fn told_steps_are_as_told(move: Move, customer: Customer, today: Date) {
-  spec told = pending_of(customer, today).map(notice => as_told(notice, move.plan, move.add_ons))
+  spec told = pending_of(customer, today).map(notice => as_told(notice, bundle_of(move)))
 
   require every step in move.path.steps { step.on >= today and keeps_to_notices(step, told) }
 

@@ -2,8 +2,9 @@
 // of the library's functions. It would notice a rule that the code and its claims both have wrong.
 import time { Date }
 import ./billing { Period }
+import ./catalog { Bundle }
 import ./fixtures { date, days_after }
-import ./history { Selection, SentNotice }
+import ./history { SentNotice }
 import ./migration { Correction, Customer, Move, Why }
 import ./money { Money }
 import ./open_days { Closed, Weekday }
@@ -51,7 +52,7 @@ fn World.protection_counts(self, feature: Feature) -> Bool {
     or not (@features_in(:other_plan).has(feature) or @plan_features.has(feature))
 }
 
-data Choice { cents: Int, plan: Text, add_ons: List<Text> }
+data Choice { cents: Int, bundle: Bundle }
 
 // Tries every plan with every subset of the add-ons.
 fn World.best_choice(self, needed: [Feature]) -> Choice? {
@@ -66,7 +67,8 @@ fn World.best_choice(self, needed: [Feature]) -> Choice? {
       if products.any(product => product.not_sold_by == @period) { continue }
       if needed.all(feature => keep(products, feature)) {
         cents = products.sum(product => product.dollars * 100 * months_in(@period))
-        choices.push(Choice { cents, plan: "{at}", add_ons: picks.map(pick => "{pick}") })
+        bundle = Bundle { plan: "{at}", add_ons: picks.map(pick => "{pick}") }
+        choices.push(Choice { cents, bundle })
       }
     }
   }
@@ -76,7 +78,8 @@ fn World.best_choice(self, needed: [Feature]) -> Choice? {
 
 // Of two bundles that first differ in one add-on, the one that has it ranks first.
 fn Choice.rank(self) -> (Int, Int, Text, List<Bool>) {
-  (@cents, @add_ons.size, @plan, List.filled_by(4, at => not @add_ons.has("{at}")))
+  add_ons = @bundle.add_ons
+  (@cents, add_ons.size, @bundle.plan, List.filled_by(4, at => not add_ons.has("{at}")))
 }
 
 fn World.is_locked(self, valid: [Promise], day: Date) -> Bool {
@@ -107,14 +110,16 @@ fn last_open_by(latest: Date, closed: Closed) -> Date {
 
 fn weekday_of(day: Date) -> Weekday { Weekday.all[time.days_between(a_monday, day).floor_mod(7)] }
 
-pub fn is_same(bundle: Selection?, plan: Text, add_ons: [Text]) -> Bool {
-  bundle is some(own) and own.plan == plan and own.add_ons.sorted() == add_ons.sorted()
+pub fn is_same(bundle: Bundle?, other: Bundle) -> Bool {
+  bundle is some(own) and own.plan == other.plan and own.add_ons.sorted() == other.add_ons.sorted()
 }
+
+fn named_in(notice: SentNotice) -> Bundle { Bundle { plan: notice.plan, add_ons: notice.add_ons } }
 
 // The path as far as `end`, and the bundle and price that it has reached by then.
 data Walk {
   steps: List<Step> = [],
-  bundle: Selection?,
+  bundle: Bundle?,
   cents: Int,
   end: Date = last_day,
   to_correct: List<Correction> = [],
@@ -122,7 +127,7 @@ data Walk {
 
 // Visits every renewal, and makes a change whenever no promise or notice forbids it. With no chosen
 // bundle, it only looks at the notices.
-fn World.walk(self, customer: Customer, chosen: Selection?, target: Int) -> Walk {
+fn World.walk(self, customer: Customer, chosen: Bundle?, target: Int) -> Walk {
   valid = @valid_promises()
   days = max(valid.map(promise => promise.notice_weeks * 7).max() else 0, 30)
   closed = @closed()
@@ -149,7 +154,7 @@ fn World.walk(self, customer: Customer, chosen: Selection?, target: Int) -> Walk
       most = walk.cents + if must_wait { 0 } else { @largest_rise(valid, walk.cents) }
       next = min(min(target, most), notice?.to.units else target)
       if next > walk.cents { last_rise = day }
-      if next != walk.cents or not is_same(walk.bundle, bundle.plan, bundle.add_ons) {
+      if next != walk.cents or not is_same(walk.bundle, bundle) {
         (from, to) = (Money.units(walk.cents), Money.units(next))
         walk.steps.push(Step { notice_on, on: day, from, to, sent_on: notice?.sent_on })
       }
@@ -159,7 +164,7 @@ fn World.walk(self, customer: Customer, chosen: Selection?, target: Int) -> Walk
     }
 
     if notice is some(sent) {
-      if walk.cents != sent.to.units or not is_same(walk.bundle, sent.plan, sent.add_ons) {
+      if walk.cents != sent.to.units or not is_same(walk.bundle, named_in(sent)) {
         walk.to_correct.push(Correction { on: day, why: fault else :lower_price })
       }
     }
@@ -168,9 +173,9 @@ fn World.walk(self, customer: Customer, chosen: Selection?, target: Int) -> Walk
   walk
 }
 
-fn fault_in(notice: SentNotice, chosen: Selection?, due: Date) -> Why? {
+fn fault_in(notice: SentNotice, chosen: Bundle?, due: Date) -> Why? {
   if chosen is none { return :stays }
-  if not is_same(chosen, notice.plan, notice.add_ons) { return :other_bundle }
+  if not is_same(chosen, named_in(notice)) { return :other_bundle }
   if notice.sent_on > due { :too_late } else { none }
 }
 
@@ -233,10 +238,10 @@ pub fn expect_agreement(world: World, history: History = History {}) {
     return
   }
 
-  chosen = Selection { plan: choice.plan, add_ons: choice.add_ons }
+  chosen = choice.bundle
   cents = choice.cents
   walk = world.walk(customer, chosen, cents)
-  has_moved = is_same(customer.moved_to, chosen.plan, chosen.add_ons)
+  has_moved = is_same(customer.moved_to, chosen)
   if walk.steps.is_empty() and not has_moved {
     expect outcome == :stays(:calendar_ends)
     return

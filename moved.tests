@@ -1,6 +1,6 @@
 // Customers who have moved already, under the example's rules.
+import ./catalog { Bundle }
 import ./fixtures { decide, fay, fay_on_efax, holding, refusal, tables }
-import ./history { Selection }
 import ./migration { Customer }
 import ./report
 
@@ -65,7 +65,7 @@ test "a customer on another bundle is moved again, or stays if none will do" {
 }
 
 test "a customer who has upgraded is moved back down, unless uses is up to date" {
-  moved_to = Selection { plan: "team", add_ons: ["efax", "sso"] }
+  moved_to = Bundle { plan: "team", add_ons: ["efax", "sso"] }
   upgraded = Customer { ..fay, moved_to, price: 34 }
   expect tables(decide([upgraded])) == [
     "Moves: 1",
@@ -80,7 +80,7 @@ test "a customer who has upgraded is moved back down, unless uses is up to date"
 
 test "the add-ons that a customer has moved to may be in any order" {
   add_ons: List<Text> = each(["efax", "sso"], ["sso", "efax"], ["sso", "efax", "sso"])
-  moved_to = Selection { plan: "team", add_ons }
+  moved_to = Bundle { plan: "team", add_ons }
   customer = Customer { ..fay, moved_to, price: 34, uses: ["fax", "sso"] }
   expect tables(decide([customer], "2027-01-20"))
     == ["Already moved: 1", "fay classic team + efax + sso monthly 34.00"]
@@ -89,9 +89,9 @@ test "the add-ons that a customer has moved to may be in any order" {
 test "a mistake in moved_to is refused" {
   moved = fay_on_efax(11.48, last_rise_on: move_day)
   expect refusal(Customer { ..moved, price: none }, "2027-01-20") == "moved_to needs a price"
-  expect refusal(Customer { ..moved, moved_to: Selection { plan: "classic" } }, "2027-01-20")
+  expect refusal(Customer { ..moved, moved_to: Bundle { plan: "classic" } }, "2027-01-20")
     == `the plan "classic" isn't in the new catalog`
-  with_fax = Selection { plan: "basic", add_ons: ["fax"] }
+  with_fax = Bundle { plan: "basic", add_ons: ["fax"] }
   expect refusal(Customer { ..moved, moved_to: with_fax }, "2027-01-20")
     == `the add-on "fax" isn't in the new catalog`
 }

@@ -17,18 +17,25 @@ spec fn pending_of(customer: Customer, today: Date) -> [SentNotice] {
   customer.notices.filter(notice => notice.on >= today)
 }
 
-spec fn has_moved_to(customer: Customer, plan: Text, add_ons: [Text]) -> Bool {
-  customer.moved_to is some(own) and is_same_bundle(own.plan, own.add_ons, plan, add_ons)
+spec fn bundle_of(move: Move) -> Bundle { Bundle { plan: move.plan, add_ons: move.add_ons } }
+
+spec fn bundle_in(notice: SentNotice) -> Bundle {
+  Bundle { plan: notice.plan, add_ons: notice.add_ons }
 }
 
-spec fn as_told(notice: SentNotice, plan: Text, add_ons: [Text]) -> Told {
-  names_bundle = is_same_bundle(notice.plan, notice.add_ons, plan, add_ons)
+spec fn has_moved_to(customer: Customer, bundle: Bundle) -> Bool {
+  customer.moved_to is some(own) and is_same_bundle(own, bundle)
+}
+
+spec fn as_told(notice: SentNotice, chosen: Bundle) -> Told {
+  names_bundle = is_same_bundle(bundle_in(notice), chosen)
   Told { sent_on: notice.sent_on, on: notice.on, to: notice.to, names_bundle }
 }
 
 // All that decides the customer's path to this bundle.
 spec fn course_to(
-  offer: Offer,
+  bundle: Bundle,
+  list_price: Money,
   customer: Customer,
   account: Account,
   terms: Terms,
@@ -37,20 +44,13 @@ spec fn course_to(
 ) -> Course {
   Course {
     account,
-    target: offer.price,
+    target: list_price,
     terms,
     today,
     closed,
-    has_moved: has_moved_to(customer, offer.plan, offer.add_ons),
-    told: pending_of(customer, today).map(notice => as_told(notice, offer.plan, offer.add_ons)),
+    has_moved: has_moved_to(customer, bundle),
+    told: pending_of(customer, today).map(notice => as_told(notice, bundle)),
   }
-}
-
-// A bundle by its ids, and its list price.
-spec data Offer { plan: Text, add_ons: [Text], price: Money }
-
-spec fn offer_of(move: Move) -> Offer {
-  Offer { plan: move.plan, add_ons: move.add_ons, price: move.list_price }
 }
 
 spec fn standing_of(planner: Planner, customer: Customer) -> Standing {
@@ -145,7 +145,7 @@ spec fn does_as_told(move: Move, customer: Customer) -> Bool {
       any notice in customer.notices {
         notice.sent_on == sent
           and notice.on == step.on
-          and is_same_bundle(notice.plan, notice.add_ons, move.plan, move.add_ons)
+          and catalog.is_same_bundle(bundle_in(notice), bundle_of(move))
           and step.to <= notice.to
       }
     } else {
@@ -183,25 +183,24 @@ spec fn needs_of(catalog: Catalog, used: [Text], terms: Terms) -> [Text] {
   terms.protected + used.filter(feature => is_still_offered(catalog, feature))
 }
 
-spec fn names_bundle(catalog: Catalog, offer: Offer, bundle: Bundle) -> Bool {
-  catalog.plans.get(bundle.plan)?.id == offer.plan
-    and is_permutation(offer.add_ons, bundle.add_ons.map(pick => add_on_id(catalog, pick)))
-    and offer.price == bundle.price
-}
-
-spec fn add_on_id(catalog: Catalog, pick: Size) -> Text { catalog.add_ons.get(pick)?.id else "" }
-
 // Rule 5: the plan and add-ons that the move names are sold together by this period, its list price
 // is their price, and no other bundle meets the needs for less.
 spec fn has_cheapest_bundle(catalog: Catalog, move: Move, needs: [Text], period: Period) -> Bool {
-  is_cheapest_offer(catalog, offer_of(move), needs, period)
+  is_cheapest_at(catalog, bundle_of(move), move.list_price, needs, period)
 }
 
-spec fn is_cheapest_offer(catalog: Catalog, offer: Offer, needs: [Text], period: Period) -> Bool {
-  any bundle: Bundle {
-    names_bundle(catalog, offer, bundle)
-      and is_genuine(catalog, bundle, needs, period)
-      and is_cheapest(catalog, bundle, needs, period)
+spec fn is_cheapest_at(
+  catalog: Catalog,
+  bundle: Bundle,
+  price: Money,
+  needs: [Text],
+  period: Period,
+) -> Bool {
+  any quote: Quote {
+    is_quote_for(catalog, quote, bundle)
+      and quote.price == price
+      and is_genuine(catalog, quote, needs, period)
+      and is_cheapest(catalog, quote, needs, period)
   }
 }
 
@@ -215,7 +214,7 @@ spec fn wastes_no_time(
   today: Date,
   closed: Closed,
 ) -> Bool {
-  course = course_to(offer_of(move), customer, account, terms, today, closed)
+  course = course_to(bundle_of(move), move.list_price, customer, account, terms, today, closed)
   is_prompt(move.path.steps, course) and has_true_ending(move.path, course)
 }
 
@@ -237,9 +236,11 @@ spec fn is_true_obstacle(
       not features.is_empty() and lists_discontinued(catalog, features, terms.protected)
     :not_sold_together(features) =>
       have_same_items(features, needs) and is_cheapest(catalog, none, needs, period)
-    :calendar_ends => any offer: Offer {
-      is_cheapest_offer(catalog, offer, needs, period)
-        and cannot_move(course_to(offer, customer, account, terms, today, closed))
+    :calendar_ends => any bundle: Bundle {
+      any price: Money {
+        is_cheapest_at(catalog, bundle, price, needs, period)
+          and cannot_move(course_to(bundle, price, customer, account, terms, today, closed))
+      }
     }
   }
 }
@@ -299,8 +300,8 @@ spec fn has_known_names(rules: Rules, customer: Customer) -> Bool {
     and every event in customer.events { is_allowed_kind(rules, event.kind) }
 }
 
-spec fn is_in_catalog(catalog: Catalog, plan: Text, add_ons: [Text]) -> Bool {
-  (any each in catalog.plans { each.id == plan }) and every id in add_ons {
+spec fn is_in_catalog(catalog: Catalog, bundle: Bundle) -> Bool {
+  (any each in catalog.plans { each.id == bundle.plan }) and every id in bundle.add_ons {
     any each in catalog.add_ons { each.id == id }
   }
 }
@@ -313,12 +314,10 @@ spec fn has_sound_history(
   today: Date,
 ) -> Bool {
   pending = pending_of(customer, today)
-  (if customer.moved_to is some(own) {
-    customer.price is not none and is_in_catalog(catalog, own.plan, own.add_ons)
-  })
+  (if customer.moved_to is some(own) { customer.price is not none and is_in_catalog(catalog, own) })
     and pending.all_distinct(notice => notice.on)
     and every notice in pending {
-      is_in_catalog(catalog, notice.plan, notice.add_ons)
+      is_in_catalog(catalog, bundle_in(notice))
         and notice.sent_on <= today
         and is_renewal(billing, notice.on)
     }
@@ -345,19 +344,19 @@ spec fn will_come_true(
   if outcome is :moves(move) | :moved(move)
       and any step in move.path.steps { step.on <= notice.on } {
     steps = move.path.steps
-    is_same_bundle(notice.plan, notice.add_ons, move.plan, move.add_ons) and any at, step in steps {
+    catalog.is_same_bundle(bundle_in(notice), bundle_of(move)) and any at, step in steps {
       step.on <= notice.on
         and step.to == notice.to
         and (at + 1 == steps.size or steps[at + 1].on > notice.on)
     }
   } else {
-    price == notice.to and has_moved_to(customer, notice.plan, notice.add_ons)
+    price == notice.to and has_moved_to(customer, bundle_in(notice))
   }
 }
 
 spec fn is_first_reason(why: Why, notice: SentNotice, outcome: Outcome, notice_days: Int) -> Bool {
   if outcome is :moves(move) | :moved(move) {
-    is_chosen = is_same_bundle(notice.plan, notice.add_ons, move.plan, move.add_ons)
+    is_chosen = catalog.is_same_bundle(bundle_in(notice), bundle_of(move))
     is_in_time = time.days_between(notice.sent_on, notice.on) >= notice_days
     match why {
       :stays => false

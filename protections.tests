@@ -1,7 +1,6 @@
 // Which of a guarantee's protected features count for its holder, under the example's rules.
 import ./fixtures { date, example_rules, holding, in_words }
 import ./guarantees { Guarantee }
-import ./history { Selection }
 import ./migration { Customer, Outcome, Planner }
 
 fn on_plan(plan: Str) -> Customer {
@@ -22,9 +21,8 @@ fn outcome_of(customer: Customer, promotion: Guarantee, more_extras: [Text] = []
 fn summary(outcome: Outcome) -> Text {
   :moves(move) = outcome else return "stays"
   expect move.lost_features.is_empty()
-  bundle = Selection { plan: move.plan, add_ons: move.add_ons }
   steps = move.path.steps.map(step => "{step.on} {step.from} > {step.to}")
-  "{in_words(bundle, move.list_price)}: {steps.join(", ")}"
+  "{in_words(move.bundle(), move.list_price)}: {steps.join(", ")}"
 }
 
 const classic_move = "basic + efax at 14.00: "

@@ -1,6 +1,7 @@
 import json
+import ./catalog { Bundle }
 import ./fixtures { date, decide, example_rules, fay, holding, sample_rules, tables }
-import ./history { Selection, SentNotice }
+import ./history { SentNotice }
 import ./migration { Customer }
 
 const ann = Customer { id: "ann", plan: "legacy", billing_anchor: date("2020-03-15") }
@@ -111,7 +112,7 @@ test "a move with no steps can't be read from JSON" {
 }
 
 test "a path with no steps can be reported after a trip through JSON, which has no price" {
-  moved_to = Selection { plan: "basic", add_ons: ["efax"] }
+  moved_to = Bundle { plan: "basic", add_ons: ["efax"] }
   saved = json.encode(decisions_for([Customer { ..ann, moved_to, price: 14 }])[0])
   expect report_of_saved(saved).contains("basic + efax  monthly  unchanged\n")
 }

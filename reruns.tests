@@ -2,7 +2,7 @@
 import time { Date }
 import ./billing { Period }
 import ./fixtures { days_after }
-import ./history { Selection, SentNotice }
+import ./history { SentNotice }
 import ./migration { Customer, Move }
 import ./model { is_same }
 import ./price_path { Step }
@@ -33,7 +33,7 @@ pub fn carry_out(
     if step.on > steps_until {
       left.push(step)
     } else {
-      customer.moved_to = Selection { plan: move.plan, add_ons: move.add_ons }
+      customer.moved_to = move.bundle()
       customer.price = step.to
       if step.to > step.from { customer.last_rise_on = step.on }
     }
@@ -64,7 +64,7 @@ fn expect_later_runs_to_agree(world: World, history: History) {
       again = later.outcome.move() else panic("a later run moves this customer too")
       expect again.path.steps == left and again.path.held_by == move.path.held_by
       expect Move { ..again, path: move.path } == move
-      expect (later.outcome is :moved(_)) == is_same(record.moved_to, move.plan, move.add_ons)
+      expect (later.outcome is :moved(_)) == is_same(record.moved_to, move.bundle())
       expect later.to_correct == first.to_correct.filter(correction => correction.on >= today)
     }
   }

@@ -7,7 +7,7 @@ data Query { period: Period, features: List<u32> }
 
 // What one list of customers has asked so far. An answer is kept only when it's asked for a second
 // time, so a list whose customers all differ keeps just a fingerprint for each.
-data Searches { asked: Set<u64> = Set(), answers: Map<Query, Bundle?> = Map() }
+data Searches { asked: Set<u64> = Set(), answers: Map<Query, Quote?> = Map() }
 
 spec fn name_of(planner: Planner, number: u32) -> Text {
   planner.offered_features.keys().get(number) else ""
@@ -17,15 +17,15 @@ spec fn names_in(planner: Planner, query: Query) -> [Text] {
   query.features.map(number => name_of(planner, number))
 }
 
-spec fn is_answer(planner: Planner, query: Query, bundle: Bundle?) -> Bool {
+spec fn is_answer(planner: Planner, query: Query, quote: Quote?) -> Bool {
   catalog = planner.rules.new_catalog
-  is_genuine(catalog, bundle, names_in(planner, query), query.period)
-    and is_cheapest(catalog, bundle, names_in(planner, query), query.period)
+  is_genuine(catalog, quote, names_in(planner, query), query.period)
+    and is_cheapest(catalog, quote, names_in(planner, query), query.period)
 }
 
 spec fn has_true_answers(planner: Planner, searches: Searches) -> Bool {
-  every query, bundle in searches.answers {
-    bundle == planner.search(query) and is_answer(planner, query, bundle)
+  every query, quote in searches.answers {
+    quote == planner.search(query) and is_answer(planner, query, quote)
   }
 }
 
@@ -80,15 +80,15 @@ fn Planner.numbers_of(self, features: [Text]) -> List<u32> {
   numbers
 }
 
-fn Planner.search(self, asked: Query?) -> Bundle? {
+fn Planner.search(self, asked: Query?) -> Quote? {
   claim if asked is some(query) { is_answer(self, query, result) }
 
   query = try asked
   features = query.features.map(at => copy @offered_features.key_at(at))
-  @rules.new_catalog.cheapest_bundle(features, query.period)
+  @rules.new_catalog.cheapest_quote(features, query.period)
 }
 
-fn Planner.shared_search(self, asked: Query?, edit searches: Searches) -> Bundle? {
+fn Planner.shared_search(self, asked: Query?, edit searches: Searches) -> Quote? {
   proved require has_true_answers(self, searches)
   claim has_true_answers(self, searches)
   claim result == @search(asked)

@@ -1,8 +1,8 @@
 // Which bundle wins when two have the same plan, price and number of add-ons.
-import ./catalog { AddOn, Catalog, Plan, Prices }
+import ./catalog { AddOn, Bundle, Catalog, Plan, Prices }
 import ./fixtures { date, holding, in_words }
 import ./guarantees { Guarantee, Policy }
-import ./history { Selection, SentNotice }
+import ./history { SentNotice }
 import ./migration { Customer, Decision, Planner }
 import ./money { Cap }
 import ./price_path { Step }
@@ -52,7 +52,7 @@ fn each_kim() -> Customer {
 
 fn chosen(decision: Decision) -> Text {
   :moves(move) = decision.outcome else panic("kim moves")
-  in_words(Selection { plan: move.plan, add_ons: move.add_ons }, move.list_price)
+  in_words(move.bundle(), move.list_price)
 }
 
 test "the first add-on in the catalog that only one bundle has wins a tie" {
@@ -74,7 +74,7 @@ test "a customer who was told of a tied bundle moves as told" {
 }
 
 test "a customer who is on the winning bundle isn't moved again" {
-  moved_to = Selection { plan: "basic", add_ons: ["office", "voice"] }
+  moved_to = Bundle { plan: "basic", add_ons: ["office", "voice"] }
   kim = Customer { ..each_kim(), moved_to, price: 110, last_rise_on: date("2027-03-01") }
   expect decide(kim, "2027-04-01").outcome is :moved(move) and move.path.steps.is_empty()
 }

@@ -2,10 +2,10 @@
 // and the library's input that each stands for.
 import time { Date }
 import ./billing { Period }
-import ./catalog { AddOn, Catalog, Plan, Prices }
+import ./catalog { AddOn, Bundle, Catalog, Plan, Prices }
 import ./fixtures { date, days_after }
 import ./guarantees { Event, Grant, Guarantee, Policy }
-import ./history { Selection, SentNotice }
+import ./history { SentNotice }
 import ./migration { Customer, Decision, Planner }
 import ./money { Amount, Cap, Money, Percent }
 import ./open_days { Closed, Weekday }
@@ -243,10 +243,10 @@ pub fn World.real_decision(self, customer: Customer, today: Date) -> Decision {
   Planner.new(@rules(), today).decide_all([customer])[0]
 }
 
-fn World.selection(self, named: Named) -> Selection {
-  var bundle = Selection { plan: "0" }
+fn World.bundle(self, named: Named) -> Bundle {
+  var bundle = Bundle { plan: "0" }
   if @real_decision(@first_record(), @first_day()).outcome is :moves(move) {
-    bundle = Selection { plan: move.plan, add_ons: move.add_ons }
+    bundle = move.bundle()
   }
 
   match named {
@@ -263,7 +263,7 @@ pub fn World.record(self, history: History) -> Customer {
   var customer = @first_record()
   cents = @old_cents(@own_dollars else @plan_dollars)
   if history.moved_to is some(named) {
-    customer.moved_to = @selection(named)
+    customer.moved_to = @bundle(named)
     customer.price = Money.units(cents)
   }
 
@@ -275,7 +275,7 @@ pub fn World.record(self, history: History) -> Customer {
 
     due = on.plus_days(letter.slip - (letter.lead_weeks.map(weeks => weeks * 7) else 30))
     base = letter.dollars.map(dollars => @old_cents(dollars)) else cents
-    bundle = @selection(letter.names)
+    bundle = @bundle(letter.names)
     customer.notices.push(SentNotice {
       sent_on: if due is some(day) and day < @first_day() { day } else { @first_day() },
       on,
