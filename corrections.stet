@@ -11,32 +11,26 @@ pub type Why =
 pub data Correction { on: Date, why: Why }
 
 // Lists them by date.
-fn corrections(
-  customer: Customer,
-  price: Money,
-  outcome: Outcome,
-  notice_days: Int,
-  today: Date,
-) -> List<Correction> {
+fn Record.corrections(self, outcome: Outcome, notice_days: Int) -> List<Correction> {
   proved require if outcome is :moves(move) | :moved(move) { is_in_order(move.path.steps) }
-  claim lists_corrections(result, customer, price, outcome, notice_days, today)
+  claim lists_corrections(result, @customer, @account.price, outcome, notice_days, @today)
 
   var found = List<Correction>()
-  pending = customer.pending_notices(today)
-  for at, notice in pending {
-    invariant every done in pending[..at] {
-      will_come_true(done, customer, price, outcome) or any each in found { each.on == done.on }
+  for at, notice in @pending {
+    invariant every done in @pending[..at] {
+      will_come_true(done, @customer, @account.price, outcome)
+        or any each in found { each.on == done.on }
     }
 
     invariant every each in found {
-      any done in pending {
+      any done in @pending {
         done.on == each.on
-          and not will_come_true(done, customer, price, outcome)
+          and not will_come_true(done, @customer, @account.price, outcome)
           and is_first_reason(each.why, done, outcome, notice_days)
       }
     }
 
-    if not comes_true(notice, customer, price, outcome) {
+    if not @comes_true(notice, outcome) {
       found.push(Correction { on: notice.on, why: why_not(notice, outcome, notice_days) })
     }
   }
@@ -46,9 +40,9 @@ fn corrections(
 }
 
 // Returns true if, on the notice's date, the customer will be on its bundle at its price.
-fn comes_true(notice: SentNotice, customer: Customer, price: Money, outcome: Outcome) -> Bool {
+fn Record.comes_true(self, notice: SentNotice, outcome: Outcome) -> Bool {
   proved require if outcome is :moves(move) | :moved(move) { is_in_order(move.path.steps) }
-  claim result == will_come_true(notice, customer, price, outcome)
+  claim result == will_come_true(notice, @customer, @account.price, outcome)
 
   if outcome.move() is some(move) {
     steps = move.path.steps
@@ -58,7 +52,9 @@ fn comes_true(notice: SentNotice, customer: Customer, price: Money, outcome: Out
     }
   }
 
-  price == notice.to and customer.moved_to is some(bundle) and notice.bundle().is_same_as(bundle)
+  @account.price == notice.to
+    and @customer.moved_to is some(bundle)
+    and notice.bundle().is_same_as(bundle)
 }
 
 fn why_not(notice: SentNotice, outcome: Outcome, notice_days: Int) -> Why {

@@ -45,8 +45,6 @@ pub data Terms {
   protected: List<Text> = [],
 }
 
-pub data UnknownGuarantee { id: Text }
-
 pub spec fn covers_day(lock: Lock, since: Date, day: Date) -> Bool {
   match lock {
     :for_life => true
@@ -155,11 +153,9 @@ pub fn terms_for(
   grants: [Grant],
   events: [Event],
   today: Date,
-) -> Terms fails UnknownGuarantee {
-  claim fails == any grant in grants { not guarantees.has(grant.guarantee) }
-  claim if succeeds {
-    are_promised(result, Standing { policy, guarantees, grants, events, today })
-  }
+) -> Terms {
+  proved require every grant in grants { guarantees.has(grant.guarantee) }
+  claim are_promised(result, Standing { policy, guarantees, grants, events, today })
 
   var terms = Terms { unlocked_on: today, notice_days: policy.notice_days, caps: [policy.cap] }
   spec standing = Standing { policy, guarantees, grants, events, today }
@@ -179,7 +175,7 @@ pub fn terms_for(
       and (every cap in terms.caps { is_promised_cap(standing, cap) })
       and every feature in terms.protected { is_protected(standing, feature) }
 
-    guarantee = guarantees.get(grant.guarantee) else fail UnknownGuarantee { id: grant.guarantee }
+    guarantee = guarantees[grant.guarantee]
     if not guarantee.is_forfeited(grant.since, events, today) { terms.add(guarantee, grant.since) }
   }
 

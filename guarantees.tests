@@ -73,10 +73,3 @@ test "an event of another kind, before the grant, on its day or in the future fo
   ]
   expect terms_with([fragile], events) == terms_with([fragile])
 }
-
-test "a guarantee that isn't defined is an error" {
-  grant = Grant { guarantee: "typo", since: date("2026-01-31") }
-  expect terms_for(policy, Map(), [grant], [], date("2027-01-06")) fails UnknownGuarantee {
-    id: "typo",
-  }
-}

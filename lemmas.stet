@@ -1,5 +1,4 @@
-// The lemmas that lead from an outcome to the promises of `Planner.decide`. There's only proof
-// here.
+// The lemmas that lead from an outcome to the promises of `Planner.decide`.
 part of migration
 
 proof fn owed_terms_protect_what_counts(planner: Planner, customer: Customer, terms: Terms) {

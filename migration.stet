@@ -106,11 +106,12 @@ pub fn Planner.decide_all(self, customers: [Customer]) -> List<Decision> fails C
     }
 
     if not seen.add(customer.id) { fail customer.error(:repeated) }
-    old_plan = @old_plan_of(customer)
-    terms = @checked_terms(customer, old_plan)
-    quote = @shared_search(@query_for(customer, old_plan, terms), edit searches)
-    outcome = @choose_outcome(customer, old_plan, terms, quote)
-    decisions.push(@decision(customer, old_plan, terms, outcome))
+    record = @record_of(customer)
+    @check(record)
+    terms = @owed_terms(record)
+    quote = @shared_search(@query_for(record, terms), edit searches)
+    outcome = @choose_outcome(record, terms, quote)
+    decisions.push(record.decision(terms, outcome))
   }
 
   decisions
@@ -219,32 +220,26 @@ pub fn Planner.decide(self, customer: Customer) -> Decision fails CustomerError 
       and is_right_warning(result.may_have_risen_on, customer, plan, result.outcome, @today)
   }
 
-  old_plan = @old_plan_of(customer)
-  terms = @checked_terms(customer, old_plan)
-  quote = @search(@query_for(customer, old_plan, terms))
-  outcome = @choose_outcome(customer, old_plan, terms, quote)
+  record = @record_of(customer)
+  @check(record)
+  terms = @owed_terms(record)
+  quote = @search(@query_for(record, terms))
+  outcome = @choose_outcome(record, terms, quote)
   proof owed_terms_protect_what_counts(self, customer, terms)
-  proof others_add_nothing(@rules, customer, old_plan, terms, outcome, @today)
-  proof fair_moves_keep_guarantees(self, customer, old_plan, terms, outcome)
-  @decision(customer, old_plan, terms, outcome)
+  proof others_add_nothing(@rules, customer, record.old_plan, terms, outcome, @today)
+  proof fair_moves_keep_guarantees(self, customer, record.old_plan, terms, outcome)
+  record.decision(terms, outcome)
 }
 
-fn Planner.decision(
-  self,
-  customer: Customer,
-  old_plan: OldPlan,
-  terms: Terms,
-  take outcome: Outcome,
-) -> Decision {
+fn Record.decision(self, terms: Terms, take outcome: Outcome) -> Decision {
   proved require if outcome is :moves(move) | :moved(move) { is_in_order(move.path.steps) }
 
-  price = customer.account(old_plan).price
-  to_correct = corrections(customer, price, outcome, terms.notice_days, @today)
-  may_have_risen_on = rise_to_check(customer, old_plan, outcome, @today)
+  to_correct = @corrections(outcome, terms.notice_days)
+  may_have_risen_on = @rise_to_check(outcome)
   Decision {
-    customer: customer.id,
-    old_plan: customer.plan,
-    period: old_plan.period,
+    customer: @customer.id,
+    old_plan: @customer.plan,
+    period: @old_plan.period,
     outcome,
     to_correct,
     may_have_risen_on,

@@ -20,6 +20,11 @@ fn prices_of(customer: Customer) -> Text {
   move_of(customer).path.steps.map(step => "{step.on} {step.to}").join(", ")
 }
 
+fn mistake_in(customer: Customer, rules: Rules) -> Mistake {
+  _ = decide([customer], rules: rules) catch CustomerError(e) { return e.mistake }
+  panic("the customer is refused")
+}
+
 test "a customer moves to the cheapest bundle, in capped steps" {
   steps: List<Step> = [
     Step { notice_on: date("2027-01-16"), on: date("2027-02-15"), from: 12, to: 13.20 },
@@ -109,6 +114,26 @@ test "a mistake in a customer's record names the customer" {
     customer: "ann",
     mistake: :repeated,
   }
+}
+
+test "of a record's mistakes, the first is named" {
+  rules = Rules { ..sample_rules(), event_kinds: ["late_payment", "downgrade"] }
+  var customer = Customer {
+    ..holding(ann, "flounder").after_event("late"),
+    plan: "basic",
+    uses: ["facts"],
+    moved_to: Bundle { plan: "gone" },
+  }
+
+  expect mistake_in(customer, rules) == :unknown_plan("basic")
+  customer.plan = ann.plan
+  expect mistake_in(customer, rules) == :unknown_feature("facts")
+  customer.uses = none
+  expect mistake_in(customer, rules) == :unknown_guarantee("flounder")
+  customer.guarantees = []
+  expect mistake_in(customer, rules) == :unknown_event_kind("late")
+  customer.events = []
+  expect mistake_in(customer, rules) == :moved_without_price
 }
 
 test "a planner can't be made from invalid rules" {

@@ -2,22 +2,18 @@
 part of migration
 
 // `cheapest` is what the search found for this customer.
-fn Planner.choose_outcome(
-  self,
-  customer: Customer,
-  old_plan: OldPlan,
-  terms: Terms,
-  cheapest: Quote?,
-) -> Outcome {
+fn Planner.choose_outcome(self, record: Record, terms: Terms, cheapest: Quote?) -> Outcome {
   spec catalog = @rules.new_catalog
-  spec account = recorded_account(customer, old_plan)
-  spec used = recorded_uses(customer, old_plan)
+  spec customer = record.customer
+  spec account = record.account
+  spec used = record.used
   spec needs = needs_of(catalog, used, terms)
 
+  proved require is_read_by(record, self)
   proved require has_sound_history(catalog, customer, account.billing, @today)
   proved require if every feature in terms.protected { is_still_offered(catalog, feature) } {
-    is_genuine(catalog, cheapest, needs, old_plan.period)
-      and is_cheapest(catalog, cheapest, needs, old_plan.period)
+    is_genuine(catalog, cheapest, needs, record.old_plan.period)
+      and is_cheapest(catalog, cheapest, needs, record.old_plan.period)
   }
 
   claim if result is :moves(move) { not move.path.steps.is_empty() }
@@ -58,16 +54,16 @@ fn Planner.choose_outcome(
   stranded = terms.protected.filter(feature => not @offered_features.has(feature))
   if not stranded.is_empty() { return :stays(:no_equivalent(stranded)) }
 
-  features = customer.used_features(old_plan)
+  features = record.used
   quote = cheapest else {
     needed = terms.protected + features.filter(feature => @offered_features.has(feature))
     return :stays(:not_sold_together(without_repeats(needed)))
   }
 
   bundle = @rules.new_catalog.bundle_for(quote)
-  progress = customer.progress(bundle, @today)
+  progress = record.progress(bundle)
   prove is_cheapest_at(catalog, bundle, quote.price, needs, account.billing.period)
-  path = plan_path(customer.account(old_plan), quote.price, terms, @today, progress, @open_days)
+  path = plan_path(record.account, quote.price, terms, @today, progress, @open_days)
     else return :stays(:calendar_ends)
 
   lost_features = without_repeats(features.filter(feature => not @offered_features.has(feature)))
@@ -85,14 +81,14 @@ fn without_repeats(features: [Text]) -> List<Text> {
   Set.of(features).into_list()
 }
 
-fn Customer.progress(self, chosen: Bundle, today: Date) -> Progress {
-  claim result.has_moved == has_moved_to(self, chosen)
-  claim result.told == pending_of(self, today).map(notice => as_told(notice, chosen))
+fn Record.progress(self, chosen: Bundle) -> Progress {
+  claim result.has_moved == has_moved_to(@customer, chosen)
+  claim result.told == pending_of(@customer, @today).map(notice => as_told(notice, chosen))
 
-  told = @pending_notices(today).map(notice => {
+  told = @pending.map(notice => {
     names_bundle = notice.bundle().is_same_as(chosen)
     Told { sent_on: notice.sent_on, on: notice.on, to: notice.to, names_bundle }
   })
 
-  Progress { has_moved: @moved_to is some(own) and own.is_same_as(chosen), told }
+  Progress { has_moved: @customer.moved_to is some(own) and own.is_same_as(chosen), told }
 }

@@ -1,26 +1,52 @@
-// Reads a customer's record against the rules: checks it, and works out the terms that they're
-// owed.
+// Reads a customer's record against the rules, checks it, and works out the terms that it's owed.
 part of migration
 
-fn Planner.old_plan_of(self, customer: Customer) -> read OldPlan fails CustomerError {
-  @rules.old_catalog.plans.get(customer.plan) else fail customer.error(:unknown_plan(customer.plan))
+// A customer's record on the planning day, with their old plan filling in what it leaves out.
+type Record {
+  customer: read Customer,
+  old_plan: read OldPlan,
+  today: Date,
+  account: Account,
+  used: [Text],
+  pending: List<SentNotice>,
+}
+  claim @account == recorded_account(@customer, @old_plan)
+  claim @used == recorded_uses(@customer, @old_plan)
+  claim @pending == pending_of(@customer, @today)
+
+spec fn is_read_by(record: Record, planner: Planner) -> Bool {
+  planner.rules.old_catalog.plans.get(record.customer.plan) == record.old_plan
+    and record.today == planner.today
 }
 
-// Checks the rest of the customer's record, and returns the terms that they're owed.
-fn Planner.checked_terms(self, customer: Customer, old_plan: OldPlan) -> Terms fails CustomerError {
-  proved require @rules.old_catalog.plans.get(customer.plan) == old_plan
-  claim succeeds == has_no_mistake(self, customer)
-  claim if succeeds { are_owed(result, self, customer) }
+fn Planner.record_of(self, customer: Customer) -> Record fails CustomerError {
+  old_plan = @rules.old_catalog.plans.get(customer.plan)
+    else fail customer.error(:unknown_plan(customer.plan))
 
-  used = customer.used_features(old_plan)
-  if first_unknown(used, @known_features) is some(name) {
+  account = Account {
+    billing: Billing { anchor: customer.billing_anchor, period: old_plan.period },
+    price: customer.price else old_plan.price,
+    last_rise_on: customer.last_rise_on,
+  }
+
+  used: [Text] = if customer.uses is some(features) { features } else { old_plan.features }
+  pending = customer.notices.filter(notice => notice.on >= @today)
+  Record { customer, old_plan, today: @today, account, used, pending }
+}
+
+// Fails with the record's first mistake.
+fn Planner.check(self, record: Record) fails CustomerError {
+  proved require is_read_by(record, self)
+  claim succeeds == has_no_mistake(self, record.customer)
+
+  customer = record.customer
+  if first_unknown(record.used, @known_features) is some(name) {
     fail customer.error(:unknown_feature(name))
   }
 
-  var terms = terms_for(
-    @rules.policy, @rules.guarantees, customer.guarantees, customer.events, @today,
-  ) catch e {
-    fail customer.error(:unknown_guarantee(e.id))
+  for grant in customer.guarantees {
+    id = grant.guarantee
+    if not @rules.guarantees.has(id) { fail customer.error(:unknown_guarantee(id)) }
   }
 
   if @event_kinds is some(listed) {
@@ -29,17 +55,14 @@ fn Planner.checked_terms(self, customer: Customer, old_plan: OldPlan) -> Terms f
     }
   }
 
-  @check_history(customer, customer.account(old_plan).billing)
-  spec promised = terms
-  terms.protected.retain(feature => @may_have(old_plan, used, feature))
-  prove terms.protected
-    == promised.protected.filter(name => protection_counts(@rules, customer, name))
-  terms
+  @check_history(record)
 }
 
-fn Planner.check_history(self, customer: Customer, billing: Billing) fails CustomerError {
-  claim succeeds == has_sound_history(@rules.new_catalog, customer, billing, @today)
+fn Planner.check_history(self, record: Record) fails CustomerError {
+  claim succeeds
+    == has_sound_history(@rules.new_catalog, record.customer, record.account.billing, record.today)
 
+  customer = record.customer
   if customer.moved_to is some(bundle) {
     // The old plan's price says nothing of what they pay now.
     if customer.price is none { fail customer.error(:moved_without_price) }
@@ -47,18 +70,18 @@ fn Planner.check_history(self, customer: Customer, billing: Billing) fails Custo
   }
 
   var days = Set<Date>()
-  pending = customer.pending_notices(@today)
-  for at, notice in pending {
+  for at, notice in record.pending {
     invariant every day: Date {
-      days.has(day) == any done in 0..at { pending[done].on == day }
+      days.has(day) == any done in 0..at { record.pending[done].on == day }
     }
 
-    invariant pending[..at].all_distinct(done => done.on)
+    invariant record.pending[..at].all_distinct(done => done.on)
 
     @check_bundle(customer, notice.bundle())
     on = notice.on
-    if notice.sent_on > @today { fail customer.error(:notice_not_sent_yet(on)) }
-    if billing.next_renewal(on) != on { fail customer.error(:notice_not_for_renewal(on)) }
+    if notice.sent_on > record.today { fail customer.error(:notice_not_sent_yet(on)) }
+    is_for_renewal = record.account.billing.next_renewal(on) == on
+    if not is_for_renewal { fail customer.error(:notice_not_for_renewal(on)) }
     if not days.add(on) { fail customer.error(:repeated_notice(on)) }
   }
 }
@@ -78,30 +101,25 @@ fn Planner.check_bundle(self, customer: Customer, bundle: catalog.Bundle) fails 
   }
 }
 
+fn Planner.owed_terms(self, record: Record) -> Terms {
+  proved require is_read_by(record, self) and has_known_names(@rules, record.customer)
+  claim are_owed(result, self, record.customer)
+
+  customer = record.customer
+  var terms =
+    terms_for(@rules.policy, @rules.guarantees, customer.guarantees, customer.events, @today)
+
+  spec promised = terms
+  terms.protected.retain(feature => @may_have(record, feature))
+  prove terms.protected
+    == promised.protected.filter(name => protection_counts(@rules, customer, name))
+  terms
+}
+
 // A protection keeps what its holder has. Their plan and usage settle that only for a feature that
 // came with old plans alone. For any other, the guarantee may be the only record that they have it.
-fn Planner.may_have(self, old_plan: OldPlan, used: [Text], feature: Text) -> Bool {
-  not @plan_only_features.has(feature) or old_plan.features.has(feature) or used.has(feature)
-}
-
-pub fn Customer.used_features(self, old_plan: OldPlan) -> [Text] {
-  claim result == recorded_uses(self, old_plan)
-
-  if @uses is some(features) { features } else { old_plan.features }
-}
-
-pub fn Customer.account(self, old_plan: OldPlan) -> Account {
-  claim result == recorded_account(self, old_plan)
-
-  Account {
-    billing: Billing { anchor: @billing_anchor, period: old_plan.period },
-    price: @price else old_plan.price,
-    last_rise_on: @last_rise_on,
-  }
-}
-
-fn Customer.pending_notices(self, today: Date) -> List<SentNotice> {
-  claim result == pending_of(self, today)
-
-  @notices.filter(notice => notice.on >= today)
+fn Planner.may_have(self, record: Record, feature: Text) -> Bool {
+  not @plan_only_features.has(feature)
+    or record.old_plan.features.has(feature)
+    or record.used.has(feature)
 }

@@ -30,22 +30,19 @@ spec fn has_true_answers(planner: Planner, searches: Searches) -> Bool {
 }
 
 // Returns none if a protected feature has no equivalent, since there's then nothing to search for.
-fn Planner.query_for(self, customer: Customer, old_plan: OldPlan, terms: Terms) -> Query? {
+fn Planner.query_for(self, record: Record, terms: Terms) -> Query? {
   claim (result is none)
     == any feature in terms.protected { not is_still_offered(@rules.new_catalog, feature) }
   claim if result is some(query) {
-    query.period == old_plan.period
-      and have_same_items(
-        names_in(self, query),
-        needs_of(@rules.new_catalog, recorded_uses(customer, old_plan), terms),
-      )
+    query.period == record.old_plan.period
+      and have_same_items(names_in(self, query), needs_of(@rules.new_catalog, record.used, terms))
   }
 
   if not terms.protected.all(feature => @offered_features.has(feature)) { return none }
 
   // A protected feature is kept even if it isn't in use.
-  var features = @numbers_of(terms.protected) + @numbers_of(customer.used_features(old_plan))
-  spec needs = needs_of(@rules.new_catalog, recorded_uses(customer, old_plan), terms)
+  var features = @numbers_of(terms.protected) + @numbers_of(record.used)
+  spec needs = needs_of(@rules.new_catalog, record.used, terms)
   prove every number in features { needs.has(name_of(self, number)) }
   prove every need in needs {
     any number in features { name_of(self, number) == need }
@@ -57,7 +54,7 @@ fn Planner.query_for(self, customer: Customer, old_plan: OldPlan, terms: Terms) 
   prove every number in listed { features.has(number) }
   prove every number in features { needs.has(name_of(self, number)) }
 
-  Query { period: old_plan.period, features }
+  Query { period: record.old_plan.period, features }
 }
 
 // Leaves out those that have no equivalent.

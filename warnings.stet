@@ -2,11 +2,11 @@
 part of migration
 
 // Returns the date of that rise, if the path has another less than twelve months after it.
-fn rise_to_check(customer: Customer, old_plan: OldPlan, outcome: Outcome, today: Date) -> Date? {
-  claim is_right_warning(result, customer, old_plan, outcome, today)
+fn Record.rise_to_check(self, outcome: Outcome) -> Date? {
+  claim is_right_warning(result, @customer, @old_plan, outcome, @today)
 
   move = try outcome.move()
-  day = try customer.unrecorded_rise(old_plan, today)
+  day = try @unrecorded_rise()
   anniversary = day.plus_months(12)
   is_too_soon = move.path.steps.any(step => {
     step.to > step.from and not (anniversary is some(first) and step.on >= first)
@@ -15,22 +15,23 @@ fn rise_to_check(customer: Customer, old_plan: OldPlan, outcome: Outcome, today:
   if is_too_soon { day } else { none }
 }
 
-fn Customer.unrecorded_rise(self, old_plan: OldPlan, today: Date) -> Date? {
-  claim every notice in @notices {
-    if shows_unrecorded_rise(notice, self, old_plan, today) { result == notice.on }
+fn Record.unrecorded_rise(self) -> Date? {
+  claim every notice in @customer.notices {
+    if shows_unrecorded_rise(notice, @customer, @old_plan, @today) { result == notice.on }
   }
 
   claim if result is some(day) {
-    any notice in @notices {
-      notice.on == day and shows_unrecorded_rise(notice, self, old_plan, today)
+    any notice in @customer.notices {
+      notice.on == day and shows_unrecorded_rise(notice, @customer, @old_plan, @today)
     }
   }
 
   // Only the first notice of this price can be above all that came before it.
-  price = @account(old_plan).price
-  day = try @notices.filter(notice => notice.to == price).map(notice => notice.on).min()
-  if day >= today or @last_rise_on is some(last) and last >= day { return none }
+  price = @account.price
+  notices = @customer.notices
+  day = try notices.filter(notice => notice.to == price).map(notice => notice.on).min()
+  if day >= @today or @account.last_rise_on is some(last) and last >= day { return none }
 
-  earlier = @notices.filter(notice => notice.on < day).map(notice => notice.to)
-  if price > (earlier.max() else old_plan.price) { day } else { none }
+  earlier = notices.filter(notice => notice.on < day).map(notice => notice.to)
+  if price > (earlier.max() else @old_plan.price) { day } else { none }
 }
