@@ -106,12 +106,7 @@ pub fn Planner.decide_all(self, customers: [Customer]) -> List<Decision> fails C
     }
 
     if not seen.add(customer.id) { fail customer.error(:repeated) }
-    record = @record_of(customer)
-    @check(record)
-    terms = @owed_terms(record)
-    quote = @shared_search(@query_for(record, terms), edit searches)
-    outcome = @choose_outcome(record, terms, quote)
-    decisions.push(record.decision(terms, outcome))
+    decisions.push(@decide_sharing(customer, edit searches))
   }
 
   decisions
@@ -220,26 +215,28 @@ pub fn Planner.decide(self, customer: Customer) -> Decision fails CustomerError 
       and is_right_warning(result.may_have_risen_on, customer, plan, result.outcome, @today)
   }
 
+  var searches = Searches {}
+  @decide_sharing(customer, edit searches)
+}
+
+// The steps of one decision. It uses and adds to the searches that were made for other customers.
+fn Planner.decide_sharing(self, customer: Customer, edit searches: Searches) -> Decision
+    fails CustomerError {
+  proved require has_true_answers(self, searches)
+
   record = @record_of(customer)
   @check(record)
   terms = @owed_terms(record)
-  quote = @search(@query_for(record, terms))
-  outcome = @choose_outcome(record, terms, quote)
+  outcome = @choose_outcome(record, terms, edit searches)
   proof owed_terms_protect_what_counts(self, customer, terms)
   proof others_add_nothing(@rules, customer, record.old_plan, terms, outcome, @today)
   proof fair_moves_keep_guarantees(self, customer, record.old_plan, terms, outcome)
-  record.decision(terms, outcome)
-}
-
-fn Record.decision(self, terms: Terms, take outcome: Outcome) -> Decision {
-  proved require if outcome is :moves(move) | :moved(move) { is_in_order(move.path.steps) }
-
-  to_correct = @corrections(outcome, terms.notice_days)
-  may_have_risen_on = @rise_to_check(outcome)
+  to_correct = record.corrections(outcome, terms.notice_days)
+  may_have_risen_on = record.rise_to_check(outcome)
   Decision {
-    customer: @customer.id,
-    old_plan: @customer.plan,
-    period: @old_plan.period,
+    customer: customer.id,
+    old_plan: customer.plan,
+    period: record.old_plan.period,
     outcome,
     to_correct,
     may_have_risen_on,

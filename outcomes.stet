@@ -1,8 +1,7 @@
 // Chooses a customer's bundle and price path, or finds why they have to stay.
 part of migration
 
-// `cheapest` is what the search found for this customer.
-fn Planner.choose_outcome(self, record: Record, terms: Terms, cheapest: Quote?) -> Outcome {
+fn Planner.choose_outcome(self, record: Record, terms: Terms, edit searches: Searches) -> Outcome {
   spec catalog = @rules.new_catalog
   spec customer = record.customer
   spec account = record.account
@@ -11,11 +10,8 @@ fn Planner.choose_outcome(self, record: Record, terms: Terms, cheapest: Quote?) 
 
   proved require is_read_by(record, self)
   proved require has_sound_history(catalog, customer, account.billing, @today)
-  proved require if every feature in terms.protected { is_still_offered(catalog, feature) } {
-    is_genuine(catalog, cheapest, needs, record.old_plan.period)
-      and is_cheapest(catalog, cheapest, needs, record.old_plan.period)
-  }
-
+  proved require has_true_answers(self, searches)
+  claim has_true_answers(self, searches)
   claim if result is :moves(move) { not move.path.steps.is_empty() }
   claim if result is :moves(move) | :moved(move) {
     does_as_told(move, customer)
@@ -51,14 +47,17 @@ fn Planner.choose_outcome(self, record: Record, terms: Terms, cheapest: Quote?) 
     is_true_obstacle(obstacle, catalog, customer, account, used, terms, @today, @rules.closed)
   }
 
-  stranded = terms.protected.filter(feature => not @offered_features.has(feature))
-  if not stranded.is_empty() { return :stays(:no_equivalent(stranded)) }
+  protected = @split(terms.protected)
+  if not protected.discontinued.is_empty() { return :stays(:no_equivalent(protected.discontinued)) }
 
-  features = record.used
-  quote = cheapest else {
-    needed = terms.protected + features.filter(feature => @offered_features.has(feature))
-    return :stays(:not_sold_together(without_repeats(needed)))
-  }
+  // A protected feature is kept even if it isn't in use.
+  in_use = @split(record.used)
+  needed = protected.offered + in_use.offered
+  query = Query.new(record.old_plan.period, needed)
+  prove have_same_items(names_in(self, needed), needs)
+  prove have_same_items(names_in(self, query.features), needs)
+  quote = @shared_search(query, edit searches)
+    else return :stays(:not_sold_together(without_repeats(@names(needed))))
 
   bundle = @rules.new_catalog.bundle_for(quote)
   progress = record.progress(bundle)
@@ -66,7 +65,7 @@ fn Planner.choose_outcome(self, record: Record, terms: Terms, cheapest: Quote?) 
   path = plan_path(record.account, quote.price, terms, @today, progress, @open_days)
     else return :stays(:calendar_ends)
 
-  lost_features = without_repeats(features.filter(feature => not @offered_features.has(feature)))
+  lost_features = without_repeats(in_use.discontinued)
   Bundle { plan, add_ons } = take bundle
   move = Move { plan, add_ons, list_price: quote.price, lost_features, path }
   prove every pick in quote.add_ons { move.add_ons.has(catalog.add_ons[pick].id) }

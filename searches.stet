@@ -1,8 +1,12 @@
 // What the bundle search is asked for a customer, in a form that customers can share.
 part of migration
 
-// All that a search depends on. The features are positions in `Planner.offered_features`, in order
-// and once each, so it doesn't matter how a record lists them.
+// Some features, by whether they have an equivalent. One that does goes by its number, which is its
+// position in `Planner.offered_features`.
+data Split { offered: List<u32>, discontinued: List<Text> }
+
+// All that a search depends on. The features' numbers are in order and once each, so it doesn't
+// matter how a record lists them.
 data Query { period: Period, features: List<u32> }
 
 // What one list of customers has asked so far. An answer is kept only when it's asked for a second
@@ -13,14 +17,14 @@ spec fn name_of(planner: Planner, number: u32) -> Text {
   planner.offered_features.keys().get(number) else ""
 }
 
-spec fn names_in(planner: Planner, query: Query) -> [Text] {
-  query.features.map(number => name_of(planner, number))
+spec fn names_in(planner: Planner, numbers: [u32]) -> [Text] {
+  numbers.map(number => name_of(planner, number))
 }
 
 spec fn is_answer(planner: Planner, query: Query, quote: Quote?) -> Bool {
   catalog = planner.rules.new_catalog
-  is_genuine(catalog, quote, names_in(planner, query), query.period)
-    and is_cheapest(catalog, quote, names_in(planner, query), query.period)
+  is_genuine(catalog, quote, names_in(planner, query.features), query.period)
+    and is_cheapest(catalog, quote, names_in(planner, query.features), query.period)
 }
 
 spec fn has_true_answers(planner: Planner, searches: Searches) -> Bool {
@@ -29,69 +33,59 @@ spec fn has_true_answers(planner: Planner, searches: Searches) -> Bool {
   }
 }
 
-// Returns none if a protected feature has no equivalent, since there's then nothing to search for.
-fn Planner.query_for(self, record: Record, terms: Terms) -> Query? {
-  claim (result is none)
-    == any feature in terms.protected { not is_still_offered(@rules.new_catalog, feature) }
-  claim if result is some(query) {
-    query.period == record.old_plan.period
-      and have_same_items(names_in(self, query), needs_of(@rules.new_catalog, record.used, terms))
-  }
-
-  if not terms.protected.all(feature => @offered_features.has(feature)) { return none }
-
-  // A protected feature is kept even if it isn't in use.
-  var features = @numbers_of(terms.protected) + @numbers_of(record.used)
-  spec needs = needs_of(@rules.new_catalog, record.used, terms)
-  prove every number in features { needs.has(name_of(self, number)) }
-  prove every need in needs {
-    any number in features { name_of(self, number) == need }
-  }
-
-  spec listed = features
-  features.sort()
-  features.dedup()
-  prove every number in listed { features.has(number) }
-  prove every number in features { needs.has(name_of(self, number)) }
-
-  Query { period: record.old_plan.period, features }
-}
-
-// Leaves out those that have no equivalent.
-fn Planner.numbers_of(self, features: [Text]) -> List<u32> {
-  claim every number in result {
+fn Planner.split(self, features: [Text]) -> Split {
+  claim lists_discontinued(@rules.new_catalog, result.discontinued, features)
+  claim every number in result.offered {
     features.has(name_of(self, number)) and @offered_features.has(name_of(self, number))
   }
 
   claim every feature in features {
     if @offered_features.has(feature) {
-      any number in result { name_of(self, number) == feature }
+      any number in result.offered { name_of(self, number) == feature }
     }
   }
 
-  var numbers = List<u32>()
+  var offered = List<u32>(), discontinued = List<Text>()
   for feature in features {
-    if @offered_features.position(feature) is some(at) { numbers.push(u32(at)) }
+    if @offered_features.position(feature) is some(at) {
+      offered.push(u32(at))
+    } else {
+      discontinued.push(feature)
+    }
   }
 
-  numbers
+  Split { offered, discontinued }
 }
 
-fn Planner.search(self, asked: Query?) -> Quote? {
-  claim if asked is some(query) { is_answer(self, query, result) }
+fn Planner.names(self, numbers: [u32]) -> List<Text> {
+  claim result == names_in(self, numbers)
 
-  query = try asked
-  features = query.features.map(at => copy @offered_features.key_at(at))
-  @rules.new_catalog.cheapest_quote(features, query.period)
+  numbers.map(number => copy @offered_features.key_at(number))
 }
 
-fn Planner.shared_search(self, asked: Query?, edit searches: Searches) -> Quote? {
+fn Query.new(period: Period, numbers: [u32]) -> Query {
+  claim result.period == period
+  claim (every number in numbers { result.features.has(number) })
+    and every number in result.features { numbers.has(number) }
+
+  var features = numbers.sorted()
+  features.dedup()
+  Query { period, features }
+}
+
+// Returns none if no bundle will do.
+fn Planner.search(self, query: Query) -> Quote? {
+  claim is_answer(self, query, result)
+
+  @rules.new_catalog.cheapest_quote(@names(query.features), query.period)
+}
+
+fn Planner.shared_search(self, query: Query, edit searches: Searches) -> Quote? {
   proved require has_true_answers(self, searches)
   claim has_true_answers(self, searches)
-  claim result == @search(asked)
-  claim if asked is some(query) { is_answer(self, query, result) }
+  claim result == @search(query)
+  claim is_answer(self, query, result)
 
-  query = try asked
   if searches.asked.add(query.fingerprint()) { return @search(query) }
   searches.answers.get_or_insert_by(query, () => @search(query))
 }
