@@ -4,6 +4,10 @@ pub module
 import json { Json }
 import time { Date }
 
+// The ends of the calendar. A Date can't go past them, so a loop that goes day by day has to stop.
+const first_day = Date { year: 0, month: 1, day: 1 }
+pub const last_day: Date = Date { year: 9999, month: 12, day: 31 }
+
 pub type Weekday = monday | tuesday | wednesday | thursday | friday | saturday | sunday
 
 // We're closed on each day that either list names.
@@ -48,7 +52,7 @@ pub fn Closed.leaves_a_day_open(self) -> Bool {
 
   // This saves searching the whole calendar.
   if Weekday.all.all(weekday => @weekdays.has(weekday)) { return false }
-  OpenDays.new(self).first_from(Date { year: 0, month: 1, day: 1 }) is not none
+  OpenDays.new(self).first_from(first_day) is not none
 }
 
 // Finds the nearest open day. It keeps the answer for each listed date, so a search takes at most a
@@ -85,7 +89,7 @@ pub fn OpenDays.last_by(self, latest: Date) -> Date? {
 
   var day = latest
   while @is_closed(day) {
-    decreases day.day_number() + 1_000_000
+    decreases time.days_between(first_day, day)
     invariant day <= latest and every passed: Date {
       if day < passed <= latest { not is_open(@closed, passed) }
     }
@@ -103,7 +107,7 @@ pub fn OpenDays.first_from(self, earliest: Date) -> Date? {
 
   var day = earliest
   while @is_closed(day) {
-    decreases 3_000_000 - day.day_number()
+    decreases time.days_between(day, last_day)
     invariant day >= earliest and every passed: Date {
       if earliest <= passed < day { not is_open(@closed, passed) }
     }

@@ -275,3 +275,37 @@ proof fn prompt_steps_do_no_harm(steps: [Step], course: Course) {
   before = steps[..steps.size - 1]
   prompt_steps_do_no_harm(before, course)
 }
+
+// The rest is what `plan_path`'s two stages say of a path that isn't finished.
+
+spec fn course_of(inputs: Inputs) -> Course {
+  Course {
+    account: inputs.account,
+    target: inputs.target,
+    terms: inputs.terms,
+    today: inputs.today,
+    closed: inputs.open_days.closed,
+    has_moved: inputs.progress.has_moved,
+    told: inputs.progress.told,
+  }
+}
+
+spec fn is_right_so_far(draft: Draft, course: Course) -> Bool {
+  end = position_after(course, draft.steps)
+  is_prompt(draft.steps, course)
+    and end.account == draft.account
+    and end.has_moved == draft.has_moved
+}
+
+// Says that none of these notices is left with a step that's due.
+spec fn has_dealt_with(told: [Told], draft: Draft, course: Course) -> Bool {
+  every each in told {
+    not is_due(course, position_after(course, draft.steps), each.on)
+  }
+}
+
+spec fn ends_on_a_notice(told: [Told], draft: Draft) -> Bool {
+  if draft.steps.last() is some(last) {
+    any each in told { each.on == last.on }
+  }
+}

@@ -8,7 +8,7 @@ import time { Date }
 import ./billing { Billing, is_renewal }
 import ./guarantees { Days, Terms, is_unlocked, later }
 import ./money { Money, is_within_cap, raise_toward }
-import ./open_days { Closed, OpenDays, is_ever_open, is_open }
+import ./open_days { Closed, OpenDays, is_ever_open, is_open, last_day }
 
 // What a customer pays on each bill today, and when that last went up.
 pub data Account { billing: Billing, price: Money, last_rise_on: Date? = none }
@@ -74,66 +74,116 @@ pub fn plan_path(
 
   claim if result is none { cannot_move(course) }
 
-  var now = account, steps = List<Step>()
-  by_date = in_date_order(progress.told)
+  inputs = Inputs { account, target, terms, today, progress, open_days }
+  inputs.with_new_steps(inputs.announced_steps())
+}
+
+// The arguments of `plan_path`, which both of its stages read.
+data Inputs {
+  account: Account,
+  target: Money,
+  terms: read Terms,
+  today: Date,
+  progress: read Progress,
+  open_days: read OpenDays,
+}
+
+// The steps so far, and where they leave the customer.
+data Draft { steps: List<Step> = [], account: Account, has_moved: Bool }
+
+// Takes a step for each notice that names the chosen bundle and went out in time, unless it would
+// change nothing.
+fn Inputs.announced_steps(self) -> Draft {
+  spec course = course_of(self)
+
+  proved require has_sound_dates(course.told, @account.billing, @today)
+  proved require is_ever_open(course.closed)
+  claim is_right_so_far(result, course)
+  claim has_dealt_with(course.told, result, course) and ends_on_a_notice(course.told, result)
+
+  var draft = Draft { account: @account, has_moved: @progress.has_moved }
+  by_date = in_date_order(@progress.told)
   for at, told in by_date {
-    invariant is_prompt(steps, course) and position_after(course, steps).account == now
-    invariant if steps.last() is some(last) {
-      any done in by_date[..at] { done.on == last.on }
+    invariant is_right_so_far(draft, course)
+    invariant has_dealt_with(by_date[..at], draft, course)
+      and ends_on_a_notice(by_date[..at], draft)
+
+    is_in_time = time.days_between(told.sent_on, told.on) >= @terms.notice_days
+    if not (told.names_bundle and is_in_time) { continue }
+
+    ceiling = min(told.to, @target)
+    step = Step {
+      ..step_on(told.on, draft.account, ceiling, @terms, @open_days),
+      sent_on: told.sent_on,
     }
 
-    invariant every done in by_date[..at] {
-      not is_due(course, position_after(course, steps), done.on)
-    }
-
-    if not told.names_bundle or time.days_between(told.sent_on, told.on) < terms.notice_days {
-      continue
-    }
-
-    ceiling = min(told.to, target)
-    step = Step { ..step_on(told.on, now, ceiling, terms, open_days), sent_on: told.sent_on }
-    has_moved = progress.has_moved or not steps.is_empty()
-    if has_moved and step.to == step.from { continue }
-    prove is_next_step(step, course, position_after(course, steps))
-    steps.push(step)
-    now.apply(step)
+    if draft.has_moved and step.to == step.from { continue }
+    prove is_next_step(step, course, position_after(course, draft.steps))
+    draft.add(step)
   }
 
-  var earliest = first_day_for_new_step(progress.told, terms, today, open_days)
+  draft
+}
+
+// Goes on from the last notice's date, with steps that each need a new notice.
+fn Inputs.with_new_steps(self, take announced: Draft) -> PricePath? {
+  spec course = course_of(self)
+
+  proved require has_sound_dates(course.told, @account.billing, @today)
+  proved require is_ever_open(course.closed)
+  proved require is_right_so_far(announced, course)
+  proved require has_dealt_with(course.told, announced, course)
+    and ends_on_a_notice(course.told, announced)
+  claim if result is some(path) { does_no_harm(path.steps, course) }
+  claim if result is some(path) {
+    is_prompt(path.steps, course) and has_true_ending(path, course)
+  }
+
+  claim if result is none { cannot_move(course) }
+
+  var draft = announced
+  var earliest = first_day_for_new_step(@progress.told, @terms, @today, @open_days)
   spec start = earliest
   loop {
-    decreases if earliest is some(day) { 3_000_000 - day.day_number() } else { 0 }
-    invariant is_prompt(steps, course) and position_after(course, steps).account == now
-    invariant every told in progress.told {
-      not is_due(course, position_after(course, steps), told.on)
-    }
-
+    decreases if earliest is some(day) { time.days_between(day, last_day) + 1 } else { 0 }
+    invariant is_right_so_far(draft, course) and has_dealt_with(course.told, draft, course)
     invariant every day: Date {
       (earliest is some(first) and day >= first)
         == ((start is some(first) and day >= first)
-          and is_ahead(position_after(course, steps), day))
+          and is_ahead(position_after(course, draft.steps), day))
     }
 
-    proof prompt_steps_do_no_harm(steps, course)
-    has_moved = progress.has_moved or not steps.is_empty()
-    if has_moved and now.price <= target {
-      if now.price == target { return path_of(steps, now, none) }
-      if terms.unlocked_on is none { return path_of(steps, now, :price_lock) }
-      if next_price(now.price, target, terms, now.billing) == now.price {
-        return path_of(steps, now, :cap_below_a_cent)
+    proof prompt_steps_do_no_harm(draft.steps, course)
+    now = draft.account
+    if draft.has_moved and now.price <= @target {
+      if now.price == @target { return draft.finish(none) }
+      if @terms.unlocked_on is none { return draft.finish(:price_lock) }
+      if next_price(now.price, @target, @terms, now.billing) == now.price {
+        return draft.finish(:cap_below_a_cent)
       }
 
-      earliest = later(earliest, first_day_to_rise(now, terms))
+      earliest = later(earliest, first_day_to_rise(now, @terms))
     }
 
     on = renewal_from(now.billing, earliest)
-      else return if has_moved { path_of(steps, now, :calendar_ends) } else { none }
-    step = step_on(on, now, target, terms, open_days)
-    prove is_next_step(step, course, position_after(course, steps))
-    steps.push(step)
-    now.apply(step)
+      else return if draft.has_moved { draft.finish(:calendar_ends) } else { none }
+    step = step_on(on, now, @target, @terms, @open_days)
+    prove is_next_step(step, course, position_after(course, draft.steps))
+    draft.add(step)
     earliest = on.plus_days(1)
   }
+}
+
+fn Draft.add(edit self, step: Step) {
+  if step.to > step.from { @account.last_rise_on = step.on }
+  @account.price = step.to
+  @has_moved = true
+  @steps.push(step)
+}
+
+fn Draft.finish(take self, held_by: Hold?) -> PricePath {
+  steady_price: Money? = if @steps.is_empty() { @account.price } else { none }
+  PricePath { steps: take @steps, held_by, steady_price }
 }
 
 fn in_date_order(told: [Told]) -> List<Told> {
@@ -173,11 +223,6 @@ fn first_day_for_new_step(told: [Told], terms: Terms, today: Date, open_days: Op
   earliest
 }
 
-fn path_of(take steps: List<Step>, now: Account, held_by: Hold?) -> PricePath {
-  steady_price: Money? = if steps.is_empty() { now.price } else { none }
-  PricePath { steps, held_by, steady_price }
-}
-
 // Returns the step that ends as near to the target as the terms allow on this day.
 fn step_on(on: Date, account: Account, target: Money, terms: Terms, open_days: OpenDays) -> Step {
   proved require is_ever_open(open_days.closed)
@@ -204,11 +249,6 @@ fn notice_date(on: Date, notice_days: Days, open_days: OpenDays) -> Date {
 
   // Only a notice that went out before the calendar's first open day can have none to go back to.
   open_days.last_by(latest) else open_days.first_from(latest) else panic("some day is open")
-}
-
-fn Account.apply(edit self, step: Step) {
-  if step.to > step.from { @last_rise_on = step.on }
-  @price = step.to
 }
 
 // A price falls to its target at once, but rises only as far as the caps allow.
