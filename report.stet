@@ -62,52 +62,93 @@ pub fn as_text(decisions: [Decision]) -> Text {
   // A caller may build or decode any Decision, so its type alone has to make this safe.
   claim never panics
 
-  var moves: List<List<Text>> = [["customer", "from", "to", "billed", "price path", "notes"]]
-  var moved = moves
-  var stays: List<List<Text>> = [["customer", "plan", "reason"]]
-  var to_check: List<List<Text>> = [["customer", "may have risen on"]]
+  var text = ""
+  moves_table(decisions).add_to(edit text)
+  moved_table(decisions).add_to(edit text)
+  notices_table(decisions).add_to(edit text)
+  stays_table(decisions).add_to(edit text)
+  corrections_table(decisions).add_to(edit text)
+  warnings_table(decisions).add_to(edit text)
+  text
+}
+
+data Table {
+  title: Text,
+  headings: List<Text>,
+  rows: List<List<Text>>,
+  is_shown_if_empty: Bool = false,
+}
+
+fn Table.add_to(take self, edit report: Text) {
+  if @rows.is_empty() and not @is_shown_if_empty { return }
+  if not report.is_empty() { report.add("\n") }
+  if @rows.is_empty() { return report.add("{@title}: none\n") }
+
+  report.add("{@title}: {@rows.size}\n")
+  var lines = take @rows
+  lines.insert(0, @headings)
+  report.add(lined_up(lines))
+}
+
+const move_headings: List<Text> = ["customer", "from", "to", "billed", "price path", "notes"]
+
+fn moves_table(decisions: [Decision]) -> Table {
+  rows = decisions.filter_map(decision => {
+    if decision.outcome is :moves(move) { some(move_row(decision, move)) } else { none }
+  })
+
+  Table { title: "Moves", headings: move_headings, rows, is_shown_if_empty: true }
+}
+
+fn moved_table(decisions: [Decision]) -> Table {
+  rows = decisions.filter_map(decision => {
+    if decision.outcome is :moved(move) { some(move_row(decision, move)) } else { none }
+  })
+
+  Table { title: "Already moved", headings: move_headings, rows }
+}
+
+fn notices_table(decisions: [Decision]) -> Table {
+  headings: List<Text> = ["notify by", "customer", "takes effect", "change"]
+  rows = notices(decisions).map(notice_row)
+  Table { title: "Notices", headings, rows, is_shown_if_empty: true }
+}
+
+fn stays_table(decisions: [Decision]) -> Table {
+  var rows = List<List<Text>>()
   for decision in decisions {
-    if decision.may_have_risen_on is some(day) { to_check.push([decision.customer, "{day}"]) }
-    match decision.outcome {
-      :moves(move) => moves.push(move_row(decision, move))
-      :moved(move) => moved.push(move_row(decision, move))
-      :stays(obstacle) => stays.push([decision.customer, decision.old_plan, reason(obstacle)])
+    if decision.outcome is :stays(obstacle) {
+      rows.push([decision.customer, decision.old_plan, reason(obstacle)])
     }
   }
 
-  var calendar: List<List<Text>> = [["notify by", "customer", "takes effect", "change"]]
-  for notice in notices(decisions) { calendar.push(notice_row(notice)) }
-
-  var sections: List<Text> = [section("Moves", moves)]
-  if moved.size > 1 { sections.push(section("Already moved", moved)) }
-  sections.push(section("Notices", calendar))
-  sections.push(section("Can't be moved", stays))
-  to_correct = correction_rows(decisions)
-  if to_correct.size > 1 { sections.push(section("Notices to correct", to_correct)) }
-  if to_check.size > 1 { sections.push(section("Records to check", to_check)) }
-  sections.join("\n")
+  headings: List<Text> = ["customer", "plan", "reason"]
+  Table { title: "Can't be moved", headings, rows, is_shown_if_empty: true }
 }
 
 // The rows are by date, and on one date customers keep their order.
-fn correction_rows(decisions: [Decision]) -> List<List<Text>> {
+fn corrections_table(decisions: [Decision]) -> Table {
   var found = List<(Text, Correction)>()
   for decision in decisions {
     for correction in decision.to_correct { found.push((decision.customer, correction)) }
   }
 
   found.sort_by_int(((_, correction)) => correction.on.day_number())
-  var rows: List<List<Text>> = [["date", "customer", "reason"]]
+  var rows = List<List<Text>>()
   for (customer, correction) in found {
     rows.push(["{correction.on}", customer, in_words(correction.why)])
   }
 
-  rows
+  Table { title: "Notices to correct", headings: ["date", "customer", "reason"], rows }
 }
 
-// The first row has the headings.
-fn section(title: Str, take rows: List<List<Text>>) -> Text {
-  count = rows.size - 1
-  if count == 0 { "{title}: none\n" } else { "{title}: {count}\n{lined_up(rows)}" }
+fn warnings_table(decisions: [Decision]) -> Table {
+  var rows = List<List<Text>>()
+  for decision in decisions {
+    if decision.may_have_risen_on is some(day) { rows.push([decision.customer, "{day}"]) }
+  }
+
+  Table { title: "Records to check", headings: ["customer", "may have risen on"], rows }
 }
 
 // A column is as wide as its widest cell, so a row that would stretch one is laid out by itself.
