@@ -233,14 +233,6 @@ pub fn Catalog.keeps(self, offered: [Text], feature: Text) -> Bool {
     or @equivalents.get(feature) is some(names) and names.any(name => offered.has(name))
 }
 
-// This reads the whole catalog, so to ask about many features, use `offered_features`.
-pub fn Catalog.has_equivalent(self, feature: Text) -> Bool {
-  claim result == is_still_offered(self, feature)
-
-  @plans.any(plan => @keeps(plan.features, feature))
-    or @add_ons.any(add_on => @keeps(add_on.features, feature) and @sells(add_on))
-}
-
 // Returns every feature that has an equivalent, in one pass over the catalog.
 pub fn Catalog.offered_features(self) -> Set<Text> {
   claim every feature: Text { result.has(feature) == is_still_offered(self, feature) }

@@ -24,8 +24,8 @@ test "any one equivalent keeps an old feature" {
 }
 
 test "features that each have an equivalent may not be sold together" {
-  expect sample_catalog().has_equivalent(each("kiosk", "mail", "fax"))
-  expect not sample_catalog().has_equivalent("pager")
+  expect sample_catalog().offered_features().has(each("kiosk", "mail", "fax"))
+  expect not sample_catalog().offered_features().has("pager")
   expect cheapest(["kiosk", "mail"]) == "nothing"
 }
 
@@ -66,7 +66,6 @@ test "a feature has an equivalent just when somebody could buy a bundle that kee
 
   for feature in ["a", "b", "c", "old"] {
     is_sold = Period.all.any(period => catalog.cheapest_quote([feature], period) is not none)
-    expect catalog.has_equivalent(feature) == is_sold
     expect catalog.offered_features().has(feature) == is_sold
   }
 }

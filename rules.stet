@@ -154,10 +154,10 @@ fn Rules.check_names(self) fails RulesError {
   }
 
   known = @known_features()
-  sold = current_features(catalog)
+  current = current_features(catalog)
   for feature, names in catalog.equivalents {
     if not known.has(feature) { fail RulesError.unknown_feature(feature) }
-    if first_unknown(names, sold) is some(name) { fail RulesError.equivalent_not_sold(name) }
+    if first_unknown(names, current) is some(name) { fail RulesError.equivalent_not_sold(name) }
   }
 
   for _, guarantee in @guarantees {
