@@ -92,7 +92,7 @@ pub fn Planner.decide_all(self, customers: [Customer]) -> List<Decision> fails C
   }
 
   var seen = Set<Text>(), decisions = List<Decision>()
-  var searches = Searches {}
+  var searches = Searches { is_shared: true }
   for at, customer in customers {
     invariant has_true_answers(self, searches)
     invariant every id: Text {
@@ -215,7 +215,7 @@ pub fn Planner.decide(self, customer: Customer) -> Decision fails CustomerError 
       and is_right_warning(result.may_have_risen_on, customer, plan, result.outcome, @today)
   }
 
-  var searches = Searches {}
+  var searches = Searches { is_shared: false }
   @decide_sharing(customer, edit searches)
 }
 

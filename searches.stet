@@ -11,7 +11,11 @@ data Query { period: Period, features: List<u32> }
 
 // What one list of customers has asked so far. An answer is kept only when it's asked for a second
 // time, so a list whose customers all differ keeps just a fingerprint for each.
-data Searches { asked: Set<u64> = Set(), answers: Map<Query, Quote?> = Map() }
+data Searches {
+  is_shared: Bool,  // nothing is kept for a customer who's decided alone
+  asked: Set<u64> = Set(),
+  answers: Map<Query, Quote?> = Map(),
+}
 
 spec fn name_of(planner: Planner, number: u32) -> Text {
   planner.offered_features.keys().get(number) else ""
@@ -86,7 +90,7 @@ fn Planner.shared_search(self, query: Query, edit searches: Searches) -> Quote? 
   claim result == @search(query)
   claim is_answer(self, query, result)
 
-  if searches.asked.add(query.fingerprint()) { return @search(query) }
+  if not searches.is_shared or searches.asked.add(query.fingerprint()) { return @search(query) }
   searches.answers.get_or_insert_by(query, () => @search(query))
 }
 
