@@ -60,7 +60,8 @@
   left can be held above the list price.
 
 ### Records and tables
-- An unknown field or name, or a repeated id, stops the command before it prints anything.
+- An unknown field or name, or a repeated id, is a mistake. Any mistake stops the command before it
+  prints a report.
 - A past notice doesn't stand in for `moved_to`, `price` or `last_rise_on`. It can raise the warning in
   README.md whatever bundle it names, and whether or not the customer has moved.
 - A customer who has moved is still shown as from their old plan, and with the features that they lost.

@@ -13,7 +13,6 @@ cp "$library"/example/*.json src/
 
 cat > src/main.stet <<'END'
 import acme/migration { Customer }
-import acme/migration/rules { Rules }
 import json
 import time { Date }
 import ./sample
@@ -24,7 +23,7 @@ const customers_json: Str = embed "customers.json"
 fn main() {
   today = Date.parse("2027-01-06") else panic("that's a date")
   customers = json.decode_strict<List<Customer>>(customers_json)
-  sample.print_plan(json.decode_strict<Rules>(rules_json), customers[1], today)
+  sample.print_plan(rules_json, json.encode(customers[1]), today)
 }
 END
 
