@@ -10,7 +10,7 @@ pub data Customer {
   last_rise_on: Date? = none,
   guarantees: List<Grant> = [],
   events: List<Event> = [],
-  moved_to: catalog.Bundle? = none,
+  moved_to: Bundle? = none,
   notices: List<SentNotice> = [],
 }
 

@@ -145,7 +145,7 @@ spec fn does_as_told(move: Move, customer: Customer) -> Bool {
       any notice in customer.notices {
         notice.sent_on == sent
           and notice.on == step.on
-          and catalog.is_same_bundle(bundle_in(notice), bundle_of(move))
+          and is_same_bundle(bundle_in(notice), bundle_of(move))
           and step.to <= notice.to
       }
     } else {
@@ -344,7 +344,7 @@ spec fn will_come_true(
   if outcome is :moves(move) | :moved(move)
       and any step in move.path.steps { step.on <= notice.on } {
     steps = move.path.steps
-    catalog.is_same_bundle(bundle_in(notice), bundle_of(move)) and any at, step in steps {
+    is_same_bundle(bundle_in(notice), bundle_of(move)) and any at, step in steps {
       step.on <= notice.on
         and step.to == notice.to
         and (at + 1 == steps.size or steps[at + 1].on > notice.on)
@@ -356,7 +356,7 @@ spec fn will_come_true(
 
 spec fn is_first_reason(why: Why, notice: SentNotice, outcome: Outcome, notice_days: Int) -> Bool {
   if outcome is :moves(move) | :moved(move) {
-    is_chosen = catalog.is_same_bundle(bundle_in(notice), bundle_of(move))
+    is_chosen = is_same_bundle(bundle_in(notice), bundle_of(move))
     is_in_time = time.days_between(notice.sent_on, notice.on) >= notice_days
     match why {
       :stays => false

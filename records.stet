@@ -86,7 +86,7 @@ fn Planner.check_history(self, record: Record) fails CustomerError {
   }
 }
 
-fn Planner.check_bundle(self, customer: Customer, bundle: catalog.Bundle) fails CustomerError {
+fn Planner.check_bundle(self, customer: Customer, bundle: Bundle) fails CustomerError {
   claim succeeds == is_in_catalog(@rules.new_catalog, bundle)
 
   catalog = @rules.new_catalog
